@@ -1,0 +1,208 @@
+// Linear inequalities on a recipe's shares, and the checks that every answer about them must pass.
+import big { Integer }
+import ./recipes { Recipe, value_at }
+
+// Says that the sum of each ingredient's value times its share is at least `bound`.
+pub data Inequality { values: List<i128>, bound: i128 }
+
+pub spec fn satisfies(recipe: Recipe, inequality: Inequality) -> Bool {
+  recipe.weighted(inequality.values) >= inequality.bound * recipe.whole.value()
+}
+
+pub fn Inequality.allows(self, recipe: Recipe) -> Bool {
+  claim result == satisfies(recipe, self)
+
+  recipe.weigh(@values).compare(Integer.from_i128(@bound).mul(recipe.whole)) >= 0
+}
+
+// How far a food that was all one ingredient would clear the bound. It's negative if it falls
+// short.
+spec fn margin_of(inequality: Inequality, ingredient: Int) -> Int {
+  value_at(inequality.values, ingredient) - inequality.bound
+}
+
+pub fn Inequality.margin(self, ingredient: Size) -> Integer {
+  claim result.value() == margin_of(self, ingredient)
+
+  Integer.from_i128(@values[ingredient]).sub(Integer.from_i128(@bound))
+}
+
+// The sum of `totals[i]` times the parts of ingredient i.
+pub spec fn total_over(recipe: Recipe, totals: [Integer]) -> Int {
+  range_list(0, recipe.parts.size).sum(i => total_at(totals, i) * recipe.parts[i].value())
+}
+
+pub spec fn total_at(totals: [Integer], i: Int) -> Int {
+  if 0 <= i < totals.size { totals[i].value() } else { 0 }
+}
+
+// Whether a recipe satisfies each inequality that an argument gives any weight to.
+pub spec fn satisfies_used(recipe: Recipe, system: [Inequality], weights: [Integer]) -> Bool {
+  every k in 0..system.size { total_at(weights, k) == 0 or satisfies(recipe, system[k]) }
+}
+
+// Adds `weight` times an inequality's margins to `totals`.
+fn add_margins(totals: [Integer], inequality: Inequality, weight: Integer) -> List<Integer> {
+  claim result.size == totals.size
+  claim every i in 0..totals.size {
+    result[i].value() == totals[i].value() + weight.value() * margin_of(inequality, i)
+  }
+
+  var sums = List<Integer>()
+  for at, total in totals {
+    invariant sums.size == at
+    invariant every i in 0..at {
+      sums[i].value() == totals[i].value() + weight.value() * margin_of(inequality, i)
+    }
+
+    sums.push(total.add(weight.mul(inequality.margin(at))))
+  }
+
+  sums
+}
+
+// If each ingredient's total gains a multiple of its value and loses a constant, so does the sum
+// over the first `count` ingredients.
+proof fn totals_are_linear(
+  recipe: Recipe,
+  before: [Integer],
+  after: [Integer],
+  values: [i128],
+  factor: Int,
+  constant: Int,
+  count: Int,
+) {
+  require 0 <= count <= recipe.parts.size
+  require every i in 0..recipe.parts.size {
+    total_at(after, i) == total_at(before, i) + factor * value_at(values, i) - constant
+  }
+
+  claim range_list(0, count).sum(i => total_at(after, i) * recipe.parts[i].value())
+    == range_list(0, count).sum(i => total_at(before, i) * recipe.parts[i].value())
+      + factor * range_list(0, count).sum(i => value_at(values, i) * recipe.parts[i].value())
+      - constant * range_list(0, count).sum(i => recipe.parts[i].value())
+  decreases count
+
+  if count > 0 {
+    last = count - 1
+    totals_are_linear(recipe, before, after, values, factor, constant, last)
+    big.multiply_both_sides(
+      recipe.parts[last].value(),
+      total_at(after, last),
+      total_at(before, last) + factor * value_at(values, last) - constant,
+    )
+  }
+}
+
+proof fn adding_margins_never_lowers(
+  recipe: Recipe,
+  before: [Integer],
+  after: [Integer],
+  inequality: Inequality,
+  weight: Int,
+) {
+  require before.size == recipe.parts.size, after.size == before.size
+  require weight >= 0, satisfies(recipe, inequality)
+  require every i in 0..before.size {
+    after[i].value() == before[i].value() + weight * margin_of(inequality, i)
+  }
+
+  claim total_over(recipe, after) >= total_over(recipe, before)
+
+  totals_are_linear(
+    recipe,
+    before,
+    after,
+    inequality.values,
+    weight,
+    weight * inequality.bound,
+    before.size,
+  )
+  prove weight * (recipe.weighted(inequality.values) - inequality.bound * recipe.whole.value()) >= 0
+}
+
+// Checks an argument that no recipe can have a positive `total_over(recipe, excess)`. The argument
+// is a weight for each inequality. A recipe that satisfies them can only gain when their weighted
+// margins are added to `excess`, so if no ingredient is positive after that, no recipe was before.
+pub fn shows_no_excess(system: [Inequality], weights: [Integer], excess: [Integer]) -> Bool {
+  require weights.size == system.size
+  claim if result {
+    every recipe: Recipe {
+      if recipe.parts.size == excess.size and satisfies_used(recipe, system, weights) {
+        total_over(recipe, excess) <= 0
+      }
+    }
+  }
+
+  var totals = copy excess
+  for k, weight in weights {
+    invariant totals.size == excess.size
+    invariant every recipe: Recipe {
+      if recipe.parts.size == excess.size and satisfies_used(recipe, system, weights) {
+        total_over(recipe, excess) <= total_over(recipe, totals)
+      }
+    }
+
+    if weight.sign() < 0 { return false }
+    if weight.sign() == 0 { continue }
+    sums = add_margins(totals, system[k], weight)
+    prove every recipe: Recipe {
+      if recipe.parts.size == excess.size and satisfies_used(recipe, system, weights) {
+        total_over(recipe, totals) <= total_over(recipe, sums)
+      }
+    } by {
+      adding_margins_never_lowers(recipe, totals, sums, system[k], weight.value())
+    }
+
+    totals = sums
+  }
+
+  totals.all(total => total.sign() <= 0)
+}
+
+// Checks an argument that no recipe of `count` ingredients satisfies the inequalities that it uses.
+pub fn shows_no_recipe(system: [Inequality], weights: [Integer], count: Size) -> Bool {
+  claim if result {
+    every recipe: Recipe {
+      if recipe.parts.size == count { not satisfies_used(recipe, system, weights) }
+    }
+  }
+
+  // With 1 for every ingredient, a recipe's excess is its whole, which is always positive.
+  ones = List.filled(count, Integer.from_int(1))
+  prove every recipe: Recipe {
+    if recipe.parts.size == count { total_over(recipe, ones) == recipe.whole.value() }
+  }
+
+  shows_no_excess(system, weights, ones)
+}
+
+// Whether the food's value by `values` is at most as high with `recipe` as it is with `best`.
+pub spec fn is_no_better(recipe: Recipe, best: Recipe, values: [i128]) -> Bool {
+  recipe.weighted(values) * best.whole.value() <= best.weighted(values) * recipe.whole.value()
+}
+
+// Checks an argument that no recipe which satisfies the inequalities that it uses can beat `best`.
+// The weights are in the same parts as `best`.
+pub fn shows_best(system: [Inequality], weights: [Integer], goal: [i128], best: Recipe) -> Bool {
+  claim if result {
+    every recipe: Recipe {
+      if recipe.parts.size == goal.size and satisfies_used(recipe, system, weights) {
+        is_no_better(recipe, best, goal)
+      }
+    }
+  }
+
+  reached = best.weigh(goal)
+  excess = goal.map(value => Integer.from_i128(value).mul(best.whole).sub(reached))
+  prove every recipe: Recipe {
+    if recipe.parts.size == goal.size {
+      total_over(recipe, excess)
+        == best.whole.value() * recipe.weighted(goal) - reached.value() * recipe.whole.value()
+    }
+  } by {
+    totals_are_linear(recipe, [], excess, goal, best.whole.value(), reached.value(), goal.size)
+  }
+
+  shows_no_excess(system, weights, excess)
+}
