@@ -183,8 +183,14 @@ pub spec fn is_no_better(recipe: Recipe, best: Recipe, values: [i128]) -> Bool {
 }
 
 // Checks an argument that no recipe which satisfies the inequalities that it uses can beat `best`.
-// The weights are in the same parts as `best`.
-pub fn shows_best(system: [Inequality], weights: [Integer], goal: [i128], best: Recipe) -> Bool {
+// The goal has a weight too, so that all the weights can be whole numbers.
+pub fn shows_best(
+  system: [Inequality],
+  weights: [Integer],
+  goal: [i128],
+  goal_weight: Integer,
+  best: Recipe,
+) -> Bool {
   claim if result {
     every recipe: Recipe {
       if recipe.parts.size == goal.size and satisfies_used(recipe, system, weights) {
@@ -193,15 +199,21 @@ pub fn shows_best(system: [Inequality], weights: [Integer], goal: [i128], best: 
     }
   }
 
-  reached = best.weigh(goal)
-  excess = goal.map(value => Integer.from_i128(value).mul(best.whole).sub(reached))
+  if goal_weight.sign() <= 0 { return false }
+  factor = goal_weight.mul(best.whole)
+  reached = goal_weight.mul(best.weigh(goal))
+  excess = goal.map(value => factor.mul(Integer.from_i128(value)).sub(reached))
   prove every recipe: Recipe {
-    if recipe.parts.size == goal.size {
-      total_over(recipe, excess)
-        == best.whole.value() * recipe.weighted(goal) - reached.value() * recipe.whole.value()
+    if recipe.parts.size == goal.size and total_over(recipe, excess) <= 0 {
+      is_no_better(recipe, best, goal)
     }
   } by {
-    totals_are_linear(recipe, [], excess, goal, best.whole.value(), reached.value(), goal.size)
+    totals_are_linear(recipe, [], excess, goal, factor.value(), reached.value(), goal.size)
+    prove total_over(recipe, excess)
+      == factor.value() * recipe.weighted(goal) - reached.value() * recipe.whole.value()
+    prove total_over(recipe, excess)
+      == goal_weight.value()
+        * (recipe.weighted(goal) * best.whole.value() - best.weighted(goal) * recipe.whole.value())
   }
 
   shows_no_excess(system, weights, excess)

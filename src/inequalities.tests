@@ -19,12 +19,16 @@ test "an inequality allows a recipe that's exactly on its bound" {
 
 test "an argument for the best recipe is accepted only if it's sound" {
   system = [descending()]
-  expect shows_best(system, integers([1]), [0, 1], recipe_of([1, 1]))
-  expect not shows_best(system, integers([0]), [0, 1], recipe_of([1, 1]))
-  expect not shows_best(system, integers([each(-2..9)]), [0, 1], recipe_of([2, 1]))
+  one = Integer.from_int(1)
+  expect shows_best(system, integers([1]), [0, 1], one, recipe_of([1, 1]))
+  expect not shows_best(system, integers([0]), [0, 1], one, recipe_of([1, 1]))
+  expect not shows_best(system, integers([each(-2..9)]), [0, 1], one, recipe_of([2, 1]))
 
   // A negative weight would turn the inequality around.
-  expect not shows_best(system, integers([-1]), [1, 0], recipe_of([1, 1]))
+  expect not shows_best(system, integers([-1]), [1, 0], one, recipe_of([1, 1]))
+
+  // With no weight on the goal, any recipe would do.
+  expect not shows_best(system, integers([0]), [0, 1], Integer.from_int(0), recipe_of([2, 1]))
 }
 
 test "an argument that there's no recipe is accepted only if it's sound" {
