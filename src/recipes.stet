@@ -47,3 +47,54 @@ pub fn Recipe.weigh(self, values: [i128]) -> Integer {
 
   total
 }
+
+// The positions of some ingredients whose shares count together, such as two kinds of nut.
+pub type Group = List<Size>
+
+pub spec fn Recipe.parts_in(self, group: [Size]) -> Int {
+  range_list(0, @parts.size).sum(i => if group.has(i) { @parts[i].value() } else { 0 })
+}
+
+pub fn Recipe.add_up(self, group: [Size]) -> Integer {
+  claim result.value() == @parts_in(group)
+
+  @weigh(group_values(@parts.size, group, 1))
+}
+
+// Gives `value` to each ingredient in the group, and 0 to the rest.
+pub fn group_values(count: Size, group: [Size], value: i128) -> List<i128> {
+  claim result.size == count
+  claim every recipe: Recipe {
+    if recipe.parts.size == count { recipe.weighted(result) == value * recipe.parts_in(group) }
+  }
+
+  values: List<i128> = List.filled_by(count, i => if group.has(i) { value } else { 0 })
+  prove every recipe: Recipe {
+    if recipe.parts.size == count { recipe.weighted(values) == value * recipe.parts_in(group) }
+  } by {
+    group_value_factors_out(recipe, group, value, values, count)
+  }
+
+  values
+}
+
+proof fn group_value_factors_out(
+  recipe: Recipe,
+  group: [Size],
+  value: Int,
+  values: [i128],
+  count: Int,
+) {
+  require 0 <= count <= recipe.parts.size
+  require every i in 0..count {
+    value_at(values, i) == if group.has(i) { value } else { 0 }
+  }
+
+  claim range_list(0, count).sum(i => value_at(values, i) * recipe.parts[i].value())
+    == value * range_list(0, count).sum(i => if group.has(i) { recipe.parts[i].value() } else { 0 })
+  decreases count
+
+  if count > 0 {
+    group_value_factors_out(recipe, group, value, values, count - 1)
+  }
+}

@@ -1,0 +1,185 @@
+// What a label says, what it means for a recipe to fit it, and the same as inequalities.
+import big
+import ./figures { Amount, Interval }
+import ./inequalities { Inequality, satisfies }
+import ./recipes { Group, Recipe, group_values, value_at }
+
+// 100, as in 100% or 100 g, in the units of an Amount.
+pub const hundred = 1_000_000_000
+
+// `contents` is what 100 g of each ingredient holds, and `figure` what `grams` of the food does.
+pub data Nutrient { contents: List<Interval>, grams: Amount, figure: Interval }
+
+pub type Rule =
+  | order(earlier: Size, later: Size)
+  | share(group: Group, percent: Interval)
+  | nutrient(Nutrient)
+
+// One thing that the label says. An ingredient with a percentage has two, with the same `number`.
+pub data Line { number: Size, meaning: Text, rule: Rule }
+
+pub data Label { ingredients: List<Text>, lines: List<Line> } where ingredients.size > 0
+
+// Negative, zero or positive, as the group's share is below, at or above `percent`.
+pub spec fn versus(recipe: Recipe, group: [Size], percent: Amount) -> Int {
+  hundred * recipe.parts_in(group) - percent.units * recipe.whole.value()
+}
+
+// The nutrient in a recipe's parts, if each ingredient has the least, or the most, that it can.
+pub spec fn least_in(recipe: Recipe, contents: [Interval]) -> Int {
+  range_list(0, recipe.parts.size).sum(i => least_at(contents, i) * recipe.parts[i].value())
+}
+
+pub spec fn most_in(recipe: Recipe, contents: [Interval]) -> Int {
+  range_list(0, recipe.parts.size).sum(i => most_at(contents, i) * recipe.parts[i].value())
+}
+
+spec fn least_at(contents: [Interval], i: Int) -> Int {
+  if 0 <= i < contents.size { contents[i].low.units } else { 0 }
+}
+
+spec fn most_at(contents: [Interval], i: Int) -> Int {
+  if 0 <= i < contents.size { contents[i].high.units } else { 0 }
+}
+
+pub spec fn obeys(recipe: Recipe, rule: Rule) -> Bool {
+  match rule {
+    :order(earlier, later) => recipe.parts_in([earlier]) >= recipe.parts_in([later])
+    :share(group, percent) =>
+      versus(recipe, group, percent.low) >= 0 and versus(recipe, group, percent.high) <= 0
+    // What the recipe can hold has to overlap what the figure stands for.
+    :nutrient(nutrient) => {
+      scale = hundred * recipe.whole.value()
+      nutrient.grams.units * most_in(recipe, nutrient.contents) >= nutrient.figure.low.units * scale
+        and nutrient.grams.units * least_in(recipe, nutrient.contents)
+          <= nutrient.figure.high.units * scale
+    }
+  }
+}
+
+// Whether a recipe has `count` ingredients and agrees with all these lines.
+pub spec fn fits(recipe: Recipe, count: Int, lines: [Line]) -> Bool {
+  recipe.parts.size == count and every line in lines { obeys(recipe, line.rule) }
+}
+
+proof fn weights_subtract(
+  recipe: Recipe,
+  values: [i128],
+  first: [i128],
+  second: [i128],
+  count: Int,
+) {
+  require 0 <= count <= recipe.parts.size
+  require every i in 0..count {
+    value_at(values, i) == value_at(first, i) - value_at(second, i)
+  }
+
+  claim range_list(0, count).sum(i => value_at(values, i) * recipe.parts[i].value())
+    == range_list(0, count).sum(i => value_at(first, i) * recipe.parts[i].value())
+      - range_list(0, count).sum(i => value_at(second, i) * recipe.parts[i].value())
+  decreases count
+
+  if count > 0 {
+    last = count - 1
+    weights_subtract(recipe, values, first, second, last)
+    big.multiply_both_sides(
+      recipe.parts[last].value(),
+      value_at(values, last),
+      value_at(first, last) - value_at(second, last),
+    )
+  }
+}
+
+fn order_inequality(count: Size, earlier: Size, later: Size) -> Inequality {
+  claim every recipe: Recipe {
+    if recipe.parts.size == count {
+      satisfies(recipe, result) == obeys(recipe, :order(earlier, later))
+    }
+  }
+
+  first = group_values(count, [earlier], 1)
+  second = group_values(count, [later], 1)
+  values = List.filled_by(count, i => first[i] - second[i])
+  prove every recipe: Recipe {
+    if recipe.parts.size == count {
+      recipe.weighted(values) == recipe.weighted(first) - recipe.weighted(second)
+    }
+  } by {
+    weights_subtract(recipe, values, first, second, count)
+  }
+
+  Inequality { values, bound: 0 }
+}
+
+fn share_inequalities(count: Size, group: [Size], percent: Interval) -> List<Inequality> {
+  claim result.size == 2
+  claim every recipe: Recipe {
+    if recipe.parts.size == count {
+      satisfies(recipe, result[0]) == (versus(recipe, group, percent.low) >= 0)
+        and satisfies(recipe, result[1]) == (versus(recipe, group, percent.high) <= 0)
+    }
+  }
+
+  [
+    Inequality { values: group_values(count, group, hundred), bound: percent.low.units },
+    Inequality { values: group_values(count, group, -hundred), bound: -percent.high.units },
+  ]
+}
+
+fn nutrient_inequalities(nutrient: Nutrient) -> List<Inequality> {
+  claim result.size == 2
+  claim every recipe: Recipe {
+    (satisfies(recipe, result[0]) and satisfies(recipe, result[1]))
+      == obeys(recipe, :nutrient(nutrient))
+  }
+
+  grams = i128(nutrient.grams.units)
+  enough = Inequality {
+    values: nutrient.contents.map(content => grams * content.high.units),
+    bound: i128(nutrient.figure.low.units) * hundred,
+  }
+
+  not_too_much = Inequality {
+    values: nutrient.contents.map(content => -grams * content.low.units),
+    bound: -i128(nutrient.figure.high.units) * hundred,
+  }
+
+  prove every recipe: Recipe {
+    recipe.weighted(enough.values) == grams * most_in(recipe, nutrient.contents)
+  } by {
+    sum_scaled(
+      range_list(0, recipe.parts.size),
+      grams,
+      i => most_at(nutrient.contents, i) * recipe.parts[i].value(),
+      i => value_at(enough.values, i) * recipe.parts[i].value(),
+    )
+  }
+
+  prove every recipe: Recipe {
+    recipe.weighted(not_too_much.values) == -grams * least_in(recipe, nutrient.contents)
+  } by {
+    sum_scaled(
+      range_list(0, recipe.parts.size),
+      -grams,
+      i => least_at(nutrient.contents, i) * recipe.parts[i].value(),
+      i => value_at(not_too_much.values, i) * recipe.parts[i].value(),
+    )
+  }
+
+  [enough, not_too_much]
+}
+
+// The inequalities say exactly what the rule does, neither more nor less.
+pub fn Rule.inequalities(self, count: Size) -> List<Inequality> {
+  claim every recipe: Recipe {
+    if recipe.parts.size == count {
+      obeys(recipe, self) == every inequality in result { satisfies(recipe, inequality) }
+    }
+  }
+
+  match self {
+    :order(earlier, later) => [order_inequality(count, earlier, later)]
+    :share(group, percent) => share_inequalities(count, group, percent)
+    :nutrient(nutrient) => nutrient_inequalities(nutrient)
+  }
+}
