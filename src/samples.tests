@@ -1,0 +1,80 @@
+// Small labels for the tests, and a slow, plain account of which recipes fit them.
+import ./figures { Amount, Interval }
+import ./labels { Label, Line, Nutrient, Rule }
+import ./recipes { Recipe }
+
+type Grams = Int where 0 <= it <= 60
+type Spread = Int where 0 <= it <= 4
+
+// 100 g of an ingredient holds from `least` to `least + spread` grams.
+pub data Content { least: Grams, spread: Spread }
+
+// The label prints `figure`, which stands for everything within 5 g of it.
+pub data Fact { contents: [Content; 3], figure: Grams }
+
+// A food of three ingredients, whose second may be declared to the nearest 10%.
+pub data Sample { facts: List<Fact>, declared: Grams? } where facts.size <= 3
+
+pub fn amount(whole: Int) -> Amount { figures.Number.units(whole * 10_000_000) }
+
+fn around(figure: Int) -> Interval {
+  Interval { low: amount(max(figure - 5, 0)), high: amount(figure + 5) }
+}
+
+pub fn label_of(ingredients: [Str], rules: [Rule]) -> Label {
+  lines = List.filled_by(rules.size, at => Line { number: at, meaning: "", rule: rules[at] })
+  Label { ingredients: ingredients.map(name => "{name}"), lines }
+}
+
+// Lines 0 and 1 give the order, the facts follow, and the declared share comes last.
+pub fn Sample.label(self) -> Label {
+  var rules: List<Rule> = [:order(0, 1), :order(1, 2)]
+  for fact in @facts {
+    contents = fact.contents.map(content => Interval {
+      low: amount(content.least),
+      high: amount(content.least + content.spread),
+    })
+
+    rules.push(:nutrient(Nutrient { contents, grams: 100, figure: around(fact.figure) }))
+  }
+
+  if @declared is some(percent) { rules.push(:share([1], around(percent))) }
+  label_of(["a", "b", "c"], rules)
+}
+
+fn Sample.line_allows(self, number: Int, parts: [Int]) -> Bool {
+  whole = parts.sum()
+  if number < 2 { return parts[number] >= parts[number + 1] }
+  if @facts.get(number - 2) is some(fact) {
+    var least = 0, most = 0
+    for at, content in fact.contents {
+      least += parts[at] * content.least
+      most += parts[at] * (content.least + content.spread)
+    }
+
+    return least <= (fact.figure + 5) * whole and most >= (fact.figure - 5) * whole
+  }
+
+  percent = @declared else panic("the last line is the declared share")
+  (percent - 5) * whole <= 100 * parts[1] <= (percent + 5) * whole
+}
+
+pub fn Sample.allows(self, lines: [Line], parts: [Int]) -> Bool {
+  lines.all(line => @line_allows(line.number, parts))
+}
+
+// Every recipe in sixtieths that agrees with these lines.
+pub fn Sample.grid(self, lines: [Line]) -> List<[Int; 3]> {
+  var fitting = List<[Int; 3]>()
+  for a in 0..=60 {
+    for b in 0..=60 - a {
+      if @allows(lines, [a, b, 60 - a - b]) { fitting.push([a, b, 60 - a - b]) }
+    }
+  }
+
+  fitting
+}
+
+pub fn small_parts(recipe: Recipe) -> List<Int> {
+  recipe.parts.map(part => part.to_int() else panic("a sample's parts are small"))
+}
