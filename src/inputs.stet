@@ -1,0 +1,10 @@
+// What the readers of the label, the table and the claims have in common.
+import unicode
+
+pub type Place = label | label_line(Int) | nutrients | nutrients_line(Int) | claim_text(Text)
+
+// Something wrong in what the buyer entered.
+pub data Mistake { place: Place, message: Text }
+
+// Names are the same if they differ only in case or spacing.
+pub fn name_key(name: Str) -> Text { unicode.name_key(name).words().list().join(" ") }

@@ -1,0 +1,51 @@
+const sample = """
+  ingredient,fat (g), Energy  (kJ) ,energy (kcal),source
+  Sugar,0,1700,400,guess
+  "nuts, roasted", 58..64 ,2700,,the supplier
+  cocoa,trace,950,228,
+  salt,0,0,0,
+  SALT,0,0,0,
+  """
+
+// Returns the contents, or else where the mistake is and what it is.
+fn looked_up(text: Str, ingredients: [Text], nutrient: Str, unit: Str) -> Text {
+  contents = NutrientTable.read(text).contents(ingredients, nutrient, unit) catch mistake {
+    return "{mistake.place}: {mistake.message}"
+  }
+
+  contents.map(content => "{content}").join(", ")
+}
+
+test "contents come in the label's order, whatever the case and spacing" {
+  expect looked_up(sample, ["Nuts,  roasted", "sugar"], "Fat", "g") == "58 to 64, 0 to 0"
+  expect looked_up(sample, ["sugar"], "energy", "kJ") == "1700 to 1700"
+  expect looked_up(sample, ["sugar"], "energy", "kcal") == "400 to 400"
+}
+
+test "a spreadsheet's byte-order mark and line endings are accepted" {
+  expect looked_up("\u{feff}name,fat (g)\r\noil,100\r\n", ["oil"], "fat", "g") == "100 to 100"
+}
+
+test "nothing that's missing is taken as zero" {
+  expect looked_up(sample, ["milk"], "fat", "g") == `nutrients: there's no row for "milk"`
+  expect looked_up(sample, ["sugar"], "fat", "mg") == `nutrients: there's no column "fat (mg)"`
+  expect looked_up("", ["sugar"], "fat", "g") == `nutrients: there's no column "fat (g)"`
+  expect looked_up(sample, ["nuts, roasted"], "energy", "kcal")
+    == "nutrients_line(3): energy of nuts, roasted: it's blank; if unsure, give a range such as 0..100"
+  expect looked_up(sample, ["cocoa"], "fat", "g")
+    == "nutrients_line(4): fat of cocoa: expected a number such as 30.9, with no sign or comma"
+}
+
+test "a row or a column that's given twice isn't chosen between" {
+  expect looked_up(sample, ["salt"], "fat", "g")
+    == `nutrients_line(6): "salt" already has a row, on line 5`
+  expect looked_up("name,fat (g),Fat (g)\noil,100,99", ["oil"], "fat", "g")
+    == `nutrients: there's more than one column "fat (g)"`
+}
+
+test "a decimal comma isn't taken for two cells" {
+  expect NutrientTable.read("name,fat (g)\noil,99,9") fails Mistake {
+    place: :nutrients_line(2),
+    ..,
+  }
+}
