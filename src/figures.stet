@@ -26,6 +26,9 @@ pub table Problem | message: Str {
   zero_step       | "a figure can't be rounded to the nearest 0"
   off_step        | "the figure isn't a multiple of what it's rounded to"
   needless_step   | "a range or a figure with < isn't rounded to anything"
+  step_unit       | "a figure and what it's rounded to have to be in the same unit"
+  not_percent     | "expected a percentage, such as 13%"
+  over_hundred    | "a share can't be more than 100%"
 }
 
 // Returns all the amounts that could have been printed as `figure`, by rounding to the nearest
@@ -104,4 +107,33 @@ pub fn read_rounded(text: Str, step: Written? = none) -> Interval {
   if nearest == 0 { fail Problem.zero_step }
   if figure.units % nearest.units != 0 { fail Problem.off_step }
   rounding_interval(figure, nearest)
+}
+
+const number_chars = ascii_set("0123456789.,<+- \t")
+
+// Splits "30.9 g" into its number and its unit. Signs and commas stay with the number, which is
+// then refused, so that "30,9 g" can't be read as 30.
+pub fn split_unit(text: Str) -> (Str, Str) {
+  unit_start = text.skip(0, number_chars)
+  (text[..unit_start].trim(), text[unit_start..].trim())
+}
+
+pub data Measure { interval: Interval, unit: Text }
+
+// Reads a figure with its unit, as in "30.9 g", "<0.5 g" or "140 mg to the nearest 5".
+pub fn read_measure(text: Str) -> Measure {
+  (figure, rounding) = text.cut_text(" to the nearest ")
+  (number, unit) = split_unit(figure)
+  step = rounding else return Measure { interval: read_rounded(number), unit }
+  (step_number, step_unit) = split_unit(step)
+  if not step_unit.is_empty() and step_unit != unit { fail Problem.step_unit }
+  Measure { interval: read_rounded(number, read_number(step_number)), unit }
+}
+
+// Reads a share that may have been rounded, such as "13%".
+pub fn read_percent(text: Str) -> Interval {
+  measure = read_measure(text)
+  if measure.unit != "%" { fail Problem.not_percent }
+  if measure.interval.low > 100 { fail Problem.over_hundred }
+  Interval { low: measure.interval.low, high: min(measure.interval.high, 100) }
 }

@@ -58,3 +58,19 @@ test "a printed figure's interval has the amount that it was rounded from" (
   interval = read_rounded(printed)
   expect interval.low <= amount <= interval.high
 }
+
+test "a measure has a figure, a unit and perhaps a step" {
+  expect read_measure("30.9g") == Measure { interval: read_rounded("30.9"), unit: "g" }
+  expect read_measure(" < 0.5 µg") == Measure { interval: read_rounded("<0.5"), unit: "µg" }
+  expect read_measure(each("140 mg to the nearest 5", "140mg to the nearest 5 mg"))
+    == Measure { interval: read_rounded("140", 5), unit: "mg" }
+  expect read_measure("140 mg to the nearest 5 g") fails :step_unit
+  expect read_measure(each("30,9 g", "2 252 kJ", "trace")) fails :not_a_number
+}
+
+test "a percentage stops at 100" {
+  expect read_percent("13 %") == Interval { low: 12.5, high: 13.5 }
+  expect read_percent("100%") == Interval { low: 99.5, high: 100 }
+  expect read_percent("101%") fails :over_hundred
+  expect read_percent(each("13", "13 g")) fails :not_percent
+}

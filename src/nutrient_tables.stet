@@ -55,6 +55,9 @@ fn NutrientTable.row(self, ingredient: Str) -> Row {
   rows[0]
 }
 
+// Fails unless the ingredient has exactly one row.
+pub fn NutrientTable.check_has(self, ingredient: Str) { _ = @row(ingredient) }
+
 // Returns how much of a nutrient 100 g of each ingredient holds. Units are never converted.
 pub fn NutrientTable.contents(
   self,

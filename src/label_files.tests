@@ -1,0 +1,76 @@
+const nutrients_csv = """
+  ingredient,fat (g),sodium (mg)
+  sugar,0,1
+  hazelnuts,58..64,2
+  emulsifier: lecithin,100,3
+  """
+
+fn read(text: Str) -> Label { read_label(text, NutrientTable.read(nutrients_csv)) }
+
+fn refusal(text: Str) -> Text {
+  _ = read(text) catch mistake { return "{mistake.place}: {mistake.message}" }
+  "accepted"
+}
+
+const full_label = """
+  # A spread
+  INGREDIENTS:
+    Sugar
+    hazelnuts: 13%
+    emulsifier: lecithin: <1%
+
+  Nutrition per 100 g:
+    fat: 30.9 g
+  Nutrition per 15g:
+    sodium: 5 mg to the nearest 5
+  """
+
+test "each line of a label says what it means" {
+  label = read(each(full_label, "\u{feff}" + full_label.replace("\n", "\r\n")))
+  expect label.ingredients == ["Sugar", "hazelnuts", "emulsifier: lecithin"]
+  expect label.lines.map(line => "{line.number}: {line.meaning}") == [
+    "4: no more hazelnuts than Sugar",
+    "4: 12.5 to 13.5% hazelnuts",
+    "5: no more emulsifier: lecithin than hazelnuts",
+    "5: 0 to 1% emulsifier: lecithin",
+    "8: 30.85 to 30.95 g of fat per 100 g",
+    "10: 2.5 to 7.5 mg of sodium per 15 g",
+  ]
+}
+
+test "each line of a label has its rule" {
+  rules = read(full_label).lines.map(line => line.rule)
+  sodium = ["1", "2", "3"].map(cell => figures.read_exact(cell))
+  expect rules[0] == :order(0, 1) and rules[2] == :order(1, 2)
+  expect rules[1] == :share([1], figures.Interval { low: 12.5, high: 13.5 })
+  expect rules[5] == :nutrient(Nutrient {
+    contents: sodium,
+    grams: 15,
+    figure: figures.Interval { low: 2.5, high: 7.5 },
+  })
+}
+
+test refusal {
+  ""                                   => "label: there are no ingredients"
+  "Ingredients:"                       => "label: there are no ingredients"
+  "Ingredients:\nemulsifier: lecithin" => "accepted"
+  "sugar"                              => `label_line(1): expected "Ingredients:", and then one on each line`
+  "Contents:"                          => `label_line(1): expected "Ingredients:" or "Nutrition per 100 g:"`
+  "Nutrition per 100 g:"               => "label_line(1): the ingredients have to come first"
+  "Ingredients:\nsugar\nIngredients:"  => "label_line(3): a label has only one list of ingredients"
+  "Ingredients:\nsugar\nSUGAR"         => `label_line(3): "SUGAR" is already listed`
+  "Ingredients:\n: 5%"                 => "label_line(2): the ingredient has no name"
+  "Ingredients:\nsugar: 50"            => "label_line(2): expected a percentage, such as 13%"
+  "Ingredients:\nsugar, hazelnuts"     => `nutrients: there's no row for "sugar, hazelnuts"`
+}
+
+fn nutrition_refusal(text: Str) -> Text { refusal("Ingredients:\nsugar\nNutrition per {text}") }
+
+test nutrition_refusal {
+  "100 ml:"           => "label_line(3): nutrition has to be per some weight in grams, such as 100 g"
+  "0 g:"              => "label_line(3): nutrition has to be per some weight in grams, such as 100 g"
+  "9 g:\nfat 3 g"     => `label_line(4): expected a nutrient and its figure, such as "fat: 30.9 g"`
+  "9 g:\nfat: 3"      => "label_line(4): the figure needs a unit, such as g"
+  "9 g:\nfat: 3,5 g"  => "label_line(4): expected a number such as 30.9, with no sign or comma"
+  "9 g:\nsodium: 3 g" => `nutrients: there's no column "sodium (g)"`
+}
