@@ -1,0 +1,31 @@
+import ./samples { label_of }
+
+fn read(text: Str) -> Text {
+  label = label_of(["Sugar", "hazelnuts", "almonds", "vitamins B+C", "emulsifier: lecithin"], [])
+  claimed = read_claim(text, label) catch mistake { return mistake.message }
+  condition = match claimed.condition {
+    :within(percent) => "{percent}"
+    :below(limit) => "below {figures.shortest(limit)}"
+    :above(limit) => "above {figures.shortest(limit)}"
+  }
+
+  "{claimed.group} {condition}"
+}
+
+test read {
+  "hazelnuts at least 13%"            => "[1] 13 to 100"
+  "hazelnuts: at least 13%"           => "[1] 13 to 100"
+  " SUGAR  At Most 49.5 % "           => "[0] 0 to 49.5"
+  "hazelnuts + almonds more than 20%" => "[1, 2] above 20"
+  "vitamins B+C less than 1%"         => "[3] below 1"
+  "emulsifier: lecithin at most 1%"   => "[4] 0 to 1"
+  "hazelnuts: 13%"                    => "[1] 12.5 to 13.5"
+  "hazelnuts: 15% to the nearest 5"   => "[1] 12.5 to 17.5"
+  "almonds+hazelnuts: 10..20%"        => "[2, 1] 10 to 20"
+  "walnuts at least 1%"               => `the label doesn't list "walnuts"`
+  "almonds + almonds: 9%"             => `it counts "almonds" twice`
+  "hazelnuts at least 13"             => "expected a percentage, such as 13%"
+  "hazelnuts at least 101%"           => "a share can't be more than 100%"
+  "hazelnuts at least -1%"            => "expected a number such as 30.9, with no sign or comma"
+  "hazelnuts"                         => `expected something like "hazelnuts at least 13%" or "hazelnuts: 13%"`
+}
