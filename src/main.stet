@@ -2,6 +2,7 @@
 import cli
 import io
 import system
+import ./claim_texts
 import ./inputs { Mistake }
 import ./label_files
 import ./nutrient_tables { NutrientTable }
@@ -11,9 +12,12 @@ import ./reports { Report }
 data Options {
   label: cli.File,      // the ingredients, in order, and the nutrition figures
   nutrients: cli.File,  // a CSV table of what 100 g of each ingredient holds
+  claims: List<Text>,   // judge a claim, such as "hazelnuts at least 13%"
 }
 
-Options is cli.Cli { label as "LABEL", nutrients as "TABLE" }
+Options is cli.Cli {
+  label as "LABEL", nutrients as "TABLE", claims as "-c --claim CLAIM"
+}
 
 table Exit    | code: u8 {
   answered    | 0
@@ -25,7 +29,8 @@ table Exit    | code: u8 {
 fn answer(options: Options) -> Report {
   label_text = io.read_text(options.label.path())
   nutrients = NutrientTable.read(io.read_text(options.nutrients.path()))
-  reports.report(label_files.read_label(label_text, nutrients))
+  label = label_files.read_label(label_text, nutrients)
+  reports.report(label, options.claims.map(text => claim_texts.read_claim(text, label)))
 }
 
 fn describe(mistake: Mistake, options: Options) -> Text {

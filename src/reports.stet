@@ -2,10 +2,11 @@
 import big
 import printf
 import unicode
+import ./figures { Interval, shortest }
 import ./labels { Label, Line }
 import ./ranges { End, Range }
 import ./recipes { Recipe }
-import ./verdicts
+import ./verdicts { SupplierClaim }
 
 type Percent = Decimal(2)
 
@@ -85,6 +86,58 @@ fn end_cells(share: Percent, end: End, edit cookbook: Cookbook) -> List<Text> {
   ["{share}%", "{cookbook.number_of(end.recipe)}", line_numbers(end.reasons)]
 }
 
+// Says how the claim was understood, as in "at least 13% hazelnuts".
+fn wording(label: Label, claimed: SupplierClaim) -> Text {
+  share = match claimed.condition {
+    :within(Interval { low, high }) if high == 100 => "at least {shortest(low)}"
+    :within(Interval { low, high }) if low == 0 => "at most {shortest(high)}"
+    :within(interval) => "{interval}"
+    :below(limit) => "less than {shortest(limit)}"
+    :above(limit) => "more than {shortest(limit)}"
+  }
+
+  "{share}% {claimed.group.map(at => label.ingredients[at]).join(" + ")}"
+}
+
+// A verdict can turn on less than the last printed digit, so this says when an end isn't exact.
+fn range_in_words(range: Range, group: [Size]) -> Text {
+  (lowest, highest) = printed_range(range, group)
+  over = if percent(range.lowest.recipe, group, :ceiling) == lowest { "" } else { "just over " }
+  under = if percent(range.highest.recipe, group, :floor) == highest { "" } else { "just under " }
+  "The label allows from {over}{lowest}% to {under}{highest}%."
+}
+
+// `introduction` ends with a verb, as in "The claim is ruled out".
+fn responsible_lines(introduction: Str, lines: [Line]) -> List<Text> {
+  if lines.is_empty() { return ["{introduction} by arithmetic alone."] }
+  ["{introduction} by:"] + quoted_lines(lines)
+}
+
+fn claim_section(label: Label, claimed: SupplierClaim, edit cookbook: Cookbook) -> List<Text> {
+  range = ranges.range_of(label, claimed.group) else panic("the label has a recipe")
+  (verdict, evidence) = match verdicts.judge(label, claimed) {
+    :certain(reasons) => ("CERTAIN", responsible_lines("The claim is guaranteed", reasons))
+    :impossible(reasons) => ("IMPOSSIBLE", responsible_lines("The claim is ruled out", reasons))
+    :possible(meeting, breaking) => {
+      for_claim = cookbook.number_of(meeting)
+      against = cookbook.number_of(breaking)
+      (
+        "POSSIBLE",
+        [
+          "Recipe {for_claim} satisfies the claim, and recipe {against} doesn't. Both fit the label.",
+        ]
+          + responsible_lines("The lowest share is set", range.lowest.reasons)
+          + responsible_lines("The highest share is set", range.highest.reasons),
+      )
+    }
+  }
+
+  lowest = cookbook.number_of(range.lowest.recipe)
+  highest = cookbook.number_of(range.highest.recipe)
+  summary = "{range_in_words(range, claimed.group)} See recipes {lowest} and {highest}."
+  ["{verdict}: {wording(label, claimed)}"] + ([summary] + evidence).map(line => "  {line}")
+}
+
 // The parts are exact. The percentages are only there to be easy to read.
 fn recipe_section(label: Label, number: Int, recipe: Recipe) -> List<Text> {
   rows: List<List<Text>> = List.filled_by(label.ingredients.size, at => [
@@ -115,14 +168,18 @@ fn clash_report(label: Label) -> Report {
   Report { text: page([section]), label_fits: false }
 }
 
-pub fn report(label: Label) -> Report {
+// No claim is judged against a label that nothing fits, since the fault may be in the table.
+pub fn report(label: Label, claims: [SupplierClaim]) -> Report {
   var found = List<Range>()
   for at in 0..label.ingredients.size {
     found.push(ranges.range_of(label, [at]) else return clash_report(label))
   }
 
   var cookbook = Cookbook {}
-  var sections: List<List<Text>> = [range_section(label, found, edit cookbook)]
+  range_table = range_section(label, found, edit cookbook)
+  var sections = List<List<Text>>()
+  for claimed in claims { sections.push(claim_section(label, claimed, edit cookbook)) }
+  sections.push(range_table)
   for at, recipe in cookbook.recipes { sections.push(recipe_section(label, at + 1, recipe)) }
   Report { text: page(sections), label_fits: true }
 }
