@@ -29,12 +29,23 @@ test "the smallest excess leaves no recipe" {
 type Small = Int where -3 <= it <= 3
 data SmallInequality { values: [Small; 4], bound: Small }
 
+type Link = Int where 0 <= it <= 2
+
+// The solver treats these specially, and they may be missing or repeated.
+fn link(first: Link) -> Inequality {
+  var values: List<i128> = [0, 0, 0, 0]
+  values[first] = 1
+  values[first + 1] = -1
+  Inequality { values, bound: 0 }
+}
+
 // `maximize` panics unless the solver's answer passes the proved checks, so this tests the solver.
 test "the solver always finds an answer that passes the check" (
   drawn: List<SmallInequality>,
   goal: [Small; 4],
+  links: List<Link>,
 ) {
-  system = drawn.map(row => Inequality {
+  system = links.map(first => link(first)) + drawn.map(row => Inequality {
     values: row.values.map(value => i128(value)),
     bound: -row.bound.abs() / 2,
   })

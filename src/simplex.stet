@@ -17,6 +17,9 @@ type Row { variable: Variable, cells: List<Integer> }
 // Every cell is a determinant of the first tableau, so pivots divide exactly and need no fractions.
 type Tableau { rows: List<Row>, goal: List<Integer>, columns: List<Variable>, divisor: Integer }
 
+// The weight of each variable that holds a row, or the goal, down to its constant.
+type Argument = Map<Variable, Integer>
+
 fn divide_exactly(number: Integer, divisor: Integer) -> Integer {
   division = number.div_rem_truncated(divisor) else panic("the divisor is positive")
   division.quotient
@@ -83,65 +86,146 @@ fn Tableau.cheapest_column(self, cells: [Integer]) -> Size? {
   cheapest
 }
 
-// The weights of the inequalities that hold a row, or the goal, down to its constant.
-fn Tableau.weights(self, cells: [Integer], system_size: Size) -> List<Integer> {
-  var weights = List.filled(system_size, Integer.from_int(0))
-  for at, variable in @columns {
-    if variable is :slack(index) { weights[index] = cells[at].neg() }
-  }
-
-  weights
-}
-
 fn greatest_common_divisor(numbers: [Integer]) -> Integer {
   var common = big.Nat.zero()
   for number in numbers { common = common.gcd(number.magnitude) }
-  common.to_integer()
+  if common.is_zero() { Integer.from_int(1) } else { common.to_integer() }
+}
+
+// Returns i if the inequality says just that share i is at least share i + 1.
+fn linked_share(inequality: Inequality) -> Size? {
+  values = inequality.values
+  first = try values.find(1)
+  is_link =
+    inequality.bound == 0 and values.get(first + 1) == -1 and values.count(value => value != 0) == 2
+  if is_link { first } else { none }
+}
+
+// How a system was rewritten, to keep the tableau and its numbers small.
+// - Most inequalities link one share to the next. Such a link's slack takes the share's place as a
+//   column, so it needs no row. `columns` has the variable that stands in for each share.
+// - Every other inequality is divided by its entry in `factors`.
+type Layout { columns: List<Variable>, factors: List<Integer> }
+
+fn Layout.of(system: [Inequality], count: Size) -> Layout {
+  var columns = List.filled_by(count, ingredient => Variable.share(ingredient))
+  var factors = List<Integer>()
+  for index, inequality in system {
+    if linked_share(inequality) is some(ingredient) { columns[ingredient] = :slack(index) }
+    factors.push(greatest_common_divisor(margins(inequality, count)))
+  }
+
+  Layout { columns, factors }
+}
+
+fn margins(inequality: Inequality, count: Size) -> List<Integer> {
+  List.filled_by(count, ingredient => inequality.margin(ingredient))
+}
+
+// Turns a value for each share into one for each column. Raising a column's variable raises its own
+// share, and all those before it that are linked to it.
+fn Layout.cells(self, take values: List<Integer>) -> List<Integer> {
+  for at in 1..values.size {
+    if @columns[at - 1] is :slack(_) { values[at] = values[at].add(values[at - 1]) }
+  }
+
+  values
+}
+
+// The total's row comes last.
+fn Layout.first_tableau(self, system: [Inequality], goal: [i128]) -> Tableau {
+  var rows = List<Row>()
+  for index, inequality in system {
+    if @columns.has(:slack(index)) { continue }
+    reduced = margins(inequality, goal.size).map(margin => divide_exactly(margin, @factors[index]))
+    rows.push(Row { variable: :slack(index), cells: @cells(reduced) })
+  }
+
+  rows.push(Row { variable: :total, cells: @cells(List.filled(goal.size, Integer.from_int(1))) })
+  Tableau {
+    rows,
+    goal: @cells(goal.map(value => Integer.from_i128(value))),
+    columns: @columns,
+    divisor: Integer.from_int(1),
+  }
+}
+
+// Links stand in for the fact that no share is negative, so a run of them may have weight that only
+// that fact needs. This takes it off, so that their lines aren't blamed for nothing.
+fn Layout.trim_links(self, edit argument: Argument) {
+  var spare = Integer.from_int(0)
+  for variable in reverse @columns {
+    edit weight = argument.get_or_insert(variable, Integer.from_int(0))
+    if variable is :share(_) or weight.compare(spare) < 0 { spare = weight }
+    weight = weight.sub(spare)
+  }
+}
+
+// Returns the inequalities' weights, and what they were all multiplied by to undo the factors.
+fn Layout.weights(self, take argument: Argument) -> (List<Integer>, Integer) {
+  @trim_links(edit argument)
+  var multiple = Integer.from_int(1)
+  for factor in @factors {
+    common = multiple.magnitude.gcd(factor.magnitude).to_integer()
+    multiple = multiple.mul(divide_exactly(factor, common))
+  }
+
+  var weights = List.filled(@factors.size, Integer.from_int(0))
+  for variable, weight in argument {
+    :slack(index) = variable else continue
+    weights[index] = weight.mul(divide_exactly(multiple, @factors[index]))
+  }
+
+  (weights, multiple)
+}
+
+fn Tableau.argument(self, cells: [Integer]) -> Argument {
+  var argument: Argument = Map()
+  for at, variable in @columns { argument[variable] = cells[at].neg() }
+  argument
 }
 
 // Reads off the best recipe, in lowest terms, once no row is broken.
-fn Tableau.best(self, constants: Size, system_size: Size) -> Proposal {
+fn Tableau.best(self, constants: Size, layout: Layout) -> Proposal {
   var parts = List.filled(@columns.size, Integer.from_int(0))
-  for row in @rows {
-    if row.variable is :share(index) { parts[index] = row.cells[constants] }
+  for at, variable in reverse layout.columns {
+    if @rows.first_where(row => row.variable == variable) is some(row) {
+      parts[at] = row.cells[constants]
+    }
+
+    if variable is :slack(_) { parts[at] = parts[at].add(parts[at + 1]) }
   }
 
   common = greatest_common_divisor(parts)
-  :best(parts.map(part => divide_exactly(part, common)), @weights(@goal, system_size), common)
+  (weights, multiple) = layout.weights(@argument(@goal))
+  :best(parts.map(part => divide_exactly(part, common)), weights, common.mul(multiple))
+}
+
+// Reads off why there's no recipe, from a broken row that no column can raise.
+fn Tableau.refutation(self, row: Row, layout: Layout) -> Proposal {
+  var argument = @argument(row.cells)
+  argument[row.variable] = @divisor
+  :no_recipe(layout.weights(argument).0)
 }
 
 // Proposes the recipe that satisfies `system` and has the highest value by `goal`.
 pub fn propose(system: [Inequality], goal: [i128]) -> Proposal {
   require goal.size > 0
 
-  count = goal.size
-  var rows = List.filled_by(system.size, index => Row {
-    variable: :slack(index),
-    cells: List.filled_by(count, ingredient => system[index].margin(ingredient)),
-  })
+  layout = Layout.of(system, goal.size)
+  var tableau = layout.first_tableau(system, goal)
 
-  rows.push(Row { variable: :total, cells: List.filled(count, Integer.from_int(1)) })
-  var tableau = Tableau {
-    rows,
-    goal: goal.map(value => Integer.from_i128(value)),
-    columns: List.filled_by(count, ingredient => Variable.share(ingredient)),
-    divisor: Integer.from_int(1),
-  }
-
-  // Start with a food that's all the best ingredient. Each later pivot mends a broken inequality,
-  // and gives up as little of the goal as it can.
-  constants = goal.find_max_by(value => value) else panic("there's an ingredient")
-  tableau.pivot(system.size, constants)
+  // Start with the best recipe, as if there were no other rows. Each later pivot mends a broken
+  // row, and gives up as little of the goal as it can.
+  total = tableau.rows.size - 1
+  constants =
+    tableau.cheapest_column(tableau.rows[total].cells) else panic("every column raises the total")
+  tableau.pivot(total, constants)
   while tableau.broken_row(constants) is some(row_index) {
     row = tableau.rows[row_index]
-    column = tableau.cheapest_column(row.cells) else {
-      var weights = tableau.weights(row.cells, system.size)
-      if row.variable is :slack(index) { weights[index] = tableau.divisor }
-      return :no_recipe(weights)
-    }
-
+    column = tableau.cheapest_column(row.cells) else return tableau.refutation(row, layout)
     tableau.pivot(row_index, column)
   }
 
-  tableau.best(constants, system.size)
+  tableau.best(constants, layout)
 }

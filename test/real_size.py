@@ -93,7 +93,7 @@ def main():
         return check(Food(rng, int(sys.argv[1]), int(sys.argv[2])))
     for _ in range(150):
         check(Food(rng, rng.randint(2, 10), rng.randint(0, 8)))
-    check(Food(rng, 30, 8))
+    check(Food(rng, 60, 15))
 
 
 main()
