@@ -129,6 +129,42 @@ test "no claim is judged against a label that nothing fits" with scenarios {
   })
 }
 
+test "the largest and the smallest numbers stay exact" with scenarios {
+  with_tool(() => {
+    write_file("table", "name,x (g),y (g)\na,1000000000,0.000001\nb,0.000001,999999999.999999\n")
+    write_file(
+      "label",
+      """
+        Ingredients:
+        a
+        b
+        Nutrition per 1000000000 g:
+        y: 1000000000 g to the nearest 1000000000
+        Nutrition per 0.000001 g:
+        x: 10.000000 g
+        """,
+    )
+
+    // y needs a hair under 0.000005% of b, and x allows a hair over that.
+    expect verdict_on("b less than 0.000005%").starts_with("POSSIBLE")
+    expect verdict_on("b more than 0.000005%").starts_with("POSSIBLE")
+    expect verdict_on("b more than 0.000004%").starts_with("CERTAIN")
+    expect verdict_on("b at least 0.000006%").starts_with("IMPOSSIBLE")
+  })
+}
+
+test "several claims are judged in the order that they're given" with scenarios {
+  with_tool(() => {
+    report = run_command("label table -c 'nuts: 13%' -c 'oil at most 31%' -c 'sugar: 59%'").stdout
+    headings = report.lines().filter(line => line.contains("% ") and not line.starts_with(" "))
+    expect headings == [
+      "IMPOSSIBLE: 12.5 to 13.5% nuts",
+      "CERTAIN: at most 31% oil",
+      "POSSIBLE: 58.5 to 59.5% sugar",
+    ]
+  })
+}
+
 fn refused(message: Str) -> CommandResult {
   CommandResult { exit_code: 2, stderr: "giveaway: {message}\n" }
 }
