@@ -73,7 +73,7 @@ pub fn NutrientTable.contents(
     cell = unicode.trim(row.cells[column])
     figures.read_exact(cell) catch problem {
       reason = if cell.is_empty() {
-        "it's blank; if unsure, give a range such as 0..100"
+        "it's blank; if unsure, give a range, as in 58..64"
       } else {
         problem.message
       }

@@ -31,7 +31,7 @@ test "nothing that's missing is taken as zero" {
   expect looked_up(sample, ["sugar"], "fat", "mg") == `nutrients: there's no column "fat (mg)"`
   expect looked_up("", ["sugar"], "fat", "g") == `nutrients: there's no column "fat (g)"`
   expect looked_up(sample, ["nuts, roasted"], "energy", "kcal")
-    == "nutrients_line(3): energy of nuts, roasted: it's blank; if unsure, give a range such as 0..100"
+    == "nutrients_line(3): energy of nuts, roasted: it's blank; if unsure, give a range, as in 58..64"
   expect looked_up(sample, ["cocoa"], "fat", "g")
     == "nutrients_line(4): fat of cocoa: expected a number such as 30.9, with no sign or comma"
 }
