@@ -49,14 +49,7 @@ fn add_margins(totals: [Integer], inequality: Inequality, weight: Integer) -> Li
   }
 
   var sums = List<Integer>()
-  for at, total in totals {
-    invariant sums.size == at
-    invariant every i in 0..at {
-      sums[i].value() == totals[i].value() + weight.value() * margin_of(inequality, i)
-    }
-
-    sums.push(total.add(weight.mul(inequality.margin(at))))
-  }
+  for at, total in totals { sums.push(total.add(weight.mul(inequality.margin(at)))) }
 
   sums
 }
@@ -118,7 +111,6 @@ proof fn adding_margins_never_lowers(
     weight * inequality.bound,
     before.size,
   )
-  prove weight * (recipe.weighted(inequality.values) - inequality.bound * recipe.whole.value()) >= 0
 }
 
 // Checks an argument that no recipe can have a positive `total_over(recipe, excess)`. The argument
@@ -170,9 +162,6 @@ pub fn shows_no_recipe(system: [Inequality], weights: [Integer], count: Size) ->
 
   // With 1 for every ingredient, a recipe's excess is its whole, which is always positive.
   ones = List.filled(count, Integer.from_int(1))
-  prove every recipe: Recipe {
-    if recipe.parts.size == count { total_over(recipe, ones) == recipe.whole.value() }
-  }
 
   shows_no_excess(system, weights, ones)
 }

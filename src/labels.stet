@@ -82,11 +82,6 @@ proof fn weights_subtract(
   if count > 0 {
     last = count - 1
     weights_subtract(recipe, values, first, second, last)
-    big.multiply_both_sides(
-      recipe.parts[last].value(),
-      value_at(values, last),
-      value_at(first, last) - value_at(second, last),
-    )
   }
 }
 

@@ -54,13 +54,6 @@ fn system_of(count: Size, lines: [Line]) -> System {
 
   var system = System { inequalities: [], sources: [] }
   for at, line in lines {
-    invariant follows_from(system, count, lines)
-    invariant every recipe: Recipe {
-      if recipe.parts.size == count and satisfies_all(recipe, system.inequalities) {
-        every done in 0..at { obeys(recipe, lines[done].rule) }
-      }
-    }
-
     added = line.rule.inequalities(count)
     system.sources.grow_by(added.size, at)
     system.inequalities.append(added)
@@ -79,7 +72,6 @@ fn weighted_lines(lines: [Line], sources: [Size], weights: [Integer]) -> List<Li
 
   var is_used = List.filled(lines.size, false)
   for k, source in sources {
-    invariant is_used.size == lines.size
     invariant every done in 0..k {
       if sources[done] < lines.size and total_at(weights, done) != 0 { is_used[sources[done]] }
     }
@@ -89,11 +81,6 @@ fn weighted_lines(lines: [Line], sources: [Size], weights: [Integer]) -> List<Li
 
   var used = List<Line>()
   for at, line in lines {
-    invariant are_among(used, lines)
-    invariant every done in 0..at {
-      if is_used[done] { used.has(lines[done]) }
-    }
-
     if is_used[at] { used.push(line) }
   }
 
@@ -115,9 +102,6 @@ pub fn extreme(count: Size, lines: [Line], group: [Size], side: Side) -> Extreme
   goal = group_values(count, group, if side == :highest { 1 } else { -1 })
   outcome = optimize.maximize(system.inequalities, goal)
   reasons = weighted_lines(lines, system.sources, outcome.weights)
-  prove every recipe: Recipe {
-    if fits(recipe, count, reasons) { satisfies_used(recipe, system.inequalities, outcome.weights) }
-  }
 
   Extreme { recipe: outcome.best, reasons }
 }

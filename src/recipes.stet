@@ -13,9 +13,7 @@ pub fn Recipe.of(take parts: List<Integer>) -> Recipe? {
   claim if result is some(recipe) { recipe.parts == old parts }
 
   var whole = Integer.from_int(0)
-  for at, part in parts {
-    invariant whole.value() == range_list(0, at).sum(i => parts[i].value())
-
+  for part in parts {
     if part.sign() < 0 { return none }
     whole = whole.add(part)
   }

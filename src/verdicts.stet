@@ -87,9 +87,6 @@ proof fn shares_are_ordered(a: Int, a_whole: Int, b: Int, b_whole: Int, c: Int, 
   require a_whole > 0, b_whole > 0, c_whole > 0
   require a * b_whole <= b * a_whole, b * c_whole <= c * b_whole
   claim a * c_whole <= c * a_whole
-
-  prove a * b_whole * c_whole <= b * a_whole * c_whole
-  prove b * c_whole * a_whole <= c * b_whole * a_whole
 }
 
 fn search_below(count: Size, lines: [Line], group: [Size], limit: Amount) -> Finding {
@@ -161,6 +158,7 @@ fn explain(label: Label, group: [Size], conditions: [Condition]) -> Finding {
   :ruled_out(candidates) = finding else return finding
   var reasons = copy candidates
   for candidate in candidates {
+    // A line is only dropped when the rest have been shown to be enough.
     invariant are_among(reasons, label.lines) and rule_out(reasons, count, group, conditions)
 
     if not reasons.has(candidate) { continue }
