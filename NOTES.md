@@ -20,3 +20,19 @@
    do, and possible only when one does and another doesn't.
 5. The label lines that are shown as responsible are enough, by themselves, to force the answer.
 6. Input that's missing or can't be read is refused, and never guessed at or taken as zero.
+
+## Other rules
+- Names of ingredients, nutrients and units match whatever their case or spacing. Units are never
+  converted, so `salt: 70 mg` needs a column `salt (mg)`.
+- A number has a decimal point and no comma, at most 6 decimal places, and is at most 1,000,000,000.
+- A figure that's given `to the nearest` step has to be a multiple of that step.
+- The weight in `Nutrition per 15 g:` is exact, and has to be in grams.
+- Every ingredient needs exactly one row in the table, and may be listed only once on the label.
+  Cells that the label doesn't need may be blank or hold notes.
+- Ranges in the table are independent: an ingredient may be at its most for fat and its least for
+  energy at once.
+- An ingredient's place in the order is reported as its own line, compared with the one before it.
+- Where several sets of lines would force an answer, one is shown, and it may not be the shortest.
+  A range's end that needs no line, such as 0%, is set by "none".
+- A claim is judged against the whole label, so one that repeats a percentage that's on the label is
+  certain. To test that percentage, leave it off the label and give it as the claim.
