@@ -7,7 +7,7 @@
 - **Does an interval include its ends?** Yes: `30.9` allows both 30.85 and 30.95, `<0.5` allows 0.5,
   neighbors in the list may tie, and a listed ingredient may be 0%. The label doesn't say how ties
   were rounded, and a range needs a recipe at its very end. This errs toward "possible".
-- **Is the number in a claim rounded?** In `hazelnuts 13%` it is, and stands for 12.5% to 13.5%. In
+- **Is the number in a claim rounded?** In `hazelnuts: 13%` it is, and stands for 12.5% to 13.5%. In
   `hazelnuts at least 13%` it's an exact threshold.
 - **What's the verdict when no recipe fits the label at all?** There is none. Every claim would be
   both certain and impossible, and the fault may be the table's. The lines that clash are shown.
@@ -34,5 +34,6 @@
 - An ingredient's place in the order is reported as its own line, compared with the one before it.
 - Where several sets of lines would force an answer, one is shown, and it may not be the shortest.
   A range's end that needs no line, such as 0%, is set by "none".
+- A claim's rounded figure needs its colon, as on the label, since a name may end with a number.
 - A claim is judged against the whole label, so one that repeats a percentage that's on the label is
   certain. To test that percentage, leave it off the label and give it as the claim.

@@ -27,5 +27,6 @@ test read {
   "hazelnuts at least 13"             => "expected a percentage, such as 13%"
   "hazelnuts at least 101%"           => "a share can't be more than 100%"
   "hazelnuts at least -1%"            => "expected a number such as 30.9, with no sign or comma"
+  "hazelnuts 13%"                     => `expected something like "hazelnuts at least 13%" or "hazelnuts: 13%"`
   "hazelnuts"                         => `expected something like "hazelnuts at least 13%" or "hazelnuts: 13%"`
 }
