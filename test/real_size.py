@@ -13,55 +13,7 @@ import subprocess
 import sys
 from fractions import Fraction
 
-HALF_STEP = Fraction(1, 20)  # Figures are printed to one decimal place.
-
-
-def decimal(number, places):
-    scaled = round(number * 10**places)
-    return f"{scaled // 10**places}.{scaled % 10**places:0{places}}"
-
-
-class Food:
-    def __init__(self, rng, ingredient_count, nutrient_count):
-        parts = sorted((int(rng.paretovariate(0.9) * 20) for _ in range(ingredient_count)), reverse=True)
-        self.shares = [Fraction(part, sum(parts)) for part in parts]
-        self.columns = [[self.content(rng) for _ in parts] for _ in range(nutrient_count)]
-        real = [[rng.choice(content) for content in column] for column in self.columns]
-        self.figures = [round(self.total(column, self.shares), 1) for column in real]
-
-    @staticmethod
-    def content(rng):
-        least = Fraction(rng.choice([0, rng.randrange(9000)]), 100)
-        return least, least + Fraction(rng.choice([0, rng.randrange(300)]), 100)
-
-    @staticmethod
-    def total(values, shares):
-        return sum(value * share for value, share in zip(values, shares))
-
-    def write(self):
-        with open("label", "w") as label:
-            print("Ingredients:", *(f"i{i}" for i in range(len(self.shares))), sep="\n", file=label)
-            print("Nutrition per 100 g:", file=label)
-            for n, figure in enumerate(self.figures):
-                print(f"n{n}: {decimal(figure, 1)} g", file=label)
-        with open("table", "w") as table:
-            print("name", *(f"n{n} (g)" for n in range(len(self.columns))), sep=",", file=table)
-            for i in range(len(self.shares)):
-                row = (column[i] for column in self.columns)
-                cells = (f"{decimal(least, 2)}..{decimal(most, 2)}" for least, most in row)
-                print(f"i{i}", *cells, sep=",", file=table)
-
-    def fits(self, shares):
-        return (
-            len(shares) == len(self.shares)
-            and sum(shares) == 1
-            and shares == sorted(shares, reverse=True)
-            and all(
-                self.total((least for least, _ in column), shares) <= figure + HALF_STEP
-                and self.total((most for _, most in column), shares) >= figure - HALF_STEP
-                for column, figure in zip(self.columns, self.figures)
-            )
-        )
+from foods import Food, decimal
 
 
 def check(food):
