@@ -2,10 +2,13 @@
 
 This follows README.md, and shares nothing with the program.
 """
+import functools
 import math
 import operator
 from dataclasses import dataclass
 from fractions import Fraction
+
+import plain_simplex
 
 
 def decimal(number, places):
@@ -42,7 +45,7 @@ def draw_percent(rng, share):
     return text, low, min(high, 100)
 
 
-@dataclass
+@dataclass(eq=False)
 class Rule:
     """One thing that a label's line says. Each limit says that total(values, shares) >= bound."""
 
@@ -56,12 +59,14 @@ def between(least, most, low, high):
 
 
 class Food:
-    def __init__(self, rng, ingredient_count, nutrient_count):
-        self.rng, self.count = rng, ingredient_count
+    """`shares` is the real recipe. A label that isn't honest has some figures wrong, and may clash."""
+
+    def __init__(self, rng, ingredient_count, nutrient_count, is_honest=True):
+        self.rng, self.count, self.is_honest = rng, ingredient_count, is_honest
         parts = sorted((int(rng.paretovariate(0.9) * 20) for _ in range(self.count)), reverse=True)
         self.shares = [Fraction(part, sum(parts)) for part in parts]
         self.columns = [[self.draw_content() for _ in parts] for _ in range(nutrient_count)]
-        self.amounts = [total(map(rng.choice, column), self.shares) for column in self.columns]
+        self.amounts = [self.stated(total(map(rng.choice, column), self.shares)) for column in self.columns]
         self.text, self.rules = ["Ingredients:"], []
         for i in range(self.count):
             self.add_ingredient(i)
@@ -73,6 +78,11 @@ class Food:
     def draw_content(self):
         least = Fraction(self.rng.choice([0, self.rng.randrange(9000)]), 100)
         return least, least + Fraction(self.rng.choice([0, self.rng.randrange(300)]), 100)
+
+    def stated(self, amount):
+        if self.is_honest or self.rng.random() < 0.6:
+            return amount
+        return amount * Fraction(self.rng.randint(50, 150), 100)
 
     def values(self, group, value=1):
         return [value if i in group else 0 for i in range(self.count)]
@@ -89,7 +99,7 @@ class Food:
             difference = list(map(operator.sub, self.values([i - 1]), self.values([i])))
             self.add_rule(f"no more i{i} than i{i - 1}", [(difference, 0)])
         if self.rng.random() < 1 / self.count:
-            figure, low, high = draw_percent(self.rng, self.shares[i])
+            figure, low, high = draw_percent(self.rng, min(self.stated(self.shares[i]), 1))
             self.text[-1] += f": {figure}"
             percent = self.values([i], 100)
             self.add_rule(f"{shortest(low)} to {shortest(high)}% i{i}", between(percent, percent, low, high))
@@ -133,3 +143,56 @@ class Food:
             and min(shares) >= 0
             and all(total(values, shares) >= bound for rule in self.rules for values, bound in rule.limits)
         )
+
+    def span(self, group, rules):
+        """The group's lowest and highest percentage under these rules, or None if they clash."""
+        return self.cached_span(tuple(group), tuple(rules))
+
+    @functools.cache
+    def cached_span(self, group, rules):
+        return plain_simplex.span(self.values(group, 100), [limit for rule in rules for limit in rule.limits])
+
+
+COMPARISONS = {"at least": operator.ge, "at most": operator.le, "more than": operator.gt, "less than": operator.lt}
+
+
+@dataclass
+class Claim:
+    """Says that the group's percentage passes each test, which is a comparison and its threshold."""
+
+    group: list
+    ending: str
+    tests: list
+
+    @staticmethod
+    def comparing(group, words, percent):
+        return Claim(group, f" {words} {decimal(percent, 6)}%", [(words, percent)])
+
+    @staticmethod
+    def rounded(group, figure, low, high):
+        return Claim(group, f": {figure}", [("at least", low), ("at most", high)])
+
+    def names(self):
+        return " + ".join(f"i{i}" for i in self.group)
+
+    def allows(self, percent):
+        return all(COMPARISONS[words](percent, threshold) for words, threshold in self.tests)
+
+    def is_true_of(self, shares):
+        return self.allows(100 * sum(shares[i] for i in self.group))
+
+    def verdict(self, food, rules):
+        """Every share in the span has a recipe, and the answer can only change at a threshold."""
+        lowest, highest = food.span(self.group, rules)
+        inside = [threshold for _, threshold in self.tests if lowest <= threshold <= highest]
+        answers = [self.allows(percent) for percent in [lowest, highest] + inside]
+        return "CERTAIN" if all(answers) else "POSSIBLE" if any(answers) else "IMPOSSIBLE"
+
+
+def draw_claims(rng, food):
+    """Aims claims at an end of a group's range, as nearly as six decimal places can, on both sides."""
+    group = rng.sample(range(food.count), rng.randint(1, min(food.count, 3)))
+    end = rng.choice(food.span(group, food.rules) or [50])
+    nearest = sorted({Fraction(rounded(end * 10**6), 10**6) for rounded in (math.floor, math.ceil)})
+    claims = [Claim.comparing(group, words, percent) for words in COMPARISONS for percent in nearest]
+    return claims + [Claim.rounded(group, *draw_percent(rng, Fraction(end) / 100))]

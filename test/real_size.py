@@ -1,10 +1,10 @@
 #!/usr/bin/env python3
 """Runs the built program, $PROGRAM, on labels that are printed from known recipes.
 
-It checks the printed report with Python's own fractions: each recipe totals one whole and fits the
-label, each end is its recipe's share rounded outward, the real recipe is inside every range, and a
-claim that's true of the real recipe is never called impossible.
+It reads back every range, recipe, verdict and responsible line of each report, and checks them with
+Python's own fractions and a solver of its own.
 """
+import collections
 import math
 import os
 import random
@@ -13,39 +13,144 @@ import subprocess
 import sys
 from fractions import Fraction
 
-from foods import Food, decimal
+from foods import Claim, Food, draw_claims
+
+seen = collections.Counter()
 
 
-def check(food):
+def rounded_outward(lowest, highest):
+    return Fraction(math.floor(lowest * 100), 100), Fraction(math.ceil(highest * 100), 100)
+
+
+def read_recipe(food, number, section):
+    heading, *rows = section.splitlines()
+    assert heading == f"Recipe {number}:", section
+    shares = []
+    for i, (name, percent, share) in enumerate(map(str.split, rows)):
+        shares.append(Fraction(share))
+        assert name == f"i{i}" and abs(Fraction(percent[:-1]) - 100 * shares[i]) <= Fraction(1, 200), section
+    assert food.fits(shares), section
+    return shares
+
+
+def quoted_rules(food, text):
+    """Each quoted line has to be one of the label's, with its own number and meaning."""
+    rules = {f"line {rule.number}: {rule.meaning}": rule for rule in food.rules}
+    return [rules[line.strip()] for line in text.strip().splitlines()]
+
+
+def responsible_rules(food, introduction, section):
+    shown = re.search(rf"{introduction} by(?: arithmetic alone\.|:((?:\n    .*)+))", section)
+    assert shown, section
+    return quoted_rules(food, shown[1] or "")
+
+
+def each_without_one(rules):
+    return (rules[:at] + rules[at + 1 :] for at in range(len(rules)))
+
+
+def numbered_rules(food, cell):
+    runs = [] if cell == "none" else [run.split("-") for run in cell.split(", ")]
+    numbers = {number for run in runs for number in range(int(run[0]), int(run[-1]) + 1)}
+    assert numbers <= {rule.number for rule in food.rules}, cell
+    return [rule for rule in food.rules if rule.number in numbers]
+
+
+def check_row(food, i, row, recipes):
+    name, low, low_recipe, low_lines, high, high_recipe, high_lines = re.split("  +", row.strip())
+    lowest, highest = 100 * recipes[int(low_recipe)][i], 100 * recipes[int(high_recipe)][i]
+    assert name == f"i{i}", row
+    assert (Fraction(low[:-1]), Fraction(high[:-1])) == rounded_outward(lowest, highest), row
+    assert all(lowest <= 100 * recipe[i] <= highest for recipe in recipes.values()), row
+    assert lowest <= 100 * food.shares[i] <= highest or not food.is_honest, row
+    if i < 10 or i == food.count - 1:  # The plain solver is too slow for every row of a long label.
+        assert food.span([i], numbered_rules(food, low_lines))[0] == lowest, row
+        assert food.span([i], numbered_rules(food, high_lines))[1] == highest, row
+
+
+def check_wording(claim, wording):
+    """The claim that's printed has to be true of the same shares as the one that was given."""
+    start, end, names = re.fullmatch(r"(.+) ([\d.]+)% (.+)", wording).groups()
+    tests = [("at least", start[:-3]), ("at most", end)] if start.endswith(" to") else [(start, end)]
+    printed = Claim(claim.group, "", [(words, Fraction(number)) for words, number in tests])
+    near = [at + Fraction(side, 10**8) for _, at in claim.tests + printed.tests for side in (-1, 0, 1)]
+    assert names == claim.names(), wording
+    assert all(printed.allows(at) == claim.allows(at) for at in near if 0 <= at <= 100), wording
+
+
+def check_claim(food, claim, section, recipes):
+    heading, summary, *_ = section.splitlines()
+    verdict, wording = heading.split(": ")
+    seen[verdict] += 1
+    assert verdict == claim.verdict(food, food.rules), section
+    check_wording(claim, wording)
+
+    lowest, highest = ends = food.span(claim.group, food.rules)
+    pattern = r"  The label allows from (just over )?(\S+)% to (just under )?(\S+)%\. See recipes (\d+) and (\d+)\."
+    over, low, under, high, *numbers = re.fullmatch(pattern, summary).groups()
+    assert (Fraction(low), Fraction(high)) == rounded_outward(*ends), section
+    assert (bool(over), bool(under)) == (Fraction(low) != lowest, Fraction(high) != highest), section
+    assert tuple(100 * sum(recipes[int(n)][i] for i in claim.group) for n in numbers) == ends, section
+    seen["exactly at an end"] += any(0 < at < 100 and at in ends for _, at in claim.tests)
+
+    if verdict == "POSSIBLE":
+        numbers = re.search(r"Recipe (\d+) satisfies the claim, and recipe (\d+) doesn't", section).groups()
+        assert [claim.is_true_of(recipes[int(n)]) for n in numbers] == [True, False], section
+        for side, word in enumerate(["lowest", "highest"]):
+            rules = responsible_rules(food, f"The {word} share is set", section)
+            assert food.span(claim.group, rules)[side] == ends[side], section
+    else:
+        introduction = "The claim is guaranteed" if verdict == "CERTAIN" else "The claim is ruled out"
+        rules = responsible_rules(food, introduction, section)
+        assert claim.verdict(food, rules) == verdict, section
+        assert all(claim.verdict(food, fewer) == "POSSIBLE" for fewer in each_without_one(rules)), section
+
+
+def check_clash(food, report):
+    seen["clash"] += 1
+    heading, quoted = report.split("\n", 1)
+    assert heading.startswith("No recipe fits this label.") and not food.is_honest, report
+    rules = quoted_rules(food, quoted)
+    assert food.span([], rules) is None, report
+    assert all(food.span([], fewer) for fewer in each_without_one(rules)), report
+
+
+def check(food, drawn_claims):
     food.write()
-    last = len(food.shares) - 1
+    last = food.count - 1
     true_percent = math.floor(food.shares[last] * 100_000) / Fraction(1000)
-    claims = [f"i{last} at least {decimal(true_percent, 3)}%", f"i{last} more than 51%"]
-    command = [os.environ["PROGRAM"], "label", "table", "-c", claims[0], "-c", claims[1]]
-    report = subprocess.run(command, check=True, capture_output=True, text=True, timeout=300).stdout
-    true_claim, false_claim, ranges, *sections = report.split("\n\n")
-    assert true_claim.startswith(("CERTAIN", "POSSIBLE")), true_claim
-    assert false_claim.startswith("IMPOSSIBLE"), false_claim
+    claims = [Claim.comparing([last], "at least", true_percent), Claim.comparing([last], "more than", 51)]
+    claims += drawn_claims
+    options = [f"--claim={claim.names()}{claim.ending}" for claim in claims]
+    command = [os.environ["PROGRAM"], "label", "table", *options]
+    run = subprocess.run(command, capture_output=True, text=True, timeout=300)
+    assert (run.returncode, run.stderr) == (0 if food.span([], food.rules) else 1, ""), run
+    if run.returncode == 1:
+        return check_clash(food, run.stdout)
 
-    recipes = [[Fraction(share) for share in re.findall(r"\d+/\d+", text)] for text in sections]
-    assert all(food.fits(recipe) for recipe in recipes)
+    sections = run.stdout.split("\n\n")
+    ranges, *recipe_sections = sections[len(claims) :]
+    assert sections[0].startswith(("CERTAIN", "POSSIBLE")) or not food.is_honest, sections[0]
+    assert sections[1].startswith("IMPOSSIBLE"), sections[1]
+    recipes = {number: read_recipe(food, number, text) for number, text in enumerate(recipe_sections, 1)}
+    for claim, section in zip(claims, sections):
+        check_claim(food, claim, section, recipes)
     rows = ranges.splitlines()[2:]
-    assert len(rows) == len(food.shares)
+    assert len(rows) == food.count
     for i, row in enumerate(rows):
-        (low, low_recipe), (high, high_recipe) = re.findall(r"([\d.]+)% +(\d+)", row)
-        lowest, highest = recipes[int(low_recipe) - 1][i], recipes[int(high_recipe) - 1][i]
-        assert Fraction(low) * 100 == math.floor(lowest * 10_000), row
-        assert Fraction(high) * 100 == math.ceil(highest * 10_000), row
-        assert all(lowest <= recipe[i] <= highest for recipe in recipes + [food.shares]), row
+        check_row(food, i, row, recipes)
 
 
 def main():
     rng = random.Random(1)
     if len(sys.argv) == 3:  # One food, with this many ingredients and nutrients.
-        return check(Food(rng, int(sys.argv[1]), int(sys.argv[2])))
-    for _ in range(150):
-        check(Food(rng, rng.randint(2, 10), rng.randint(0, 8)))
-    check(Food(rng, 60, 15))
+        return check(Food(rng, int(sys.argv[1]), int(sys.argv[2])), [])
+    for is_honest in [True] * 150 + [False] * 80:
+        food = Food(rng, rng.randint(2, 10), rng.randint(0, 8), is_honest)
+        check(food, draw_claims(rng, food))
+    kinds = ["CERTAIN", "POSSIBLE", "IMPOSSIBLE", "exactly at an end", "clash"]
+    assert all(seen[kind] >= 20 for kind in kinds), seen
+    check(Food(rng, 60, 15), [])
 
 
 main()
