@@ -30,7 +30,8 @@
 - Every ingredient needs exactly one row in the table, and may be listed only once on the label.
   Cells that the label doesn't need may be blank or hold notes.
 - Ranges in the table are independent: an ingredient may be at its most for fat and its least for
-  energy at once.
+  energy at once. But a food has only one amount of each nutrient, so two figures for the same column,
+  such as per 100 g and per serving, clash unless their intervals overlap once they're scaled.
 - An ingredient's place in the order is reported as its own line, compared with the one before it.
 - Where several sets of lines would force an answer, one is shown, and it may not be the shortest.
   A range's end that needs no line, such as 0%, is set by "none".

@@ -77,11 +77,12 @@ fn Draft.add_nutrient(edit self, number: Size, text: Str, grams: Amount, nutrien
     fail mistake_on(number, "the figure needs a unit, such as g")
   }
 
+  column = nutrients.column(name, measure.unit)
   contents = nutrients.contents(@ingredients, name, measure.unit)
   @lines.push(Line {
     number,
     meaning: "{measure.interval} {measure.unit} of {name} per {figures.shortest(grams)} g",
-    rule: :nutrient(Nutrient { contents, grams, figure: measure.interval }),
+    rule: :nutrient(Nutrient { column, contents, grams, figure: measure.interval }),
   })
 }
 

@@ -44,6 +44,7 @@ test "each line of a label has its rule" {
   expect rules[0] == :order(0, 1) and rules[2] == :order(1, 2)
   expect rules[1] == :share([1], figures.Interval { low: 12.5, high: 13.5 })
   expect rules[5] == :nutrient(Nutrient {
+    column: 2,
     contents: sodium,
     grams: 15,
     figure: figures.Interval { low: 2.5, high: 7.5 },

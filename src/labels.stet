@@ -8,7 +8,8 @@ import ./recipes { Group, Recipe, group_values, value_at }
 pub const hundred = 1_000_000_000
 
 // `contents` is what 100 g of each ingredient holds, and `figure` what `grams` of the food does.
-pub data Nutrient { contents: List<Interval>, grams: Amount, figure: Interval }
+// Two figures with the same `column` of the table are for the same nutrient.
+pub data Nutrient { column: Size, contents: List<Interval>, grams: Amount, figure: Interval }
 
 pub type Rule =
   | order(earlier: Size, later: Size)
@@ -57,9 +58,55 @@ pub spec fn obeys(recipe: Recipe, rule: Rule) -> Bool {
   }
 }
 
-// Whether a recipe has `count` ingredients and agrees with all these lines.
+// Whether two rules are figures for one nutrient, and the first needs more of it in a gram of food
+// than the second allows.
+pub spec fn exceeds(first: Rule, second: Rule) -> Bool {
+  first is :nutrient(higher)
+    and second is :nutrient(lower)
+    and higher.column == lower.column
+    and higher.figure.low.units * lower.grams.units > lower.figure.high.units * higher.grams.units
+}
+
+// Where the table has ranges, a recipe can obey each of two figures that no one food could have.
+pub spec fn are_consistent(lines: [Line]) -> Bool {
+  every first in lines {
+    every second in lines { not exceeds(first.rule, second.rule) }
+  }
+}
+
+// Whether a recipe has `count` ingredients and agrees with all these lines at once.
 pub spec fn fits(recipe: Recipe, count: Int, lines: [Line]) -> Bool {
-  recipe.parts.size == count and every line in lines { obeys(recipe, line.rule) }
+  recipe.parts.size == count
+    and are_consistent(lines)
+    and every line in lines { obeys(recipe, line.rule) }
+}
+
+fn Rule.is_above(self, other: Rule) -> Bool {
+  claim result == exceeds(self, other)
+
+  :nutrient(own) = self else return false
+  :nutrient(lower) = other else return false
+  own.column == lower.column
+    and i128(own.figure.low.units) * lower.grams.units
+      > i128(lower.figure.high.units) * own.grams.units
+}
+
+// Returns two figures for one nutrient that can't both be true, whatever the recipe.
+pub fn contradiction(lines: [Line]) -> List<Line>? {
+  claim (result is none) == are_consistent(lines)
+  claim if result is some(pair) {
+    not are_consistent(pair) and every line in pair { lines.has(line) }
+  }
+
+  for first in lines {
+    for second in lines {
+      if first.rule.is_above(second.rule) or second.rule.is_above(first.rule) {
+        return [first, second]
+      }
+    }
+  }
+
+  none
 }
 
 proof fn weights_subtract(

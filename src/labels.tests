@@ -7,6 +7,7 @@ fn allows(rule: Rule, parts: [Int]) -> Bool {
 
 fn nutrient_rule(contents: [Str], grams: Amount, figure: Str) -> Rule {
   :nutrient(Nutrient {
+    column: 1,
     contents: contents.map(cell => figures.read_exact(cell)),
     grams,
     figure: figures.read_rounded(figure),

@@ -61,6 +61,32 @@ test "a label that no recipe fits shows the lines that clash" with scenarios {
   })
 }
 
+// Rich nuts would give one figure and lean nuts the other, but no jar has both.
+test "two figures for one nutrient clash, even if the table's ranges reach each" with scenarios {
+  with_tool(() => {
+    write_file("table", nutrients.replace("nuts,60", "nuts,10..90"))
+    (figure, meaning) =
+      each(("19", "18.5 to 19.5"), ("17", "16.5 to 17.5"), ("18.250001..19", "18.250001 to 19"))
+    write_file("label", "{spread}\nNutrition per 50 g:\nFAT: {figure} g")
+    expect run_command("label table") == CommandResult {
+      exit_code: 1,
+      stdout: """
+        No recipe fits this label. With your table, these lines can't all be true:
+          line 6: 35.5 to 36.5 g of fat per 100 g
+          line 9: {meaning} g of FAT per 50 g
+
+        """,
+    }
+  })
+}
+
+test "two figures for one nutrient agree if their intervals so much as touch" with scenarios {
+  with_tool(() => {
+    write_file("label", "{spread}\nNutrition per 50 g:\nfat: {each("17.7", "18", "18.3")} g")
+    expect run_command("label table").exit_code == 0
+  })
+}
+
 // Returns the first section of the report, which is the verdict.
 fn verdict_on(claimed: Str) -> Text {
   result = run_command("label table --claim '{claimed}'")

@@ -26,8 +26,10 @@ fn parse_csv(text: Str) -> NutrientTable {
   NutrientTable { headings: reader.names, rows }
 }
 
-fn NutrientTable.column(self, heading: Str) -> Int {
-  var matches = List<Int>()
+// Fails unless the nutrient has exactly one column in this unit.
+pub fn NutrientTable.column(self, nutrient: Str, unit: Str) -> Size {
+  heading = "{nutrient} ({unit})"
+  var matches = List<Size>()
   for at, name in @headings {
     if at > 0 and name_key(name) == name_key(heading) { matches.push(at) }
   }
@@ -67,7 +69,7 @@ pub fn NutrientTable.contents(
 ) -> List<Interval> {
   claim if succeeds { result.size == ingredients.size }
 
-  column = @column("{nutrient} ({unit})")
+  column = @column(nutrient, unit)
   ingredients.map(ingredient => {
     row = @row(ingredient)
     cell = unicode.trim(row.cells[column])

@@ -48,7 +48,7 @@ fn system_of(count: Size, lines: [Line]) -> System {
   claim follows_from(result, count, lines)
   claim every recipe: Recipe {
     if recipe.parts.size == count and satisfies_all(recipe, result.inequalities) {
-      fits(recipe, count, lines)
+      every line in lines { obeys(recipe, line.rule) }
     }
   }
 
@@ -98,6 +98,7 @@ pub fn extreme(count: Size, lines: [Line], group: [Size], side: Side) -> Extreme
     }
   }
 
+  if labels.contradiction(lines) is some(pair) { return Extreme { recipe: none, reasons: pair } }
   system = system_of(count, lines)
   goal = group_values(count, group, if side == :highest { 1 } else { -1 })
   outcome = optimize.maximize(system.inequalities, goal)

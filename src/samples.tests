@@ -29,13 +29,13 @@ pub fn label_of(ingredients: [Str], rules: [Rule]) -> Label {
 // Lines 0 and 1 give the order, the facts follow, and the declared share comes last.
 pub fn Sample.label(self) -> Label {
   var rules: List<Rule> = [:order(0, 1), :order(1, 2)]
-  for fact in @facts {
+  for column, fact in @facts {
     contents = fact.contents.map(content => Interval {
       low: amount(content.least),
       high: amount(content.least + content.spread),
     })
 
-    rules.push(:nutrient(Nutrient { contents, grams: 100, figure: around(fact.figure) }))
+    rules.push(:nutrient(Nutrient { column, contents, grams: 100, figure: around(fact.figure) }))
   }
 
   if @declared is some(percent) { rules.push(:share([1], around(percent))) }

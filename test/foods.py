@@ -47,11 +47,22 @@ def draw_percent(rng, share):
 
 @dataclass(eq=False)
 class Rule:
-    """One thing that a label's line says. Each limit says that total(values, shares) >= bound."""
+    """One thing that a label's line says. Each limit says that total(values, shares) >= bound.
+
+    A nutrition figure also has its column, and the ends of what it says that 100 g holds.
+    """
 
     number: int
     meaning: str
     limits: list
+    column: int = None
+    ends: tuple = None
+
+
+def has_one_amount_of_each(rules):
+    columns = {rule.column for rule in rules if rule.ends}
+    figures = ([rule.ends for rule in rules if rule.column == column] for column in columns)
+    return all(max(low for low, _ in ends) <= min(high for _, high in ends) for ends in figures)
 
 
 def between(least, most, low, high):
@@ -66,7 +77,7 @@ class Food:
         parts = sorted((int(rng.paretovariate(0.9) * 20) for _ in range(self.count)), reverse=True)
         self.shares = [Fraction(part, sum(parts)) for part in parts]
         self.columns = [[self.draw_content() for _ in parts] for _ in range(nutrient_count)]
-        self.amounts = [self.stated(total(map(rng.choice, column), self.shares)) for column in self.columns]
+        self.amounts = [total(map(rng.choice, column), self.shares) for column in self.columns]
         self.text, self.rules = ["Ingredients:"], []
         for i in range(self.count):
             self.add_ingredient(i)
@@ -90,8 +101,8 @@ class Food:
     def add_line(self, text):
         self.text += self.rng.choice([[]] * 8 + [[""], ["# n0: 1 g"]]) + [text]
 
-    def add_rule(self, meaning, limits):
-        self.rules.append(Rule(len(self.text), meaning, limits))
+    def add_rule(self, *details):
+        self.rules.append(Rule(len(self.text), *details))
 
     def add_ingredient(self, i):
         self.add_line(f"i{i}")
@@ -114,11 +125,11 @@ class Food:
         serving = Fraction(grams, 100)
         for n in nutrients:
             name, unit = self.heading(n)
-            figure, low, high = draw_figure(self.rng, self.amounts[n] * serving, f" {unit}")
+            figure, low, high = draw_figure(self.rng, self.stated(self.amounts[n]) * serving, f" {unit}")
             self.add_line(f"{name}: {figure}")
             least, most = ([end * serving for end in ends] for ends in zip(*self.columns[n]))
             meaning = f"{shortest(low)} to {shortest(high)} {unit} of {name} per {shortest(grams)} g"
-            self.add_rule(meaning, between(least, most, low, high))
+            self.add_rule(meaning, between(least, most, low, high), n, (low / serving, high / serving))
 
     @staticmethod
     def cell(least, most):
@@ -141,6 +152,7 @@ class Food:
             len(shares) == self.count
             and sum(shares) == 1
             and min(shares) >= 0
+            and has_one_amount_of_each(self.rules)
             and all(total(values, shares) >= bound for rule in self.rules for values, bound in rule.limits)
         )
 
@@ -150,6 +162,8 @@ class Food:
 
     @functools.cache
     def cached_span(self, group, rules):
+        if not has_one_amount_of_each(rules):
+            return None
         return plain_simplex.span(self.values(group, 100), [limit for rule in rules for limit in rule.limits])
 
 
