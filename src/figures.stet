@@ -1,4 +1,6 @@
 // Numbers as they're written on a label or in a table, and the intervals that they stand for.
+import unicode
+import ./inputs { name_key }
 
 // One place more than anyone may write, so that half of the last written digit is exact.
 pub type Number = Decimal(7)
@@ -115,7 +117,7 @@ const number_chars = ascii_set("0123456789.,<+- \t")
 // then refused, so that "30,9 g" can't be read as 30.
 pub fn split_unit(text: Str) -> (Str, Str) {
   unit_start = text.skip(0, number_chars)
-  (text[..unit_start].trim(), text[unit_start..].trim())
+  (text[..unit_start].trim(), unicode.trim(text[unit_start..]))
 }
 
 pub data Measure { interval: Interval, unit: Text }
@@ -126,7 +128,7 @@ pub fn read_measure(text: Str) -> Measure {
   (number, unit) = split_unit(figure)
   step = rounding else return Measure { interval: read_rounded(number), unit }
   (step_number, step_unit) = split_unit(step)
-  if not step_unit.is_empty() and step_unit != unit { fail Problem.step_unit }
+  if not step_unit.is_empty() and name_key(step_unit) != name_key(unit) { fail Problem.step_unit }
   Measure { interval: read_rounded(number, read_number(step_number)), unit }
 }
 

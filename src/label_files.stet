@@ -87,6 +87,11 @@ fn Draft.add_nutrient(edit self, number: Size, text: Str, grams: Amount, nutrien
 }
 
 fn Draft.add_line(edit self, number: Size, text: Str, nutrients: NutrientTable) {
+  // An editor may show this as a line break, and a comment would then hide the line after it.
+  if text.has('\r') {
+    fail mistake_on(number, "there's a carriage return inside the line")
+  }
+
   if text.is_empty() or text.starts_with("#") { return }
   if text.strip_suffix(":") is some(heading) { return @begin_section(number, name_key(heading)) }
   match @section {

@@ -51,6 +51,19 @@ test "each line of a label has its rule" {
   })
 }
 
+fn rules_of(text: Str) -> List<labels.Rule> { read(text).lines.map(line => line.rule) }
+
+test "a unit matches whatever its case, and may follow a no-break space" {
+  (plain, changed) =
+    each(("nearest 5", "nearest 5 MG"), ("30.9 g", "30.9\u{a0}G"), ("13%", "13\u{202f}%"))
+  expect rules_of(full_label.replace(plain, changed)) == rules_of(full_label)
+}
+
+test "a comment can't hide the line after it" {
+  expect refusal("Ingredients:\nsugar\n# a note\rhazelnuts")
+    == "label_line(3): there's a carriage return inside the line"
+}
+
 test refusal {
   ""                                   => "label: there are no ingredients"
   "Ingredients:"                       => "label: there are no ingredients"
