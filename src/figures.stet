@@ -59,6 +59,42 @@ pub fn rounding_interval(figure: Written, step: Written) -> Interval {
   }
 }
 
+// Whether the text is digits, with perhaps a point and up to six more.
+pub spec fn is_numeral(text: [u8]) -> Bool {
+  match text.cut('.') {
+    (whole, some(decimals)) => are_digits(whole) and are_digits(decimals) and decimals.size <= 6
+    (whole, none) => are_digits(whole)
+  }
+}
+
+spec fn are_digits(text: [u8]) -> Bool {
+  text.size > 0 and every byte in text { '0' <= byte <= '9' }
+}
+
+// What a 1 in the numeral's last place is worth, in the units of an Amount.
+spec fn last_place(numeral: [u8]) -> Int {
+  (_, some(decimals)) = numeral.cut('.') else return 10_000_000
+  match decimals.size {
+    1 => 1_000_000
+    2 => 100_000
+    3 => 10_000
+    4 => 1000
+    5 => 100
+    else => 10
+  }
+}
+
+// The number that a numeral spells, in the units of an Amount.
+pub spec fn spelled(numeral: [u8]) -> Int {
+  (whole, decimals) = numeral.cut('.')
+  value_of_digits(whole, 10) * 10_000_000
+    + value_of_digits(decimals else [], 10) * last_place(numeral)
+}
+
+spec fn is_readable(text: [u8]) -> Bool {
+  is_numeral(text) and spelled(text) <= 1_000_000_000 * 10_000_000
+}
+
 fn is_digits(text: Str) -> Bool {
   not text.is_empty() and text.bytes.all(byte => byte.is_digit())
 }
@@ -68,17 +104,49 @@ fn places(number: Str) -> Int {
   decimals.size
 }
 
+// Returns 0.1 for "30.9", and 1 for "540".
+fn last_digit_step(numeral: Str) -> Written {
+  claim if is_numeral(numeral) { result.units == last_place(numeral) }
+
+  Number.units(10.pow(Number.places - places(numeral)))
+}
+
 pub fn read_number(text: Str) -> Written {
+  claim succeeds == is_readable(text)
+  claim if succeeds { result.units == spelled(text) }
+
   (whole, decimals) = text.cut('.')
   if not is_digits(whole) { fail Problem.not_a_number }
   if decimals is some(digits) and not is_digits(digits) { fail Problem.not_a_number }
   if places(text) > max_places { fail Problem.too_precise }
-  number = Number.read(text) else fail Problem.too_large
-  Written.of(number) else fail Problem.too_large
+  ones = whole.parse_digits_max(10, 1_000_000_000) else fail Problem.too_large
+  steps = (decimals else "0").parse_digits(10) else panic("six digits fit in an Int")
+  Written.of(Number.units(ones * 10_000_000 + steps * last_digit_step(text).units))
+    else fail Problem.too_large
+}
+
+// The ends of a figure that spells out its interval, or none for a plain number.
+spec fn spelled_ends(text: Str) -> (Int, Int)? {
+  if text.strip_prefix("<") is some(limit) { return (0, spelled(limit.trim())) }
+  (first, some(last)) = text.cut_text("..") else return none
+  (spelled(first.trim()), spelled(last.trim()))
+}
+
+// Whether a label's figure stands for this amount. README.md has the same as a table.
+spec fn stands_for(figure: Str, step: Int?, amount: Amount) -> Bool {
+  if spelled_ends(figure) is some((low, high)) { return low <= amount.units <= high }
+  2 * (amount.units - spelled(figure)).abs() <= (step else last_place(figure))
 }
 
 // Reads the forms that spell out their interval, `<0.5` and `58..64`. Returns none for any other.
 fn read_bounds(text: Str) -> Interval? {
+  claim if succeeds {
+    match result {
+      some(bounds) => spelled_ends(text) == (bounds.low.units, bounds.high.units)
+      none => spelled_ends(text) is none
+    }
+  }
+
   if text.strip_prefix("<") is some(limit) {
     return Interval { low: 0, high: read_number(limit.trim()) }
   }
@@ -92,6 +160,14 @@ fn read_bounds(text: Str) -> Interval? {
 
 // Reads a cell of the buyer's table, where a plain number is exact.
 pub fn read_exact(text: Str) -> Interval {
+  claim if succeeds {
+    (result.low.units, result.high.units)
+      == (spelled_ends(text) else (spelled(text), spelled(text)))
+  }
+
+  // A blank cell or a word is never taken as zero.
+  claim if spelled_ends(text) is none { succeeds == is_readable(text) }
+
   if read_bounds(text) is some(bounds) { return bounds }
   number = read_number(text)
   Interval { low: number, high: number }
@@ -99,13 +175,21 @@ pub fn read_exact(text: Str) -> Interval {
 
 // Reads a label's figure, where a plain number was rounded to `step`, or else to its last digit.
 pub fn read_rounded(text: Str, step: Written? = none) -> Interval {
+  claim if succeeds {
+    every amount: Amount {
+      (result.low <= amount <= result.high) == stands_for(text, step?.units, amount)
+    }
+  }
+
+  claim if spelled_ends(text) is none and step is none { succeeds == is_readable(text) }
+
   if read_bounds(text) is some(bounds) {
     if step is not none { fail Problem.needless_step }
     return bounds
   }
 
   figure = read_number(text)
-  nearest: Written = step else Number.units(10.pow(Number.places - places(text)))
+  nearest: Written = step else last_digit_step(text)
   if nearest == 0 { fail Problem.zero_step }
   if figure.units % nearest.units != 0 { fail Problem.off_step }
   rounding_interval(figure, nearest)
@@ -113,17 +197,36 @@ pub fn read_rounded(text: Str, step: Written? = none) -> Interval {
 
 const number_chars = ascii_set("0123456789.,<+- \t")
 
+// All that comes before the unit.
+pub spec fn number_in(text: Str) -> Str { text[..text.skip(0, number_chars)].trim() }
+
 // Splits "30.9 g" into its number and its unit. Signs and commas stay with the number, which is
 // then refused, so that "30,9 g" can't be read as 30.
 pub fn split_unit(text: Str) -> (Str, Str) {
+  claim result.0 == number_in(text)
+
   unit_start = text.skip(0, number_chars)
   (text[..unit_start].trim(), unicode.trim(text[unit_start..]))
 }
 
 pub data Measure { interval: Interval, unit: Text }
 
+// Whether a figure with its unit, and perhaps its step, stands for this amount.
+pub spec fn measure_stands_for(text: Str, amount: Amount) -> Bool {
+  match text.cut_text(" to the nearest ") {
+    (figure, some(step)) => stands_for(number_in(figure), spelled(number_in(step)), amount)
+    (figure, none) => stands_for(number_in(figure), none, amount)
+  }
+}
+
 // Reads a figure with its unit, as in "30.9 g", "<0.5 g" or "140 mg to the nearest 5".
 pub fn read_measure(text: Str) -> Measure {
+  claim if succeeds {
+    every amount: Amount {
+      (result.interval.low <= amount <= result.interval.high) == measure_stands_for(text, amount)
+    }
+  }
+
   (figure, rounding) = text.cut_text(" to the nearest ")
   (number, unit) = split_unit(figure)
   step = rounding else return Measure { interval: read_rounded(number), unit }
@@ -134,6 +237,16 @@ pub fn read_measure(text: Str) -> Measure {
 
 // Reads a share that may have been rounded, such as "13%".
 pub fn read_percent(text: Str) -> Interval {
+  // It loses only the part of its interval that's above 100%.
+  claim if succeeds {
+    every amount: Amount {
+      (result.low <= amount <= result.high) == (measure_stands_for(text, amount) and amount <= 100)
+    }
+  }
+
+  claim succeeds
+    == (read_measure(text) returns measure and measure.unit == "%" and measure.interval.low <= 100)
+
   measure = read_measure(text)
   if measure.unit != "%" { fail Problem.not_percent }
   if measure.interval.low > 100 { fail Problem.over_hundred }

@@ -1,16 +1,17 @@
 fn meaning(figure: Str) -> Text { "{read_rounded(figure)}" }
 
 test meaning {
-  "31"         => "30.5 to 31.5"
-  "31.0"       => "30.95 to 31.05"
-  "540"        => "539.5 to 540.5"
-  "0"          => "0 to 0.5"
-  "0.00"       => "0 to 0.005"
-  "0.000001"   => "0.0000005 to 0.0000015"
-  "1000000000" => "999999999.5 to 1000000000.5"
-  "<0.5"       => "0 to 0.5"
-  "< 1"        => "0 to 1"
-  "28 .. 33.5" => "28 to 33.5"
+  "31"                        => "30.5 to 31.5"
+  "31.0"                      => "30.95 to 31.05"
+  "540"                       => "539.5 to 540.5"
+  "0"                         => "0 to 0.5"
+  "0.00"                      => "0 to 0.005"
+  "0.000001"                  => "0.0000005 to 0.0000015"
+  "1000000000"                => "999999999.5 to 1000000000.5"
+  "0000000000000000000007.50" => "7.495 to 7.505"
+  "<0.5"                      => "0 to 0.5"
+  "< 1"                       => "0 to 1"
+  "28 .. 33.5"                => "28 to 33.5"
 }
 
 test "a figure may be rounded to a step of its own" {
