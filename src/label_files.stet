@@ -78,7 +78,7 @@ fn Draft.add_nutrient(edit self, number: Size, text: Str, grams: Amount, nutrien
   }
 
   column = nutrients.column(name, measure.unit)
-  contents = nutrients.contents(@ingredients, name, measure.unit)
+  contents = nutrients.contents(@ingredients, column, name)
   @lines.push(Line {
     number,
     meaning: "{measure.interval} {measure.unit} of {name} per {figures.shortest(grams)} g",

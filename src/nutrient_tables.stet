@@ -8,6 +8,13 @@ import ./inputs { Mistake, name_key }
 data Row { line: Int, cells: List<Text> }
 
 pub type NutrientTable { headings: List<Text>, rows: Map<Text, List<Row>> }
+  claim are_filed_by_name(@rows)
+
+spec fn are_filed_by_name(rows: Map<Text, List<Row>>) -> Bool {
+  every key, filed in rows {
+    every row in filed { row.cells.size > 0 and name_key(row.cells[0]) == key }
+  }
+}
 
 pub fn NutrientTable.read(text: Str) -> NutrientTable {
   parse_csv(text) catch e {
@@ -26,12 +33,39 @@ fn parse_csv(text: Str) -> NutrientTable {
   NutrientTable { headings: reader.names, rows }
 }
 
-// Fails unless the nutrient has exactly one column in this unit.
+// Whether this column, and no other, is headed by the nutrient and its unit.
+pub spec fn NutrientTable.is_column(self, column: Int, nutrient: Str, unit: Str) -> Bool {
+  0 < column < @headings.size and every at in 1..@headings.size {
+    is_heading_of(@headings[at], nutrient, unit) == (at == column)
+  }
+}
+
+fn is_heading_of(heading: Str, nutrient: Str, unit: Str) -> Bool {
+  name_key(heading) == name_key("{nutrient} ({unit})")
+}
+
+// Whether the ingredient has just one row, whose cell in this column reads as `content`.
+pub spec fn NutrientTable.gives(self, ingredient: Str, column: Int, content: Interval) -> Bool {
+  @rows.get(name_key(ingredient)) is some([row])
+    and 0 <= column < row.cells.size
+    and read_cell(row.cells[column]) returns read
+    and read == content
+}
+
+fn read_cell(cell: Str) -> Interval { figures.read_exact(unicode.trim(cell)) }
+
+// Fails unless the nutrient has exactly one column in this unit. Units are never converted.
 pub fn NutrientTable.column(self, nutrient: Str, unit: Str) -> Size {
+  claim if succeeds { @is_column(result, nutrient, unit) }
+
   heading = "{nutrient} ({unit})"
   var matches = List<Size>()
   for at, name in @headings {
-    if at > 0 and name_key(name) == name_key(heading) { matches.push(at) }
+    invariant every done in 1..at {
+      if is_heading_of(@headings[done], nutrient, unit) { matches.has(done) }
+    }
+
+    if at > 0 and is_heading_of(name, nutrient, unit) { matches.push(at) }
   }
 
   match matches {
@@ -57,33 +91,46 @@ fn NutrientTable.row(self, ingredient: Str) -> Row {
   rows[0]
 }
 
-// Fails unless the ingredient has exactly one row.
-pub fn NutrientTable.check_has(self, ingredient: Str) { _ = @row(ingredient) }
+pub spec fn NutrientTable.has_one_row(self, ingredient: Str) -> Bool {
+  @rows.get(name_key(ingredient)) is some([_])
+}
 
-// Returns how much of a nutrient 100 g of each ingredient holds. Units are never converted.
+pub fn NutrientTable.check_has(self, ingredient: Str) {
+  claim succeeds == @has_one_row(ingredient)
+
+  _ = @row(ingredient)
+}
+
+fn NutrientTable.content(self, ingredient: Str, column: Size, nutrient: Str) -> Interval {
+  claim if succeeds { @gives(ingredient, column, result) }
+
+  row = @row(ingredient)
+  cell = row.cells[column]
+  read_cell(cell) catch problem {
+    reason = if unicode.trim(cell).is_empty() {
+      "it's blank; if unsure, give a range, as in 58..64"
+    } else {
+      problem.message
+    }
+
+    fail Mistake {
+      place: :nutrients_line(row.line),
+      message: "{nutrient} of {ingredient}: {reason}",
+    }
+  }
+}
+
+// Returns how much of a column's nutrient 100 g of each ingredient holds.
 pub fn NutrientTable.contents(
   self,
   ingredients: [Text],
+  column: Size,
   nutrient: Str,
-  unit: Str,
 ) -> List<Interval> {
   claim if succeeds { result.size == ingredients.size }
+  claim if succeeds {
+    every at, ingredient in ingredients { @gives(ingredient, column, result[at]) }
+  }
 
-  column = @column(nutrient, unit)
-  ingredients.map(ingredient => {
-    row = @row(ingredient)
-    cell = unicode.trim(row.cells[column])
-    figures.read_exact(cell) catch problem {
-      reason = if cell.is_empty() {
-        "it's blank; if unsure, give a range, as in 58..64"
-      } else {
-        problem.message
-      }
-
-      fail Mistake {
-        place: :nutrients_line(row.line),
-        message: "{nutrient} of {ingredient}: {reason}",
-      }
-    }
-  })
+  ingredients.map(ingredient => @content(ingredient, column, nutrient))
 }

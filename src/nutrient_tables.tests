@@ -9,7 +9,10 @@ const sample = """
 
 // Returns the contents, or else where the mistake is and what it is.
 fn looked_up(text: Str, ingredients: [Text], nutrient: Str, unit: Str) -> Text {
-  contents = NutrientTable.read(text).contents(ingredients, nutrient, unit) catch mistake {
+  contents = {
+    nutrients = NutrientTable.read(text)
+    nutrients.contents(ingredients, nutrients.column(nutrient, unit), nutrient)
+  } catch mistake {
     return "{mistake.place}: {mistake.message}"
   }
 
