@@ -204,6 +204,7 @@ pub spec fn number_in(text: Str) -> Str { text[..text.skip(0, number_chars)].tri
 // then refused, so that "30,9 g" can't be read as 30.
 pub fn split_unit(text: Str) -> (Str, Str) {
   claim result.0 == number_in(text)
+  claim result.1 == unicode.trim(text[text.skip(0, number_chars)..])
 
   unit_start = text.skip(0, number_chars)
   (text[..unit_start].trim(), unicode.trim(text[unit_start..]))

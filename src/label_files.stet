@@ -1,13 +1,26 @@
 // Reads a label as the buyer types it in. README.md describes the format.
 import unicode
-import ./figures { Amount }
+import ./figures { Amount, number_in, spelled }
 import ./inputs { Mistake, name_key }
 import ./labels { Label, Line, Nutrient }
 import ./nutrient_tables { NutrientTable }
 
+part label_format
+
 type Section = start | ingredients | nutrition(grams: Amount)
 
-type Draft { section: Section = :start, ingredients: List<Text> = [], lines: List<Line> = [] }
+type Draft { section: Section = :start, ingredients: List<Text> = [] }
+
+// Whether the draft has taken in just the lines above `at`.
+spec fn Draft.is_at(self, typed: [Text], at: Int) -> Bool {
+  @ingredients.size == listed_above(typed, at) and match @section {
+    :start => heading_above(typed, at) < 0 and @ingredients.is_empty()
+    :ingredients => is_under_first_heading(typed, at)
+    :nutrition(grams) => heading_above(typed, at) >= 0
+      and not is_under_first_heading(typed, at)
+      and is_serving(grams, typed[heading_above(typed, at)])
+  }
+}
 
 fn mistake_on(number: Size, message: Str) -> Mistake {
   Mistake { place: :label_line(number), message }
@@ -41,12 +54,34 @@ fn Draft.begin_section(edit self, number: Size, heading: Str) {
 // Splits off a declared percentage. A name may have a colon of its own, as in "emulsifier:
 // lecithin".
 fn split_share(text: Str) -> (Str, Str?) {
+  // No part of the line is dropped.
+  claim match result {
+    (name, none) => name == text
+    (name, some(share)) => text.cut_last(':') is (before, some(after))
+      and name == before.trim()
+      and share == after.trim()
+  }
+
   (name, some(rest)) = text.cut_last(':') else return (text, none)
   share = rest.trim()
   if share.get(0) is some('0'..='9' | '<') { (name.trim(), share) } else { (text, none) }
 }
 
-fn Draft.add_ingredient(edit self, number: Size, text: Str, nutrients: NutrientTable) {
+fn Draft.add_ingredient(
+  edit self,
+  number: Size,
+  text: Str,
+  nutrients: NutrientTable,
+) -> List<Line> {
+  claim if succeeds {
+    position = (old @ingredients).size
+    @ingredients.size == position + 1
+      and @ingredients[..position] == old @ingredients
+      and nutrients.has_one_row(@ingredients[position])
+      and states_ingredient(result, text, position, @ingredients[position])
+      and every line in result { line.number == number }
+  }
+
   (name, share) = split_share(text)
   if name.is_blank() { fail mistake_on(number, "the ingredient has no name") }
   if @ingredients.any(earlier => name_key(earlier) == name_key(name)) {
@@ -55,20 +90,35 @@ fn Draft.add_ingredient(edit self, number: Size, text: Str, nutrients: NutrientT
 
   nutrients.check_has(name)
   position = @ingredients.size
+  var said = List<Line>()
   if @ingredients.last() is some(previous) {
     meaning = "no more {name} than {previous}"
-    @lines.push(Line { number, meaning, rule: :order(position - 1, position) })
+    said.push(Line { number, meaning, rule: :order(position - 1, position) })
   }
 
   if share is some(figure) {
     percent = figures.read_percent(figure)
-    @lines.push(Line { number, meaning: "{percent}% {name}", rule: :share([position], percent) })
+    said.push(Line { number, meaning: "{percent}% {name}", rule: :share([position], percent) })
   }
 
   @ingredients.push(name)
+  said
 }
 
-fn Draft.add_nutrient(edit self, number: Size, text: Str, grams: Amount, nutrients: NutrientTable) {
+fn Draft.read_nutrient(
+  self,
+  number: Size,
+  text: Str,
+  grams: Amount,
+  nutrients: NutrientTable,
+) -> Line {
+  claim if succeeds {
+    result.number == number
+      and result.rule is :nutrient(nutrient)
+      and nutrient.grams == grams
+      and states_nutrient(nutrient, text, @ingredients, nutrients)
+  }
+
   (before, some(figure)) = text.cut_last(':')
     else fail mistake_on(number, `expected a nutrient and its figure, such as "fat: 30.9 g"`)
   name = before.trim()
@@ -79,40 +129,92 @@ fn Draft.add_nutrient(edit self, number: Size, text: Str, grams: Amount, nutrien
 
   column = nutrients.column(name, measure.unit)
   contents = nutrients.contents(@ingredients, column, name)
-  @lines.push(Line {
+  Line {
     number,
     meaning: "{measure.interval} {measure.unit} of {name} per {figures.shortest(grams)} g",
     rule: :nutrient(Nutrient { column, contents, grams, figure: measure.interval }),
-  })
+  }
 }
 
-fn Draft.add_line(edit self, number: Size, text: Str, nutrients: NutrientTable) {
+// Returns what line `at` says.
+fn Draft.add_line(edit self, typed: [Text], at: Size, nutrients: NutrientTable) -> List<Line> {
+  require at < typed.size
+  proved require @is_at(typed, at)
+  claim if succeeds { @is_at(typed, at + 1) }
+  claim if succeeds { is_reading(result, typed, at, @ingredients, nutrients) }
+  claim if succeeds {
+    every line in result { line.number == at + 1 }
+  }
+
+  // The ingredients are complete before the first nutrient is looked up.
+  claim if succeeds { (old @ingredients).is_prefix_of(@ingredients) }
+  claim if succeeds and (old @section) is :nutrition(_) {
+    @section is :nutrition(_) and @ingredients == old @ingredients
+  }
+
+  claim if succeeds and is_entry(typed[at]) {
+    @section is :nutrition(_) or is_under_first_heading(typed, at)
+  }
+
+  text = typed[at]
+  number = at + 1
+
   // An editor may show this as a line break, and a comment would then hide the line after it.
   if text.has('\r') {
     fail mistake_on(number, "there's a carriage return inside the line")
   }
 
-  if text.is_empty() or text.starts_with("#") { return }
-  if text.strip_suffix(":") is some(heading) { return @begin_section(number, name_key(heading)) }
+  if text.is_empty() or text.starts_with("#") { return [] }
+  if text.strip_suffix(":") is some(heading) {
+    @begin_section(number, name_key(heading))
+    return []
+  }
+
   match @section {
     :start => fail mistake_on(number, `expected "Ingredients:", and then one on each line`)
     :ingredients => @add_ingredient(number, text, nutrients)
-    :nutrition(grams) => @add_nutrient(number, text, grams, nutrients)
+    :nutrition(grams) => [@read_nutrient(number, text, grams, nutrients)]
   }
 }
 
+fn trimmed_lines(text: Str) -> List<Text> {
+  claim result.size == text.lines().size
+  claim every at, line in text.lines() { result[at] == unicode.trim(line) }
+
+  text.lines().map(line => "{unicode.trim(line)}")
+}
+
 pub fn read_label(text: Str, nutrients: NutrientTable) -> Label {
-  var draft = Draft {}
-  for index, line in text.trim_prefix("\u{feff}").lines() {
-    number = index + 1
-    draft.add_line(number, unicode.trim(line), nutrients) catch figures.Problem(problem) {
-      fail mistake_on(number, problem.message)
+  claim if succeeds { is_label_of(result, trimmed_lines(text), nutrients) }
+
+  typed = trimmed_lines(text)
+  var draft = Draft {}, lines = List<Line>()
+  for at in 0..typed.size {
+    invariant draft.is_at(typed, at)
+    invariant every line in lines { 1 <= line.number <= at }
+    invariant every done in 0..at {
+      is_reading(numbered(lines, done + 1), typed, done, draft.ingredients, nutrients)
     }
+
+    invariant draft.section is :nutrition(_) or every done in 0..at {
+      not is_entry(typed[done]) or is_under_first_heading(typed, done)
+    }
+
+    said = draft.add_line(typed, at, nutrients) catch figures.Problem(problem) {
+      fail mistake_on(at + 1, problem.message)
+    }
+
+    prove numbered(lines + said, at + 1) == said
+    prove every done in 0..at {
+      numbered(lines + said, done + 1) == numbered(lines, done + 1)
+    }
+
+    lines.append(said)
   }
 
   if draft.ingredients.is_empty() {
     fail Mistake { place: :label, message: "there are no ingredients" }
   }
 
-  Label { ingredients: draft.ingredients, lines: draft.lines }
+  Label { ingredients: draft.ingredients, lines }
 }
