@@ -1,9 +1,9 @@
 // Reads a supplier's claim, such as "hazelnuts + almonds at least 20%".
-import ./figures { Interval, Written }
+import ./figures { Interval, Written, number_in, spelled }
 import ./inputs { Mistake, name_key }
-import ./labels { Label }
-import ./recipes { Group }
-import ./verdicts { Condition, SupplierClaim }
+import ./labels { Label, hundred, versus }
+import ./recipes { Group, Recipe }
+import ./verdicts { Condition, SupplierClaim, meets }
 
 table Comparison | words: Str {
   at_least       | " at least "
@@ -14,6 +14,16 @@ table Comparison | words: Str {
 
 fn Comparison.condition(self, percent: Written) -> Condition {
   require percent <= 100
+  claim every recipe: Recipe {
+    every group: Group {
+      meets(recipe, group, result) == match self {
+        :at_least => versus(recipe, group, percent) >= 0
+        :at_most => versus(recipe, group, percent) <= 0
+        :more_than => versus(recipe, group, percent) > 0
+        :less_than => versus(recipe, group, percent) < 0
+      }
+    }
+  }
 
   match self {
     :at_least => :within(Interval { low: percent, high: 100 })
@@ -24,6 +34,8 @@ fn Comparison.condition(self, percent: Written) -> Condition {
 }
 
 fn read_threshold(text: Str) -> Written {
+  claim if succeeds { result.units == spelled(number_in(text)) }
+
   (number, unit) = figures.split_unit(text)
   if unit != "%" { fail figures.Problem.not_percent }
   percent = figures.read_number(number)
@@ -37,11 +49,31 @@ fn position_of(name: Str, label: Label) -> Size? {
   label.ingredients.find_where(listed => name_key(listed) == name_key(name))
 }
 
+fn split_names(text: Str) -> List<Text> {
+  claim result == text.parts('+')
+
+  text.split('+').map(name => "{name}")
+}
+
+spec fn is_position_of(position: Int, name: Str, label: Label) -> Bool {
+  0 <= position < label.ingredients.size and name_key(label.ingredients[position]) == name_key(name)
+}
+
+// Whether the group has just the ingredients that the text names.
+spec fn is_named_by(group: [Size], text: Str, label: Label) -> Bool {
+  opaque
+  if group is [only] and is_position_of(only, text, label) { return true }
+  names = split_names(text)
+  group.size == names.size and every at, name in names { is_position_of(group[at], name, label) }
+}
+
 // An ingredient's own name may have a plus sign in it, so the whole text is tried first.
 fn read_group(text: Str, label: Label) -> Group {
+  claim if succeeds { is_named_by(result, text, label) }
+
   if position_of(text, label) is some(position) { return [position] }
   var group: Group = []
-  for name in text.split('+') {
+  for name in split_names(text) {
     position = position_of(name, label)
       else fail Unreadable { message: "the label doesn't list \"{name.trim()}\"" }
     if group.has(position) {
@@ -54,8 +86,44 @@ fn read_group(text: Str, label: Label) -> Group {
   group
 }
 
+// Whether the claim is about the named ingredients, and is met by just the shares whose side of the
+// threshold is among `sides`: -1 for below it, 0 for at it and 1 for above it.
+spec fn compares(
+  claimed: SupplierClaim,
+  names: Str,
+  threshold: Str,
+  sides: [Int],
+  label: Label,
+) -> Bool {
+  is_named_by(claimed.group, names.trim_suffix(":"), label) and every recipe: Recipe {
+    excess = hundred * recipe.parts_in(claimed.group)
+      - spelled(number_in(threshold)) * recipe.whole.value()
+    meets(recipe, claimed.group, claimed.condition) == sides.has(excess.sign())
+  }
+}
+
+// This spells out the words itself, so that a slip in Comparison can't change both.
+spec fn is_meant_by(claimed: SupplierClaim, text: Str, label: Label) -> Bool {
+  if text.cut_text(" at least ") is (names, some(threshold)) {
+    compares(claimed, names, threshold, [0, 1], label)
+  } else if text.cut_text(" at most ") is (names, some(threshold)) {
+    compares(claimed, names, threshold, [-1, 0], label)
+  } else if text.cut_text(" more than ") is (names, some(threshold)) {
+    compares(claimed, names, threshold, [1], label)
+  } else if text.cut_text(" less than ") is (names, some(threshold)) {
+    compares(claimed, names, threshold, [-1], label)
+  } else {
+    text.cut_last(':') is (names, some(figure))
+      and is_named_by(claimed.group, names, label)
+      and figures.read_percent(figure) returns percent
+      and claimed.condition == :within(percent)
+  }
+}
+
 // `text` is in lower case, with single spaces.
 fn parse(text: Str, label: Label) -> SupplierClaim {
+  claim if succeeds { is_meant_by(result, text, label) }
+
   for comparison in Comparison.all {
     (names, some(threshold)) = text.cut_text(comparison.words) else continue
     condition = comparison.condition(read_threshold(threshold))
@@ -73,6 +141,8 @@ fn parse(text: Str, label: Label) -> SupplierClaim {
 }
 
 pub fn read_claim(text: Str, label: Label) -> SupplierClaim {
+  claim if succeeds { is_meant_by(result, name_key(text), label) }
+
   parse(name_key(text), label) catch e {
     message: Text = match e {
       Unreadable(unreadable) => unreadable.message
