@@ -6,6 +6,7 @@ import ./claim_texts
 import ./inputs { Mistake }
 import ./label_files
 import ./nutrient_tables { NutrientTable }
+import ./pages
 import ./reports { Report }
 
 // Finds the lowest and highest share of each ingredient that a food's label allows.
@@ -58,7 +59,8 @@ fn main() -> u8 {
     }
   }
 
-  io.with_stdout(add => add(report.text)) catch e {
+  text = pages.lay_out(report.sections)
+  io.with_stdout(add => add(text)) catch e {
     return complain(:output_lost, "the output is incomplete: {e.text()}")
   }
 

@@ -1,9 +1,10 @@
 // Words the answers for the buyer.
 import big
-import printf
-import unicode
+import ./cookbooks { Cookbook }
 import ./figures { Interval, shortest }
+import ./findings { Answer, Findings, Judgment }
 import ./labels { Label, Line }
+import ./pages { Section }
 import ./ranges { End, Range }
 import ./recipes { Recipe }
 import ./verdicts { SupplierClaim }
@@ -49,41 +50,30 @@ fn line_numbers(lines: [Line]) -> Text {
   runs.map(((first, last)) => if first == last { "{first}" } else { "{first}-{last}" }).join(", ")
 }
 
-fn quoted_lines(lines: [Line]) -> List<Text> {
-  lines.map(line => "  line {line.number}: {line.meaning}")
+fn quoted_lines(lines: [Line], indent: Str) -> List<Text> {
+  lines.map(line => "{indent}line {line.number}: {line.meaning}")
 }
 
-// The recipes that a report refers to. One that serves several purposes is printed once.
-type Cookbook { recipes: List<Recipe> = [] }
-
-fn Cookbook.number_of(edit self, recipe: Recipe) -> Int {
-  claim 1 <= result <= @recipes.size and @recipes[result - 1] == recipe
-  claim (old @recipes).is_prefix_of(@recipes)
-
-  if @recipes.find(recipe) is some(at) { return at + 1 }
-  @recipes.push(recipe)
-  @recipes.size
+fn end_cells(share: Percent, end: End, cookbook: Cookbook) -> List<Text> {
+  ["{share}%", "{cookbook.number_of(end.recipe)}", line_numbers(end.reasons)]
 }
 
-fn range_section(label: Label, found: [Range], edit cookbook: Cookbook) -> List<Text> {
+fn range_row(label: Label, at: Size, range: Range, cookbook: Cookbook) -> List<Text> {
+  (lowest, highest) = printed_range(range, [at])
+  [label.ingredients[at]]
+    + end_cells(lowest, range.lowest, cookbook)
+    + end_cells(highest, range.highest, cookbook)
+}
+
+fn range_section(label: Label, found: [Range], cookbook: Cookbook) -> Section {
   var rows: List<List<Text>> = [
     ["Ingredient", "Lowest", "Recipe", "Set by lines", "Highest", "Recipe", "Set by lines"],
   ]
-  for at, range in found {
-    (lowest, highest) = printed_range(range, [at])
-    rows.push(
-      [label.ingredients[at]]
-        + end_cells(lowest, range.lowest, edit cookbook)
-        + end_cells(highest, range.highest, edit cookbook)
-    )
+  for at, range in found { rows.push(range_row(label, at, range, cookbook)) }
+  Section {
+    heading: "Possible shares, rounded outward:",
+    body: :grid(rows, [:left, :right, :right, :left, :right, :right, :left]),
   }
-
-  ["Possible shares, rounded outward:"]
-    + indented_table(rows, [:left, :right, :right, :left, :right, :right, :left])
-}
-
-fn end_cells(share: Percent, end: End, edit cookbook: Cookbook) -> List<Text> {
-  ["{share}%", "{cookbook.number_of(end.recipe)}", line_numbers(end.reasons)]
 }
 
 // Says how the claim was understood, as in "at least 13% hazelnuts".
@@ -100,86 +90,83 @@ fn wording(label: Label, claimed: SupplierClaim) -> Text {
 }
 
 // A verdict can turn on less than the last printed digit, so this says when an end isn't exact.
-fn range_in_words(range: Range, group: [Size]) -> Text {
+fn range_in_words(range: Range, group: [Size], cookbook: Cookbook) -> Text {
   (lowest, highest) = printed_range(range, group)
   over = if percent(range.lowest.recipe, group, :ceiling) == lowest { "" } else { "just over " }
   under = if percent(range.highest.recipe, group, :floor) == highest { "" } else { "just under " }
-  "The label allows from {over}{lowest}% to {under}{highest}%."
+  first = cookbook.number_of(range.lowest.recipe)
+  second = cookbook.number_of(range.highest.recipe)
+  "The label allows from {over}{lowest}% to {under}{highest}%. See recipes {first} and {second}."
 }
 
 // `introduction` ends with a verb, as in "The claim is ruled out".
 fn responsible_lines(introduction: Str, lines: [Line]) -> List<Text> {
   if lines.is_empty() { return ["{introduction} by arithmetic alone."] }
-  ["{introduction} by:"] + quoted_lines(lines)
+  ["{introduction} by:"] + quoted_lines(lines, "  ")
 }
 
-fn claim_section(label: Label, claimed: SupplierClaim, edit cookbook: Cookbook) -> List<Text> {
-  range = ranges.range_of(label, claimed.group) else panic("the label has a recipe")
-  (verdict, evidence) = match verdicts.judge(label, claimed) {
-    :certain(reasons) => ("CERTAIN", responsible_lines("The claim is guaranteed", reasons))
-    :impossible(reasons) => ("IMPOSSIBLE", responsible_lines("The claim is ruled out", reasons))
+fn evidence(judgment: Judgment, cookbook: Cookbook) -> List<Text> {
+  match judgment.verdict {
+    :certain(reasons) => responsible_lines("The claim is guaranteed", reasons)
+    :impossible(reasons) => responsible_lines("The claim is ruled out", reasons)
     :possible(meeting, breaking) => {
       for_claim = cookbook.number_of(meeting)
       against = cookbook.number_of(breaking)
-      (
-        "POSSIBLE",
-        [
-          "Recipe {for_claim} satisfies the claim, and recipe {against} doesn't. Both fit the label.",
-        ]
-          + responsible_lines("The lowest share is set", range.lowest.reasons)
-          + responsible_lines("The highest share is set", range.highest.reasons),
-      )
+      ["Recipe {for_claim} satisfies the claim, and recipe {against} doesn't. Both fit the label."]
+        + responsible_lines("The lowest share is set", judgment.range.lowest.reasons)
+        + responsible_lines("The highest share is set", judgment.range.highest.reasons)
     }
   }
+}
 
-  lowest = cookbook.number_of(range.lowest.recipe)
-  highest = cookbook.number_of(range.highest.recipe)
-  summary = "{range_in_words(range, claimed.group)} See recipes {lowest} and {highest}."
-  ["{verdict}: {wording(label, claimed)}"] + ([summary] + evidence).map(line => "  {line}")
+fn claim_section(label: Label, judgment: Judgment, cookbook: Cookbook) -> Section {
+  verdict = match judgment.verdict {
+    :certain(_) => "CERTAIN"
+    :possible(_, _) => "POSSIBLE"
+    :impossible(_) => "IMPOSSIBLE"
+  }
+
+  summary = range_in_words(judgment.range, judgment.claimed.group, cookbook)
+  Section {
+    heading: "{verdict}: {wording(label, judgment.claimed)}",
+    body: :lines([summary] + evidence(judgment, cookbook)),
+  }
 }
 
 // The parts are exact. The percentages are only there to be easy to read.
-fn recipe_section(label: Label, number: Int, recipe: Recipe) -> List<Text> {
+fn recipe_section(label: Label, number: Int, recipe: Recipe) -> Section {
   rows: List<List<Text>> = List.filled_by(label.ingredients.size, at => [
     label.ingredients[at],
     "{percent(recipe, [at], :half_up)}%",
     "{recipe.parts[at]}/{recipe.whole}",
   ])
-  ["Recipe {number}:"] + indented_table(rows, [:left, :right, :right])
+  Section { heading: "Recipe {number}:", body: :grid(rows, [:left, :right, :right]) }
 }
 
-fn indented_table(rows: [List<Text>], alignments: [unicode.Align]) -> List<Text> {
-  unicode.format_table(rows, alignments).lines().map(line => "  {line}")
+fn answer_sections(label: Label, answer: Answer, cookbook: Cookbook) -> List<Section> {
+  answer.judgments.map(judgment => claim_section(label, judgment, cookbook))
+    + [range_section(label, answer.ranges, cookbook)]
+    + List.filled_by(
+      cookbook.recipes.size,
+      at => recipe_section(label, at + 1, cookbook.recipes[at]),
+    )
 }
 
-// Names come from files, so any control characters in them are made harmless here.
-fn page(sections: [List<Text>]) -> Text {
-  sections
-    .map(section => section.map(line => "{printf.replace_control_chars(line)}\n").join(""))
-    .join("\n")
-}
-
-pub data Report { text: Text, label_fits: Bool }
-
-fn clash_report(label: Label) -> Report {
-  clash = verdicts.clashing_lines(label) else panic("a label with no range has no recipe")
-  section = ["No recipe fits this label. With your table, these lines can't all be true:"]
-    + quoted_lines(clash)
-  Report { text: page([section]), label_fits: false }
-}
-
-// No claim is judged against a label that nothing fits, since the fault may be in the table.
-pub fn report(label: Label, claims: [SupplierClaim]) -> Report {
-  var found = List<Range>()
-  for at in 0..label.ingredients.size {
-    found.push(ranges.range_of(label, [at]) else return clash_report(label))
+fn clash_section(clash: [Line]) -> Section {
+  Section {
+    heading: "No recipe fits this label. With your table, these lines can't all be true:",
+    body: :lines(quoted_lines(clash, "")),
   }
+}
 
-  var cookbook = Cookbook {}
-  range_table = range_section(label, found, edit cookbook)
-  var sections = List<List<Text>>()
-  for claimed in claims { sections.push(claim_section(label, claimed, edit cookbook)) }
-  sections.push(range_table)
-  for at, recipe in cookbook.recipes { sections.push(recipe_section(label, at + 1, recipe)) }
-  Report { text: page(sections), label_fits: true }
+pub data Report { sections: List<Section>, label_fits: Bool }
+
+pub fn report(label: Label, claims: [SupplierClaim]) -> Report {
+  match Findings.of(label, claims) {
+    :answer(answer) => Report {
+      sections: answer_sections(label, answer, Cookbook.of(answer)),
+      label_fits: true,
+    }
+    :clash(lines) => Report { sections: [clash_section(lines)], label_fits: false }
+  }
 }
