@@ -3,11 +3,13 @@ import big
 import ./cookbooks { Cookbook }
 import ./figures { Interval, shortest }
 import ./findings { Answer, Findings, Judgment }
-import ./labels { Label, Line }
+import ./labels { Label, Line, fits }
 import ./pages { Section }
 import ./ranges { End, Range }
 import ./recipes { Recipe }
-import ./verdicts { SupplierClaim }
+import ./verdicts { SupplierClaim, Verdict, meets }
+
+part report_format
 
 type Percent = Decimal(2)
 
@@ -35,10 +37,25 @@ fn printed_range(range: Range, group: [Size]) -> (Percent, Percent) {
   (percent(range.lowest.recipe, group, :floor), percent(range.highest.recipe, group, :ceiling))
 }
 
-// Lists line numbers in rising order, as in "4-6, 12".
-fn line_numbers(lines: [Line]) -> Text {
+spec fn is_in_a_run(number: Int, runs: [(Size, Size)]) -> Bool {
+  any run in runs { run.0 <= number <= run.1 }
+}
+
+// Returns the first and last of each run of line numbers.
+fn runs_of(lines: [Line]) -> List<(Size, Size)> {
+  claim every number: Size {
+    is_in_a_run(number, result) == any line in lines { line.number == number }
+  }
+
   var runs = List<(Size, Size)>()
-  for number in lines.map(line => line.number).sorted() {
+  numbers = lines.map(line => line.number).sorted()
+  for at, number in numbers {
+    invariant if runs.last() is some(last) {
+      at > 0 and last.0 <= last.1 and last.1 == numbers[at - 1]
+    }
+
+    invariant every other: Size { is_in_a_run(other, runs) == numbers[..at].has(other) }
+
     if edit runs.last() is some(run) and number <= run.1 + 1 {
       run.1 = number
     } else {
@@ -46,11 +63,19 @@ fn line_numbers(lines: [Line]) -> Text {
     }
   }
 
+  runs
+}
+
+// Lists line numbers in rising order, as in "4-6, 12".
+fn line_numbers(lines: [Line]) -> Text {
+  runs = runs_of(lines)
   if runs.is_empty() { return "none" }
   runs.map(((first, last)) => if first == last { "{first}" } else { "{first}-{last}" }).join(", ")
 }
 
 fn quoted_lines(lines: [Line], indent: Str) -> List<Text> {
+  claim are_quoted(result, lines, indent)
+
   lines.map(line => "{indent}line {line.number}: {line.meaning}")
 }
 
@@ -59,17 +84,21 @@ fn end_cells(share: Percent, end: End, cookbook: Cookbook) -> List<Text> {
 }
 
 fn range_row(label: Label, at: Size, range: Range, cookbook: Cookbook) -> List<Text> {
+  claim shows_range(result, label, at, range, cookbook)
+
   (lowest, highest) = printed_range(range, [at])
   [label.ingredients[at]]
     + end_cells(lowest, range.lowest, cookbook)
     + end_cells(highest, range.highest, cookbook)
 }
 
-fn range_section(label: Label, found: [Range], cookbook: Cookbook) -> Section {
+fn range_section(label: Label, answer: Answer, cookbook: Cookbook) -> Section {
+  claim shows_ranges(result, label, answer, cookbook)
+
   var rows: List<List<Text>> = [
     ["Ingredient", "Lowest", "Recipe", "Set by lines", "Highest", "Recipe", "Set by lines"],
   ]
-  for at, range in found { rows.push(range_row(label, at, range, cookbook)) }
+  for at, range in answer.ranges { rows.push(range_row(label, at, range, cookbook)) }
   Section {
     heading: "Possible shares, rounded outward:",
     body: :grid(rows, [:left, :right, :right, :left, :right, :right, :left]),
@@ -91,6 +120,8 @@ fn wording(label: Label, claimed: SupplierClaim) -> Text {
 
 // A verdict can turn on less than the last printed digit, so this says when an end isn't exact.
 fn range_in_words(range: Range, group: [Size], cookbook: Cookbook) -> Text {
+  claim sums_up(result, range, group, cookbook)
+
   (lowest, highest) = printed_range(range, group)
   over = if percent(range.lowest.recipe, group, :ceiling) == lowest { "" } else { "just over " }
   under = if percent(range.highest.recipe, group, :floor) == highest { "" } else { "just under " }
@@ -101,6 +132,9 @@ fn range_in_words(range: Range, group: [Size], cookbook: Cookbook) -> Text {
 
 // `introduction` ends with a verb, as in "The claim is ruled out".
 fn responsible_lines(introduction: Str, lines: [Line]) -> List<Text> {
+  claim result.size > 0 and result[0].starts_with(introduction)
+  claim are_quoted(result[1..], lines, "  ")
+
   if lines.is_empty() { return ["{introduction} by arithmetic alone."] }
   ["{introduction} by:"] + quoted_lines(lines, "  ")
 }
@@ -120,6 +154,8 @@ fn evidence(judgment: Judgment, cookbook: Cookbook) -> List<Text> {
 }
 
 fn claim_section(label: Label, judgment: Judgment, cookbook: Cookbook) -> Section {
+  claim shows_judgment(result, label, judgment, cookbook)
+
   verdict = match judgment.verdict {
     :certain(_) => "CERTAIN"
     :possible(_, _) => "POSSIBLE"
@@ -135,6 +171,8 @@ fn claim_section(label: Label, judgment: Judgment, cookbook: Cookbook) -> Sectio
 
 // The parts are exact. The percentages are only there to be easy to read.
 fn recipe_section(label: Label, number: Int, recipe: Recipe) -> Section {
+  claim shows_recipe(result, label, number, recipe)
+
   rows: List<List<Text>> = List.filled_by(label.ingredients.size, at => [
     label.ingredients[at],
     "{percent(recipe, [at], :half_up)}%",
@@ -144,8 +182,10 @@ fn recipe_section(label: Label, number: Int, recipe: Recipe) -> Section {
 }
 
 fn answer_sections(label: Label, answer: Answer, cookbook: Cookbook) -> List<Section> {
+  claim shows_answer(result, label, answer, cookbook)
+
   answer.judgments.map(judgment => claim_section(label, judgment, cookbook))
-    + [range_section(label, answer.ranges, cookbook)]
+    + [range_section(label, answer, cookbook)]
     + List.filled_by(
       cookbook.recipes.size,
       at => recipe_section(label, at + 1, cookbook.recipes[at]),
@@ -159,14 +199,38 @@ fn clash_section(clash: [Line]) -> Section {
   }
 }
 
+fn sections_of(label: Label, found: Findings) -> List<Section> {
+  claim shows_findings(result, label, found)
+
+  match found {
+    :answer(answer) => answer_sections(label, answer, Cookbook.of(answer))
+    :clash(lines) => [clash_section(lines)]
+  }
+}
+
 pub data Report { sections: List<Section>, label_fits: Bool }
 
 pub fn report(label: Label, claims: [SupplierClaim]) -> Report {
-  match Findings.of(label, claims) {
-    :answer(answer) => Report {
-      sections: answer_sections(label, answer, Cookbook.of(answer)),
-      label_fits: true,
-    }
-    :clash(lines) => Report { sections: [clash_section(lines)], label_fits: false }
+  claim any found: Findings {
+    findings.are_right(found, label, claims) and shows_findings(result.sections, label, found)
   }
+
+  claim result.label_fits
+    == any recipe: Recipe { fits(recipe, label.ingredients.size, label.lines) }
+
+  // The buyer never reads IMPOSSIBLE over a claim that's true, or CERTAIN over one that's false.
+  claim every real: Recipe {
+    if fits(real, label.ingredients.size, label.lines) {
+      result.sections.size > claims.size and every at, claimed in claims {
+        if meets(real, claimed.group, claimed.condition) {
+          not result.sections[at].heading.starts_with("IMPOSSIBLE")
+        } else {
+          not result.sections[at].heading.starts_with("CERTAIN")
+        }
+      }
+    }
+  }
+
+  found = Findings.of(label, claims)
+  Report { sections: sections_of(label, found), label_fits: found is :answer(_) }
 }
