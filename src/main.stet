@@ -27,7 +27,28 @@ table Exit    | code: u8 {
   output_lost | 3
 }
 
+spec fn was_read(file: cli.File, text: Str) -> Bool {
+  any io.read_text(path, _) returned contents { path == file.path() and contents == text }
+}
+
 fn answer(options: Options) -> Report {
+  // The report is about the files that were named, and about every claim that was given.
+  claim before NutrientTable.read(text) { was_read(options.nutrients, text) }
+  claim before label_files.read_label(text, nutrients) {
+    was_read(options.label, text)
+      and any NutrientTable.read returned read { identical(read, nutrients) }
+  }
+
+  claim before reports.report(label, claims) {
+    (any label_files.read_label returned read { read == label })
+      and claims.size == options.claims.size
+      and every at, text in options.claims { claim_texts.read_claim(text, label) == claims[at] }
+  }
+
+  claim if succeeds {
+    any reports.report returned report { report == result }
+  }
+
   label_text = io.read_text(options.label.path())
   nutrients = NutrientTable.read(io.read_text(options.nutrients.path()))
   label = label_files.read_label(label_text, nutrients)
@@ -51,6 +72,15 @@ fn complain(exit: Exit, message: Str) -> u8 {
 }
 
 fn main() -> u8 {
+  // Nothing is printed but the report, and the exit code says whether a recipe fits.
+  claim before io.with_stdout { answer returned _ }
+  claim if answer failed _ { result == 2 }
+  claim every answer returned report {
+    result == 3
+      or (io.printed() == pages.lay_out(report.sections).bytes
+        and result == if report.label_fits { 0 } else { 1 })
+  }
+
   options = cli.read<Options>("giveaway") catch e { return cli.report(e) }
   report = answer(options) catch e {
     return match e {

@@ -28,6 +28,11 @@ printf 'fat: 7.0 g\n' >> label
 expect_exit 1 "$PROGRAM" label table
 expect_text out 'No recipe fits'
 
+if [ -c /dev/full ]; then
+  expect_exit 3 sh -c '"$PROGRAM" label table > /dev/full'
+  expect_text err 'the output is incomplete'
+fi
+
 expect_exit 2 "$PROGRAM" missing table
 expect_text err 'no such file or folder'
 
