@@ -87,11 +87,21 @@ minor ingredients that a label lists out of order.
 
 ## What's proved, checked and tested
 
-**Proved,** for any label once it has been read, whenever an answer is given:
+**Proved,** for any input that's accepted:
+- A figure stands for just the amounts in the table above, going by the digits that were typed and the
+  step that they imply or state. A percentage loses only what's above 100%.
+- Every line of the label that isn't blank, a comment or a heading becomes its own rules, under its own
+  number, and no rule is made up. Each has the right ingredient, figure and serving, and takes its
+  contents from the one column and the one row of the table that have its names.
+- A claim is about the ingredients that it names, and "at least", "at most", "more than" and "less
+  than" mean what they say, even for a share that's exactly at the threshold.
+- The inequalities say exactly what the label's order, percentages and nutrition intervals do, and two
+  figures for one nutrient that don't overlap are always noticed.
 - Every recipe totals exactly one whole, and has no negative share.
-- The inequalities say exactly what the label's order, percentages and nutrition intervals do.
 - Rounding a range's ends for printing never narrows it.
-- The interval for a figure and a rounding step has just the amounts within half a step of it.
+- Until the report is laid out, each row has its own ingredient's range, each recipe number leads to
+  the right recipe's exact fractions, and each claim has its own verdict's word and lines.
+- The report is for the files and claims that were given. With exit code 0 or 1, all of it was printed.
 
 **Checked on every run.** The solver itself isn't proved. Each of its answers has to pass an exact
 check, or else the command stops with exit code 101 and no report. It's proved that passing means:
@@ -99,11 +109,20 @@ check, or else the command stops with exit code 101 and no report. It's proved t
 - No fitting recipe satisfies an impossible claim, and every one satisfies a certain claim. A possible
   claim has a fitting recipe on each side.
 - The lines that are given for an end, a verdict or a clash are enough by themselves to force it.
+- A clash is reported, with exit code 1, just when no recipe fits.
+
+It stops in the same way if the report would refer to a recipe that it doesn't print.
 
 **Only tested:**
-- Reading the label, the table and the claims, including which step a figure was rounded to.
-- Wording and laying out the report. A script reads the printed ranges and recipes back, and checks
-  them in Python's fractions against labels that were made from known recipes.
+- That well-formed input is accepted, and what a refusal says.
+- Which names count as the same, and that reading the CSV file keeps all its rows and headings.
+- The words that say back a label's line or a claim, the report's other fixed words, and the rounded
+  percentages in a recipe.
+- Laying the report out in columns, and writing a row's line numbers as `6-8, 13`.
 - That no line can be left out of those that are shown for a certain or impossible claim, or a clash.
 - That the solver finishes and passes its check. With 30 ingredients and 8 nutrients it takes about a
   tenth of a second, and with 100 and 15, about 8 seconds.
+
+[test/real_size.py](test/real_size.py) runs the built command on labels that are drawn from known
+recipes, some with wrong figures, and aims claims at the ends of their ranges. It reads each report
+back, and checks it with a second solver that shares no code with the command.
