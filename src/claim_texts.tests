@@ -30,3 +30,23 @@ test read {
   "hazelnuts 13%"                     => `expected something like "hazelnuts at least 13%" or "hazelnuts: 13%"`
   "hazelnuts"                         => `expected something like "hazelnuts at least 13%" or "hazelnuts: 13%"`
 }
+
+// Returns the positions of the ingredients that a claim is about, or why it's refused.
+fn subject(text: Str, ingredients: [Str]) -> Text {
+  claimed = read_claim(text, label_of(ingredients, [])) catch mistake { return mistake.message }
+  "{claimed.group}"
+}
+
+test "a plus sign that could be a sum or part of a name isn't guessed at" {
+  ingredients = ["nuts", "seeds", "nuts + seeds", "salt"]
+  names = each("nuts + seeds", "salt + nuts + seeds")
+  expect subject("{names} at least 60%", ingredients)
+    == "a + here could be a sum or part of a name, so rename the ingredient that has one"
+  expect subject("seeds + nuts at least 60%", ingredients) == "[1, 0]"
+}
+
+test "a name with a plus sign can be part of a sum" {
+  ingredients = ["sugar", "vitamins B+C"]
+  expect subject("vitamins B+C + sugar: 9%", ingredients) == "[1, 0]"
+  expect subject("vitamins B+C + salt: 9%", ingredients) == `the label doesn't list "salt"`
+}
