@@ -46,34 +46,49 @@ fn read_threshold(text: Str) -> Written {
 type Unreadable { message: Text }
 
 fn position_of(name: Str, label: Label) -> Size? {
+  claim if result is some(at) { name_key(label.ingredients[at]) == name_key(name) }
+  claim (result is none) == every listed in label.ingredients { name_key(listed) != name_key(name) }
+
   label.ingredients.find_where(listed => name_key(listed) == name_key(name))
 }
 
-fn split_names(text: Str) -> List<Text> {
-  claim result == text.parts('+')
-
-  text.split('+').map(name => "{name}")
-}
-
-spec fn is_position_of(position: Int, name: Str, label: Label) -> Bool {
-  0 <= position < label.ingredients.size and name_key(label.ingredients[position]) == name_key(name)
-}
-
-// Whether the group has just the ingredients that the text names.
+// Whether the text is the names of just these ingredients, with a plus sign between each two.
 spec fn is_named_by(group: [Size], text: Str, label: Label) -> Bool {
+  decreases group.size
+
+  if group.size == 0 { return false }
+  if group.size == 1 { return position_of(text, label) == group[0] }
+  any at in 0..text.size {
+    text[at] == '+'
+      and position_of(text[..at], label) == group[0]
+      and is_named_by(group[1..], text[at + 1..], label)
+  }
+}
+
+spec fn has_repeat(group: [Size]) -> Bool {
+  any at, position in group { group[..at].has(position) }
+}
+
+spec fn is_only_reading(group: [Size], text: Str, label: Label) -> Bool {
   opaque
-  if group is [only] and is_position_of(only, text, label) { return true }
-  names = split_names(text)
-  group.size == names.size and every at, name in names { is_position_of(group[at], name, label) }
+  is_named_by(group, text, label) and every other: Group {
+    if is_named_by(other, text, label) { other == group }
+  }
 }
 
 // An ingredient's own name may have a plus sign in it, so the whole text is tried first.
 fn read_group(text: Str, label: Label) -> Group {
-  claim if succeeds { is_named_by(result, text, label) }
+  // A claim is never judged for other ingredients than the buyer could have meant.
+  claim if succeeds { is_only_reading(result, text, label) }
+
+  // Names that can mean only one thing are accepted, unless they count an ingredient twice.
+  claim every group: Group {
+    if is_only_reading(group, text, label) and not has_repeat(group) { succeeds }
+  }
 
   if position_of(text, label) is some(position) { return [position] }
   var group: Group = []
-  for name in split_names(text) {
+  for name in text.split('+') {
     position = position_of(name, label)
       else fail Unreadable { message: "the label doesn't list \"{name.trim()}\"" }
     if group.has(position) {
@@ -95,7 +110,7 @@ spec fn compares(
   sides: [Int],
   label: Label,
 ) -> Bool {
-  is_named_by(claimed.group, names.trim_suffix(":"), label) and every recipe: Recipe {
+  is_only_reading(claimed.group, names.trim_suffix(":"), label) and every recipe: Recipe {
     excess = hundred * recipe.parts_in(claimed.group)
       - spelled(number_in(threshold)) * recipe.whole.value()
     meets(recipe, claimed.group, claimed.condition) == sides.has(excess.sign())
@@ -114,7 +129,7 @@ spec fn is_meant_by(claimed: SupplierClaim, text: Str, label: Label) -> Bool {
     compares(claimed, names, threshold, [-1], label)
   } else {
     text.cut_last(':') is (names, some(figure))
-      and is_named_by(claimed.group, names, label)
+      and is_only_reading(claimed.group, names, label)
       and figures.read_percent(figure) returns percent
       and claimed.condition == :within(percent)
   }
