@@ -37,5 +37,7 @@
 - Where several sets of lines would force an answer, one is shown, and it may not be the shortest.
   A range's end that needs no line, such as 0%, is set by "none".
 - A claim's rounded figure needs its colon, as on the label, since a name may end with a number.
+- A name may have a plus sign in it. A claim whose names can be read in two ways is refused, as
+  `a + b` is if the label lists `a`, `b` and `a + b`.
 - A claim is judged against the whole label, so one that repeats a percentage that's on the label is
   certain. To test that percentage, leave it off the label and give it as the claim.

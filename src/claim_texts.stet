@@ -76,7 +76,44 @@ spec fn is_only_reading(group: [Size], text: Str, label: Label) -> Bool {
   }
 }
 
-// An ingredient's own name may have a plus sign in it, so the whole text is tried first.
+// Returns each group that the text could name, since a name may have a plus sign of its own.
+fn readings(text: Str, label: Label) -> List<Group> {
+  claim every group: Group { result.has(group) == is_named_by(group, text, label) }
+
+  var found = List<Group>()
+  if position_of(text, label) is some(only) { found.push([only]) }
+  for at in 0..text.size {
+    invariant every group in found { is_named_by(group, text, label) }
+    invariant every done in 0..at {
+      every rest: Group {
+        if text[done] == '+'
+            and position_of(text[..done], label) is some(head)
+            and is_named_by(rest, text[done + 1..], label) {
+          found.has([head] + rest)
+        }
+      }
+    }
+
+    if text[at] != '+' { continue }
+    first = position_of(text[..at], label) else continue
+    found.append(readings(text[at + 1..], label).map(rest => [first] + rest))
+  }
+
+  prove every group: Group {
+    if group.size > 1 and is_named_by(group, text, label) { found.has(group) }
+  } by {
+    prove group == [group[0]] + group[1..]
+  }
+
+  found
+}
+
+// Returns what to blame when the text has no reading: a piece that's in no name, or else all of it.
+fn unknown_name(text: Str, label: Label) -> Str {
+  known = label.ingredients.flat_map(name => name.split('+').map(piece => name_key(piece)))
+  (text.split('+').first_where(piece => not known.has(name_key(piece))) else text).trim()
+}
+
 fn read_group(text: Str, label: Label) -> Group {
   // A claim is never judged for other ingredients than the buyer could have meant.
   claim if succeeds { is_only_reading(result, text, label) }
@@ -86,16 +123,19 @@ fn read_group(text: Str, label: Label) -> Group {
     if is_only_reading(group, text, label) and not has_repeat(group) { succeeds }
   }
 
-  if position_of(text, label) is some(position) { return [position] }
-  var group: Group = []
-  for name in text.split('+') {
-    position = position_of(name, label)
-      else fail Unreadable { message: "the label doesn't list \"{name.trim()}\"" }
-    if group.has(position) {
-      fail Unreadable { message: "it counts \"{name.trim()}\" twice" }
+  groups = readings(text, label)
+  group = groups.first()
+    else fail Unreadable { message: "the label doesn't list \"{unknown_name(text, label)}\"" }
+  if groups.any(other => other != group) {
+    fail Unreadable {
+      message: "a + here could be a sum or part of a name, so rename the ingredient that has one",
     }
+  }
 
-    group.push(position)
+  for at, position in group {
+    if group[..at].has(position) {
+      fail Unreadable { message: "it counts \"{label.ingredients[position]}\" twice" }
+    }
   }
 
   group
