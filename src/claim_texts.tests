@@ -50,3 +50,9 @@ test "a name with a plus sign can be part of a sum" {
   expect subject("vitamins B+C + sugar: 9%", ingredients) == "[1, 0]"
   expect subject("vitamins B+C + salt: 9%", ingredients) == `the label doesn't list "salt"`
 }
+
+test "a claim can be about an ingredient whose name has a comparison in it" {
+  ending = each(": 13%", " at least 13%", " less than 13%")
+  expect subject("paste of at least 90% nuts{ending}", ["sugar", "paste of at least 90% nuts"])
+    == "[1]"
+}
