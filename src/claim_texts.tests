@@ -56,3 +56,31 @@ test "a claim can be about an ingredient whose name has a comparison in it" {
   expect subject("paste of at least 90% nuts{ending}", ["sugar", "paste of at least 90% nuts"])
     == "[1]"
 }
+
+// Words that mean something in a claim, and can also be in a name.
+table Word | spelling: Str {
+  nuts     | "nuts"
+  plus     | "+"
+  colon    | "x:"
+  percent  | "90%"
+  least    | "at least"
+  most     | "at most"
+  more     | "more than"
+  less     | "less than"
+  nearest  | "to the nearest"
+}
+
+test "what an ingredient is called makes no difference to a claim about it" (words: List<Word>) {
+  name = (["paste"] + words.map(word => word.spelling)).join(" ").trim_suffix(":")
+  before = each("", "sugar + ")
+  ending = each(
+    " at least 13%",
+    ": at most 13%",
+    " more than 13%",
+    " less than 13 %",
+    ": 13%",
+    ": 15% to the nearest 5",
+  )
+  expect read_claim("{before}{name}{ending}", label_of(["sugar", name], []))
+    == read_claim("{before}paste{ending}", label_of(["sugar", "paste"], []))
+}
