@@ -35,6 +35,7 @@ fn Comparison.condition(self, percent: Written) -> Condition {
 
 fn read_threshold(text: Str) -> Written {
   claim if succeeds { result.units == spelled(number_in(text)) }
+  claim if succeeds { figures.split_unit(text).1 == "%" }
 
   (number, unit) = figures.split_unit(text)
   if unit != "%" { fail figures.Problem.not_percent }
@@ -157,15 +158,21 @@ spec fn compares(
   }
 }
 
+// What comes before and after these words, if the text ends with them and a percentage.
+spec fn around(text: Str, words: Str) -> (Str, Str)? {
+  (names, some(threshold)) = text.cut_last_text(words) else return none
+  if figures.split_unit(threshold).1 == "%" { (names, threshold) } else { none }
+}
+
 // This spells out the words itself, so that a slip in Comparison can't change both.
 spec fn is_meant_by(claimed: SupplierClaim, text: Str, label: Label) -> Bool {
-  if text.cut_text(" at least ") is (names, some(threshold)) {
+  if around(text, " at least ") is some((names, threshold)) {
     compares(claimed, names, threshold, [0, 1], label)
-  } else if text.cut_text(" at most ") is (names, some(threshold)) {
+  } else if around(text, " at most ") is some((names, threshold)) {
     compares(claimed, names, threshold, [-1, 0], label)
-  } else if text.cut_text(" more than ") is (names, some(threshold)) {
+  } else if around(text, " more than ") is some((names, threshold)) {
     compares(claimed, names, threshold, [1], label)
-  } else if text.cut_text(" less than ") is (names, some(threshold)) {
+  } else if around(text, " less than ") is some((names, threshold)) {
     compares(claimed, names, threshold, [-1], label)
   } else {
     text.cut_last(':') is (names, some(figure))
@@ -180,7 +187,10 @@ fn parse(text: Str, label: Label) -> SupplierClaim {
   claim if succeeds { is_meant_by(result, text, label) }
 
   for comparison in Comparison.all {
-    (names, some(threshold)) = text.cut_text(comparison.words) else continue
+    (names, some(threshold)) = text.cut_last_text(comparison.words) else continue
+
+    // If more than a percentage follows, the words are part of a name.
+    if figures.split_unit(threshold).1 is not "%" | "" { continue }
     condition = comparison.condition(read_threshold(threshold))
     return SupplierClaim { group: read_group(names.trim_suffix(":"), label), condition }
   }
