@@ -64,6 +64,11 @@ test "a comment can't hide the line after it" {
     == "label_line(3): there's a carriage return inside the line"
 }
 
+test "a word processor's line break can't hide an ingredient" {
+  expect refusal("Ingredients:\nsugar\n# a note\u{2028}hazelnuts")
+    == "label_line(3): there's an unusual line break inside the line, so type it again"
+}
+
 test refusal {
   ""                                   => "label: there are no ingredients"
   "Ingredients:"                       => "label: there are no ingredients"
