@@ -1,3 +1,5 @@
+import ./samples { gaps, line_breaks }
+
 const nutrients_csv = """
   ingredient,fat (g),sodium (mg)
   sugar,0,1
@@ -67,6 +69,19 @@ test "a comment can't hide the line after it" {
 test "a word processor's line break can't hide an ingredient" {
   expect refusal("Ingredients:\nsugar\n# a note\u{2028}hazelnuts")
     == "label_line(3): there's an unusual line break inside the line, so type it again"
+}
+
+test "what could be shown as two lines is never read as one" {
+  (first, second) = each(("# a note", "hazelnuts"), ("emulsifier:", "lecithin"))
+  line_break = each(line_breaks.filter(char => char != '\n'))
+  expect read("Ingredients:\nsugar\n{first}{line_break}{second}") fails Mistake {
+    place: :label_line(3),
+    ..,
+  }
+}
+
+test "a comment may have any kind of space in it" {
+  expect read("Ingredients:\nsugar\n# no{each(gaps)}hazelnuts").ingredients == ["sugar"]
 }
 
 test refusal {

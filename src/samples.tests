@@ -1,4 +1,5 @@
 // Small labels for the tests, and a slow, plain account of which recipes fit them.
+import unicode
 import ./figures { Amount, Interval }
 import ./labels { Label, Line, Nutrient, Rule }
 import ./recipes { Recipe }
@@ -78,3 +79,18 @@ pub fn Sample.grid(self, lines: [Line]) -> List<[Int; 3]> {
 pub fn small_parts(recipe: Recipe) -> List<Int> {
   recipe.parts.map(part => part.to_int() else panic("a sample's parts are small"))
 }
+
+fn white_space() -> List<Char> {
+  var found = List<Char>()
+  for code in 0..=0xffff {
+    if Char.of(u32(code)) is some(char) and char.is_space() { found.push(char) }
+  }
+
+  found
+}
+
+fn is_gap(char: Char) -> Bool { char == '\t' or unicode.category(char) == :space_separator }
+
+// All of Unicode's white space either leaves a gap in a line or starts a new one.
+pub const gaps: List<Char> = white_space().filter(char => is_gap(char))
+pub const line_breaks: List<Char> = white_space().filter(char => not is_gap(char))
