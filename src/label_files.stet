@@ -158,12 +158,6 @@ fn Draft.add_line(edit self, typed: [Text], at: Size, nutrients: NutrientTable) 
 
   text = typed[at]
   number = at + 1
-
-  // An editor may show this as a line break, and a comment would then hide the line after it.
-  if text.has('\r') {
-    fail mistake_on(number, "there's a carriage return inside the line")
-  }
-
   if text.is_empty() or text.starts_with("#") { return [] }
   if text.strip_suffix(":") is some(heading) {
     @begin_section(number, name_key(heading))
@@ -177,6 +171,22 @@ fn Draft.add_line(edit self, typed: [Text], at: Size, nutrients: NutrientTable) 
   }
 }
 
+// An editor may show these as line breaks, and a comment would then hide the line after it.
+fn refuse_stray_breaks(text: Str) {
+  for at, line in text.lines() {
+    for char in unicode.trim(line).chars {
+      stray = match char {
+        '\r' => "a carriage return inside the line"
+        '\u{b}' | '\u{c}' | '\u{85}' | '\u{2028}' | '\u{2029}' =>
+          "an unusual line break inside the line, so type it again"
+        else => continue
+      }
+
+      fail mistake_on(at + 1, "there's {stray}")
+    }
+  }
+}
+
 fn trimmed_lines(text: Str) -> List<Text> {
   claim result.size == text.lines().size
   claim every at, line in text.lines() { result[at] == unicode.trim(line) }
@@ -187,6 +197,7 @@ fn trimmed_lines(text: Str) -> List<Text> {
 pub fn read_label(text: Str, nutrients: NutrientTable) -> Label {
   claim if succeeds { is_label_of(result, trimmed_lines(text), nutrients) }
 
+  refuse_stray_breaks(text)
   typed = trimmed_lines(text)
   var draft = Draft {}, lines = List<Line>()
   for at in 0..typed.size {
