@@ -213,6 +213,24 @@ test "a mistake is reported with its file and line" with scenarios {
   })
 }
 
+test "a second row for an ingredient is noticed, whatever its kind of space" with scenarios {
+  with_tool(() => {
+    write_file("label", spread.replace("oil", "palm oil"))
+    write_file("table", nutrients.replace("oil", "palm oil") + "\npalm\u{a0}oil,90,0")
+    expect run_command("label table")
+      == refused(`table, line 5: "palm oil" already has a row, on line 3`)
+  })
+}
+
+test "a label that's pasted with no-break spaces is read" with scenarios {
+  with_tool(() => {
+    expected = run_command("label table")
+    before = each("per", "fat:")
+    write_file("label", spread.replace("{before} ", "{before}\u{a0}"))
+    expect run_command("label table") == expected
+  })
+}
+
 test "a name can't send escapes to the terminal" with scenarios {
   with_tool(() => {
     write_file("label", spread.replace("36 g", each("36 g", "70 g")).replace("oil", "o\u{1b}[2Jil"))
