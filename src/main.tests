@@ -1,5 +1,6 @@
 // These tests run the real main on a simulated machine.
 import server/scenarios { CommandResult, run_command, start_command, write_file }
+import ./samples { gaps }
 
 const nutrients = """
   ingredient,fat (g),protein (g)
@@ -228,6 +229,32 @@ test "a label that's pasted with no-break spaces is read" with scenarios {
     before = each("per", "fat:")
     write_file("label", spread.replace("{before} ", "{before}\u{a0}"))
     expect run_command("label table") == expected
+  })
+}
+
+test "the kind and number of spaces make no difference, in any input" with scenarios {
+  label = """
+    Ingredients :
+    cane sugar
+    palm oil : 30 % to the nearest 5 %
+    Nutrition per 100 g :
+    total fat : 28 .. 33 g
+    salt : < 0.5 g
+    """
+  contents = "name,total fat (g),salt (g)\ncane sugar, 0 ,< 0.1\npalm oil,99 .. 100,0"
+  claimed = "palm oil + cane sugar at least 30 %"
+  with_tool(() => {
+    write_file("label", label)
+    write_file("table", contents)
+    expected = run_command("label table -c '{claimed}'")
+    expect expected.exit_code == 0
+
+    gap = "{each(gaps)}".repeat(each(1, 2))
+    write_file("spaced_label", label.replace(" ", gap))
+    write_file("spaced_table", contents.replace(" ", gap))
+    expect run_command("spaced_label table -c '{claimed}'") == expected
+    expect run_command("label spaced_table -c '{claimed}'") == expected
+    expect run_command("label table -c '{claimed.replace(" ", gap)}'") == expected
   })
 }
 
