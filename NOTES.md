@@ -22,8 +22,9 @@
 6. Input that's missing or can't be read is refused, and never guessed at or taken as zero.
 
 ## Other rules
-- Names of ingredients, nutrients and units match whatever their case, and however many spaces part
-  their words. Units are never converted, so `salt: 70 mg` needs a column `salt (mg)`.
+- Any run of spaces, tabs or no-break spaces counts as one space, in every input.
+- Names of ingredients, nutrients and units match whatever their case. Units are never converted, so
+  `salt: 70 mg` needs a column `salt (mg)`.
 - A label's lines end with LF or CR LF. Any other kind of line break inside a line is refused.
 - A number has a decimal point and no comma, at most 6 decimal places, and is at most 1,000,000,000.
 - A figure that's given `to the nearest` step has to be a multiple of that step.

@@ -6,5 +6,8 @@ pub type Place = label | label_line(Int) | nutrients | nutrients_line(Int) | cla
 // Something wrong in what the buyer entered.
 pub data Mistake { place: Place, message: Text }
 
+// Trims the text, and puts one plain space between its words. Pasted text often has other kinds.
+pub fn single_spaced(text: Str) -> Text { unicode.words(text).join(" ") }
+
 // Names are the same if they differ only in case or spacing.
-pub fn name_key(name: Str) -> Text { unicode.name_key(name).words().list().join(" ") }
+pub fn name_key(name: Str) -> Text { single_spaced(unicode.name_key(name)) }

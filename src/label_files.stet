@@ -1,7 +1,7 @@
 // Reads a label as the buyer types it in. README.md describes the format.
 import unicode
 import ./figures { Amount, number_in, spelled }
-import ./inputs { Mistake, name_key }
+import ./inputs { Mistake, name_key, single_spaced }
 import ./labels { Label, Line, Nutrient }
 import ./nutrient_tables { NutrientTable }
 
@@ -187,18 +187,18 @@ fn refuse_stray_breaks(text: Str) {
   }
 }
 
-fn trimmed_lines(text: Str) -> List<Text> {
+fn single_spaced_lines(text: Str) -> List<Text> {
   claim result.size == text.lines().size
-  claim every at, line in text.lines() { result[at] == unicode.trim(line) }
+  claim every at, line in text.lines() { result[at] == single_spaced(line) }
 
-  text.lines().map(line => "{unicode.trim(line)}")
+  text.lines().map(line => single_spaced(line))
 }
 
 pub fn read_label(text: Str, nutrients: NutrientTable) -> Label {
-  claim if succeeds { is_label_of(result, trimmed_lines(text), nutrients) }
+  claim if succeeds { is_label_of(result, single_spaced_lines(text), nutrients) }
 
   refuse_stray_breaks(text)
-  typed = trimmed_lines(text)
+  typed = single_spaced_lines(text)
   var draft = Draft {}, lines = List<Line>()
   for at in 0..typed.size {
     invariant draft.is_at(typed, at)

@@ -1,5 +1,5 @@
 // What the lines of a label file mean, for the claims on its reader. `typed` is the file's lines,
-// trimmed.
+// trimmed and single-spaced.
 part of label_files
 
 spec fn is_skipped(line: [u8]) -> Bool { line.size == 0 or line[0] == '#' }

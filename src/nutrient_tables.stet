@@ -1,9 +1,8 @@
 // The buyer's table, as CSV: a row for each ingredient, and a column such as "fat (g)" for what
 // 100 g of it holds. Only the cells that a label needs are read, so the rest may be blank or notes.
 import csv
-import unicode
 import ./figures { Interval }
-import ./inputs { Mistake, name_key }
+import ./inputs { Mistake, name_key, single_spaced }
 
 data Row { line: Int, cells: List<Text> }
 
@@ -52,7 +51,7 @@ pub spec fn NutrientTable.gives(self, ingredient: Str, column: Int, content: Int
     and read == content
 }
 
-fn read_cell(cell: Str) -> Interval { figures.read_exact(unicode.trim(cell)) }
+fn read_cell(cell: Str) -> Interval { figures.read_exact(single_spaced(cell)) }
 
 // Fails unless the nutrient has exactly one column in this unit. Units are never converted.
 pub fn NutrientTable.column(self, nutrient: Str, unit: Str) -> Size {
@@ -107,7 +106,7 @@ fn NutrientTable.content(self, ingredient: Str, column: Size, nutrient: Str) -> 
   row = @row(ingredient)
   cell = row.cells[column]
   read_cell(cell) catch problem {
-    reason = if unicode.trim(cell).is_empty() {
+    reason = if single_spaced(cell).is_empty() {
       "it's blank; if unsure, give a range, as in 58..64"
     } else {
       problem.message
