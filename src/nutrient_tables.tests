@@ -52,3 +52,8 @@ test "a decimal comma isn't taken for two cells" {
     ..,
   }
 }
+
+test "two columns of notes may have the same heading" {
+  text = "name,fat (g),source,salt (g),source\noil,100,the supplier,0,a guess"
+  expect looked_up(text, ["oil"], "fat", "g") == "100 to 100"
+}
