@@ -57,3 +57,27 @@ test "two columns of notes may have the same heading" {
   text = "name,fat (g),source,salt (g),source\noil,100,the supplier,0,a guess"
   expect looked_up(text, ["oil"], "fat", "g") == "100 to 100"
 }
+
+table Note | cell: Str {
+  blank    | ""
+  word     | "source"
+  number   | "7"
+  heading  | "salt (g)"
+  quoted   | `"a, ""b"""`
+}
+
+// One more column, with its heading and its cell for oil.
+data Extra { heading: Note, cell: Note, is_before: Bool }
+
+test "what a label doesn't need makes no difference" (extras: List<Extra>, other_rows: List<Note>) {
+  var headings = "fat (g)", cells = "99..100"
+  for extra in extras {
+    (heading, cell) = (extra.heading.cell, extra.cell.cell)
+    headings = if extra.is_before { "{heading},{headings}" } else { "{headings},{heading}" }
+    cells = if extra.is_before { "{cell},{cells}" } else { "{cells},{cell}" }
+  }
+
+  others = other_rows.map(note => List.filled(extras.size + 2, note.cell).join(","))
+  text = (["name,{headings}"] + others + ["oil,{cells}"]).join("\n")
+  expect looked_up(text, ["oil"], "fat", "g") == "99 to 100"
+}
