@@ -30,7 +30,8 @@
 - A figure that's given `to the nearest` step has to be a multiple of that step.
 - The weight in `Nutrition per 15 g:` is exact, and has to be in grams.
 - Every ingredient needs exactly one row in the table, and may be listed only once on the label.
-  Cells that the label doesn't need may be blank or hold notes.
+  Cells that the label doesn't need may be blank or hold notes, and their columns may share a heading.
+  Every row needs as many cells as there are headings.
 - Ranges in the table are independent: an ingredient may be at its most for fat and its least for
   energy at once. But a food has only one amount of each nutrient, so two figures for the same column,
   such as per 100 g and per serving, clash unless their intervals overlap once they're scaled.

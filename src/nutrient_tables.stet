@@ -21,15 +21,21 @@ pub fn NutrientTable.read(text: Str) -> NutrientTable {
   }
 }
 
+// This reads the headings itself, since csv.named_reader refuses any that's repeated.
 fn parse_csv(text: Str) -> NutrientTable {
-  var reader = csv.named_reader(text, ',')
+  var reader = csv.reader(text, ',')
+  headings: List<Text> = if reader.next() { copy reader.row } else { [] }
   var rows = Map<Text, List<Row>>()
   while reader.next() {
+    if reader.row.size != headings.size {
+      fail csv.ParseError { line: reader.line, kind: :wrong_cell_count }
+    }
+
     name = reader.row.first() else panic("a row has at least one cell")
     rows.get_or_insert(name_key(name), []).push(Row { line: reader.line, cells: reader.row })
   }
 
-  NutrientTable { headings: reader.names, rows }
+  NutrientTable { headings, rows }
 }
 
 // Whether this column, and no other, is headed by the nutrient and its unit.

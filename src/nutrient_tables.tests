@@ -42,7 +42,7 @@ test "nothing that's missing is taken as zero" {
 test "a row or a column that's given twice isn't chosen between" {
   expect looked_up(sample, ["salt"], "fat", "g")
     == `nutrients_line(6): "salt" already has a row, on line 5`
-  expect looked_up("name,fat (g),Fat (g)\noil,100,99", ["oil"], "fat", "g")
+  expect looked_up("name,fat (g),{each("Fat", "fat")} (g)\noil,100,99", ["oil"], "fat", "g")
     == `nutrients: there's more than one column "fat (g)"`
 }
 
@@ -51,6 +51,11 @@ test "a decimal comma isn't taken for two cells" {
     place: :nutrients_line(2),
     ..,
   }
+}
+
+test "a row that's short of a cell is refused" {
+  expect looked_up("name,salt (g),fat (g)\n\noil,100", ["oil"], "salt", "g")
+    == "nutrients_line(3): a row has a different number of cells than the header"
 }
 
 test "two columns of notes may have the same heading" {
