@@ -228,6 +228,14 @@ pub fn read_measure(text: Str) -> Measure {
     }
   }
 
+  // The unit picks the table's column, so it's the one that was typed, and a step has no other.
+  claim if succeeds {
+    (typed, typed_step) = text.cut_text(" to the nearest ")
+    other = split_unit(typed_step else "").1
+    result.unit == split_unit(typed).1
+      and (other.is_empty() or name_key(other) == name_key(result.unit))
+  }
+
   (figure, rounding) = text.cut_text(" to the nearest ")
   (number, unit) = split_unit(figure)
   step = rounding else return Measure { interval: read_rounded(number), unit }
