@@ -102,8 +102,6 @@ fn readings(text: Str, label: Label) -> List<Group> {
 
   prove every group: Group {
     if group.size > 1 and is_named_by(group, text, label) { found.has(group) }
-  } by {
-    prove group == [group[0]] + group[1..]
   }
 
   found
