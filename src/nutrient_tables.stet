@@ -53,11 +53,9 @@ fn is_heading_of(heading: Str, nutrient: Str, unit: Str) -> Bool {
 pub spec fn NutrientTable.gives(self, ingredient: Str, column: Int, content: Interval) -> Bool {
   @rows.get(name_key(ingredient)) is some([row])
     and 0 <= column < row.cells.size
-    and read_cell(row.cells[column]) returns read
+    and figures.read_exact(single_spaced(row.cells[column])) returns read
     and read == content
 }
-
-fn read_cell(cell: Str) -> Interval { figures.read_exact(single_spaced(cell)) }
 
 // Fails unless the nutrient has exactly one column in this unit. Units are never converted.
 pub fn NutrientTable.column(self, nutrient: Str, unit: Str) -> Size {
@@ -110,9 +108,9 @@ fn NutrientTable.content(self, ingredient: Str, column: Size, nutrient: Str) -> 
   claim if succeeds { @gives(ingredient, column, result) }
 
   row = @row(ingredient)
-  cell = row.cells[column]
-  read_cell(cell) catch problem {
-    reason = if single_spaced(cell).is_empty() {
+  cell = single_spaced(row.cells[column])
+  figures.read_exact(cell) catch problem {
+    reason = if cell.is_empty() {
       "it's blank; if unsure, give a range, as in 58..64"
     } else {
       problem.message
