@@ -11,6 +11,18 @@
   `hazelnuts at least 13%` it's an exact threshold.
 - **What's the verdict when no recipe fits the label at all?** There is none. Every claim would be
   both certain and impossible, and the fault may be the table's. The lines that clash are shown.
+- **Is a serving's weight rounded?** It's taken as exact, like the 100 in `per 100 g`. If a serving of
+  14.4 g is printed as 14 g, a true claim can be called impossible. The alternative is to read any
+  weight but 100 g as an interval, which would widen the ranges.
+- **Should cooking, or minor ingredients out of order, be allowed for?** Neither is, so a true claim
+  about a baked food, or about a herb that's listed after less salt, can be called impossible. The
+  alternative is a way to enter the water that's lost, and to mark where the order ends.
+- **Should the command know what units and nutrients mean?** It treats them as names. So `salt: 1.0 g`
+  and `salt: 70 mg` needn't clash, nor need more saturates than fat, and `Cal` matches `cal`. A figure
+  in `%` is scaled to its serving like any other, which suits a daily value but not `fat: 10%`. The
+  alternative is a fixed list of units, and refusing the rest.
+- **Can an ingredient's name start with `#`?** No: `#2 corn` is a comment, and is left out with no
+  warning. The alternative is for a comment to need a space after its `#`.
 
 ## Rules that must always hold
 1. Each end of a range comes with a recipe that totals exactly one whole and fits the label.
@@ -28,7 +40,7 @@
 - A label's lines end with LF or CR LF. Any other kind of line break inside a line is refused.
 - A number has a decimal point and no comma, at most 6 decimal places, and is at most 1,000,000,000.
 - A figure that's given `to the nearest` step has to be a multiple of that step.
-- The weight in `Nutrition per 15 g:` is exact, and has to be in grams.
+- The weight in `Nutrition per 15 g:` has to be in grams.
 - Every ingredient needs exactly one row in the table, and may be listed only once on the label.
   Cells that the label doesn't need may be blank or hold notes, and their columns may share a heading.
   Every row needs as many cells as there are headings.
@@ -41,5 +53,6 @@
 - A claim's rounded figure needs its colon, as on the label, since a name may end with a number.
 - A name may have a plus sign in it. A claim whose names can be read in two ways is refused, as
   `a + b` is if the label lists `a`, `b` and `a + b`.
+- A report says a claim back by what it means, so `at most 100%` comes back as `at least 0%`.
 - A claim is judged against the whole label, so one that repeats a percentage that's on the label is
   certain. To test that percentage, leave it off the label and give it as the claim.

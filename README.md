@@ -83,7 +83,8 @@ wherever an ingredient varies: a verdict is only as good as the table.
 | `sugar + palm oil more than 75%` | the two together |
 
 A food is taken to be a plain mix, by weight. Water lost in cooking isn't allowed for, and nor are
-minor ingredients that a label lists out of order.
+minor ingredients that a label lists out of order. A serving's weight is taken as exact. Any of these
+can make a true claim look impossible, so prefer figures per 100 g, and take care with cooked foods.
 
 ## What's proved, checked and tested
 
@@ -93,10 +94,12 @@ minor ingredients that a label lists out of order.
 - Every line of the label that isn't blank, a comment or a heading becomes its own rules, under its own
   number, and no rule is made up. Each has the right ingredient, figure and serving, and takes its
   contents from the one column and the one row of the table that have its names.
-- A claim is about the ingredients that it names, and "at least", "at most", "more than" and "less
-  than" mean what they say, even for a share that's exactly at the threshold.
-- The inequalities say exactly what the label's order, percentages and nutrition intervals do, and two
-  figures for one nutrient that don't overlap are always noticed.
+- A claim is about the ingredients that it names, and its names can't be read in any other way.
+- "At least", "at most", "more than" and "less than" mean what they say, even for a share that's
+  exactly at the threshold.
+- The inequalities say exactly what the label's order, percentages and nutrition intervals do.
+- Two figures for one nutrient, in the same unit, are always noticed if they don't overlap. Figures
+  in different units, such as g and mg, aren't compared.
 - Every recipe totals exactly one whole, and has no negative share.
 - Rounding a range's ends for printing never narrows it.
 - Until the report is laid out, each row has its own ingredient's range, each recipe number leads to
@@ -115,13 +118,15 @@ It stops in the same way if the report would refer to a recipe that it doesn't p
 
 **Only tested:**
 - That well-formed input is accepted, and what a refusal says.
-- Which names count as the same, and that reading the CSV file keeps all its rows and headings.
+- Which names count as the same, and that extra or unusual spaces make no difference.
+- That an unusual line break can't hide a line of the label.
+- That reading the CSV file keeps all its rows and headings.
 - The words that say back a label's line or a claim, the report's other fixed words, and the rounded
   percentages in a recipe.
 - Laying the report out in columns, and writing a row's line numbers as `6-8, 13`.
 - That no line can be left out of those that are shown for a certain or impossible claim, or a clash.
 - That the solver finishes and passes its check. With 30 ingredients and 8 nutrients it takes about a
-  tenth of a second, and with 100 and 15, about 8 seconds.
+  tenth of a second, and with 100 and 15, from 4 to 25 seconds.
 
 [test/real_size.py](test/real_size.py) runs the built command on labels that are drawn from known
 recipes, some with wrong figures, and aims claims at the ends of their ranges. It reads each report
