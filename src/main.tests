@@ -274,3 +274,47 @@ test "a reader that goes away ends the tool with 141" with scenarios {
     expect process.wait_for_exit(1m) == 141
   })
 }
+
+const snack_nutrients = """
+  ingredient,fat (g),sugars (g),protein (g)
+  sugar,0,100,0
+  hazelnuts,60,0,15
+  #2 corn,4,1,9
+  """
+
+fn with_snack(label: Str, scene: fn()) {
+  with_tool(() => {
+    write_file("table", snack_nutrients)
+    write_file("label", label)
+    scene()
+  })
+}
+
+test "an ingredient's name may start with # and a digit" with scenarios {
+  label = "# a snack\nIngredients:\n#2 corn\n#sugar\nhazelnuts\n"
+  with_snack(label, () => {
+    expect run_command("label table -c 'hazelnuts at least 60%'") == CommandResult {
+      exit_code: 0,
+      stdout: """
+        IMPOSSIBLE: at least 60% hazelnuts
+          The label allows from 0.00% to 50.00%. See recipes 2 and 1.
+          The claim is ruled out by:
+            line 5: no more hazelnuts than #2 corn
+
+        Possible shares, rounded outward:
+          Ingredient  Lowest  Recipe  Set by lines  Highest  Recipe  Set by lines
+          #2 corn     50.00%       1  5             100.00%       2  none
+          hazelnuts    0.00%       2  none           50.00%       1  5
+
+        Recipe 1:
+          #2 corn    50.00%  1/2
+          hazelnuts  50.00%  1/2
+
+        Recipe 2:
+          #2 corn    100.00%  1/1
+          hazelnuts    0.00%  0/1
+
+        """,
+    }
+  })
+}
