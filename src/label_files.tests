@@ -84,6 +84,15 @@ test "a comment may have any kind of space in it" {
   expect read("Ingredients:\nsugar\n# no{each(gaps)}hazelnuts").ingredients == ["sugar"]
 }
 
+test "only a comment can be left out with no effect, wherever it stands" {
+  next = each("{Char(u8(each(32..127)))}", " 2", "#2", "\u{662}", "\u{ff12}")
+  line = "{each("", "  ")}#{next}{each("", " corn", " corn:", " fat: 3 g")}"
+  after = each("# A spread", "Sugar", "30.9 g")
+  without = read(full_label.replace(after, "{after}\n"))
+  is_ignored = (read(full_label.replace(after, "{after}\n{line}")) == without) catch _ { false }
+  expect is_ignored == not "0123456789".contains(next)
+}
+
 test refusal {
   ""                                   => "label: there are no ingredients"
   "Ingredients:"                       => "label: there are no ingredients"

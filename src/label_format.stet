@@ -2,7 +2,8 @@
 // trimmed and single-spaced.
 part of label_files
 
-spec fn is_skipped(line: [u8]) -> Bool { line.size == 0 or line[0] == '#' }
+spec fn is_comment(line: [u8]) -> Bool { line is ['#', ..] and line is not ['#', '0'..='9', ..] }
+spec fn is_skipped(line: [u8]) -> Bool { line.size == 0 or is_comment(line) }
 spec fn is_heading(line: [u8]) -> Bool { not is_skipped(line) and line[line.size - 1] == ':' }
 spec fn is_entry(line: [u8]) -> Bool { not is_skipped(line) and not is_heading(line) }
 
