@@ -21,8 +21,6 @@
   and `salt: 70 mg` needn't clash, nor need more saturates than fat, and `Cal` matches `cal`. A figure
   in `%` is scaled to its serving like any other, which suits a daily value but not `fat: 10%`. The
   alternative is a fixed list of units, and refusing the rest.
-- **Can an ingredient's name start with `#`?** No: `#2 corn` is a comment, and is left out with no
-  warning. The alternative is for a comment to need a space after its `#`.
 
 ## Rules that must always hold
 1. Each end of a range comes with a recipe that totals exactly one whole and fits the label.

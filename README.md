@@ -43,7 +43,8 @@ clash are shown), 2 for a mistake in the input, and 3 if the output couldn't be 
 ## What to enter
 
 **The label** lists the ingredients, heaviest first and one on a line, and then the nutrition figures.
-A line that starts with `#` is a comment.
+A line that starts with `#` is a comment, unless a digit from 0 to 9 comes directly after it, as in
+`#2 corn`. Such a line is read, or refused, like any other.
 
 ```
 Ingredients:

@@ -158,7 +158,8 @@ fn Draft.add_line(edit self, typed: [Text], at: Size, nutrients: NutrientTable) 
 
   text = typed[at]
   number = at + 1
-  if text.is_empty() or text.starts_with("#") { return [] }
+  if text.is_empty() { return [] }
+  if text.starts_with("#") and text.get(1) is not some('0'..='9') { return [] }
   if text.strip_suffix(":") is some(heading) {
     @begin_section(number, name_key(heading))
     return []
