@@ -318,3 +318,12 @@ test "an ingredient's name may start with # and a digit" with scenarios {
     }
   })
 }
+
+test "a percentage under a serving is refused" with scenarios {
+  with_snack("Ingredients:\nsugar\nhazelnuts\nNutrition per 50 g:\nfat: 12%\n", () => {
+    write_file("table", each("ingredient,fat (%)\nsugar,0\nhazelnuts,60\n", snack_nutrients))
+    expect run_command("label table -c 'hazelnuts at least 35%'") == refused(
+      "label, line 5: this could be a share or a daily value, so give it per 100 g or as a weight"
+    )
+  })
+}
