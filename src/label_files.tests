@@ -61,6 +61,20 @@ test "a unit matches whatever its case, and may follow a no-break space" {
   expect rules_of(full_label.replace(plain, changed)) == rules_of(full_label)
 }
 
+test "a percentage has the same rule under every heading that accepts it" {
+  line = "fat: {each("12%", "12 %", "12\u{a0}%", "<12%", "10..14%", "10% to the nearest 5")}"
+  nutrients = NutrientTable.read("name,fat (%)\nnuts,12")
+  label = "Ingredients:\nnuts\nNutrition per 100 g:\n{line}"
+  expected = read_label(label, nutrients).lines[0].rule
+  weight = each("1 g", "50 g", "99.999999 g", "100.0 g", "100.000001 g", "1000 g")
+  found = read_label(label.replace("100 g", weight), nutrients) catch mistake {
+    expect mistake.place == :label_line(4)
+    return
+  }
+
+  expect found.lines[0].rule == expected
+}
+
 test "a comment can't hide the line after it" {
   expect refusal("Ingredients:\nsugar\n# a note\rhazelnuts")
     == "label_line(3): there's a carriage return inside the line"

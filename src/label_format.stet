@@ -59,6 +59,7 @@ spec fn states_ingredient(said: [Line], text: Str, position: Int, name: Str) -> 
 }
 
 // A nutrient's line has its own figure and column, and a content for each ingredient, in order.
+// A percentage is only ever taken as so much in a hundred.
 spec fn states_nutrient(
   nutrient: Nutrient,
   text: Str,
@@ -69,6 +70,7 @@ spec fn states_nutrient(
   text.cut_last(':') is (name, some(figure))
     and figures.read_measure(figure) returns measure
     and nutrient.figure == measure.interval
+    and (measure.unit != "%" or nutrient.grams == 100)
     and nutrients.is_column(nutrient.column, name.trim(), measure.unit)
     and nutrient.contents.size == ingredients.size
     and every at, ingredient in ingredients {
