@@ -18,8 +18,7 @@
   about a baked food, or about a herb that's listed after less salt, can be called impossible. The
   alternative is a way to enter the water that's lost, and to mark where the order ends.
 - **Should the command know what units and nutrients mean?** It treats them as names. So `salt: 1.0 g`
-  and `salt: 70 mg` needn't clash, nor need more saturates than fat, and `Cal` matches `cal`. A figure
-  in `%` is scaled to its serving like any other, which suits a daily value but not `fat: 10%`. The
+  and `salt: 70 mg` needn't clash, nor need more saturates than fat, and `Cal` matches `cal`. The
   alternative is a fixed list of units, and refusing the rest.
 
 ## Rules that must always hold

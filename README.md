@@ -70,6 +70,9 @@ Nutrition per 100 g:
 An ingredient's percentage is read in the same way. Figures may be per serving, as in
 `Nutrition per 15 g:`, and a label may have several such sections.
 
+A nutrition figure in `%` is refused under any weight but exactly 100 g, since it could be a share or
+a daily value. Give it per 100 g, or as a weight.
+
 **The table** is a CSV file like [examples/nutrients.csv](examples/nutrients.csv), whose numbers are
 only illustrations. It has a row for each ingredient, with its name first, and a column such as
 `fat (g)` for what 100 g of it holds. A plain number there is exact, so write a range such as `58..64`

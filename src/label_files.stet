@@ -127,6 +127,13 @@ fn Draft.read_nutrient(
     fail mistake_on(number, "the figure needs a unit, such as g")
   }
 
+  if measure.unit == "%" and grams != 100 {
+    fail mistake_on(
+      number,
+      "this could be a share or a daily value, so give it per 100 g or as a weight",
+    )
+  }
+
   column = nutrients.column(name, measure.unit)
   contents = nutrients.contents(@ingredients, column, name)
   Line {
