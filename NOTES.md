@@ -1,25 +1,9 @@
 # Notes
 
 ## Open questions about the spec
-- **Are the figures in the buyer's own table rounded too?** SPEC.md only calls the label's figures
-  rounded, so a plain number in the table is exact. Where she is unsure she writes a range, such as
-  `58..64`. A table that's surer than it should be can make a true claim look impossible.
-- **Does an interval include its ends?** Yes: `30.9` allows both 30.85 and 30.95, `<0.5` allows 0.5,
-  neighbors in the list may tie, and a listed ingredient may be 0%. The label doesn't say how ties
-  were rounded, and a range needs a recipe at its very end. This errs toward "possible".
-- **Is the number in a claim rounded?** In `hazelnuts: 13%` it is, and stands for 12.5% to 13.5%. In
-  `hazelnuts at least 13%` it's an exact threshold.
-- **What's the verdict when no recipe fits the label at all?** There is none. Every claim would be
-  both certain and impossible, and the fault may be the table's. The lines that clash are shown.
 - **Is a serving's weight rounded?** It's taken as exact, like the 100 in `per 100 g`. If a serving of
   14.4 g is printed as 14 g, a true claim can be called impossible. The alternative is to read any
   weight but 100 g as an interval, which would widen the ranges.
-- **Should cooking, or minor ingredients out of order, be allowed for?** Neither is, so a true claim
-  about a baked food, or about a herb that's listed after less salt, can be called impossible. The
-  alternative is a way to enter the water that's lost, and to mark where the order ends.
-- **Should the command know what units and nutrients mean?** It treats them as names. So `salt: 1.0 g`
-  and `salt: 70 mg` needn't clash, nor need more saturates than fat, and `Cal` matches `cal`. The
-  alternative is a fixed list of units, and refusing the rest.
 
 ## Rules that must always hold
 1. Each end of a range comes with a recipe that totals exactly one whole and fits the label.
@@ -31,6 +15,14 @@
 6. Input that's missing or can't be read is refused, and never guessed at or taken as zero.
 
 ## Other rules
+- A plain number in the table is exact. Only the label's figures are rounded.
+- An interval includes its ends: `30.9` allows both 30.85 and 30.95, `<0.5` allows 0.5, neighbors in
+  the list may tie, and a listed ingredient may be 0%.
+- A claim's threshold is exact, as in `hazelnuts at least 13%`, and its figure after a colon is rounded.
+- A label that no recipe fits gets no verdict. The lines that clash are shown.
+- Apart from `%`, units and nutrients are only names. So `salt: 1.0 g` and `salt: 70 mg` needn't
+  clash, nor need more saturates than fat, and `Cal` matches `cal`.
+- Neither water that's lost in cooking nor a minor ingredient that's out of order is allowed for.
 - Any run of spaces, tabs or no-break spaces counts as one space, in every input.
 - Names of ingredients, nutrients and units match whatever their case. Units are never converted, so
   `salt: 70 mg` needs a column `salt (mg)`.
