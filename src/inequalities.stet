@@ -2,17 +2,45 @@
 import big { Integer }
 import ./recipes { Recipe, value_at }
 
-// Says that the sum of each ingredient's value times its share is at least `bound`.
-pub data Inequality { values: List<i128>, bound: i128 }
+// `value` times the recipe's number of servings under a heading.
+pub data Term { heading: Size, value: i128 }
+
+// Says that the sum of each ingredient's value times its parts, and of the terms, is at least
+// `bound` times the whole.
+pub data Inequality { values: List<i128>, terms: List<Term> = [], bound: i128 }
+
+pub spec fn sum_of(recipe: Recipe, terms: [Term]) -> Int {
+  terms.sum(term => term.value * recipe.servings_at(term.heading))
+}
 
 pub spec fn satisfies(recipe: Recipe, inequality: Inequality) -> Bool {
-  recipe.weighted(inequality.values) >= inequality.bound * recipe.whole.value()
+  recipe.weighted(inequality.values) + sum_of(recipe, inequality.terms)
+    >= inequality.bound * recipe.whole.value()
 }
 
 pub fn Inequality.allows(self, recipe: Recipe) -> Bool {
   claim result == satisfies(recipe, self)
 
-  recipe.weigh(@values).compare(Integer.from_i128(@bound).mul(recipe.whole)) >= 0
+  var total = recipe.weigh(@values)
+  for at, term in @terms {
+    invariant total.value() == recipe.weighted(@values) + sum_of(recipe, @terms[..at])
+
+    total = total.add(Integer.from_i128(term.value).mul(recipe.servings[term.heading]))
+  }
+
+  total.compare(Integer.from_i128(@bound).mul(recipe.whole)) >= 0
+}
+
+// How many headings a recipe needs servings for.
+pub fn heading_count(system: [Inequality]) -> Size {
+  system.flat_map(inequality => inequality.terms.map(term => term.heading + 1)).max() else 0
+}
+
+// Adds `weight` times each term's value to its heading's total.
+pub fn add_terms(edit totals: List<Integer>, terms: [Term], weight: Integer) {
+  for term in terms {
+    totals[term.heading] = totals[term.heading].add(weight.mul(Integer.from_i128(term.value)))
+  }
 }
 
 // How far a food that was all one ingredient would clear the bound. It's negative if it falls
@@ -115,7 +143,8 @@ proof fn adding_margins_never_lowers(
 
 // Checks an argument that no recipe can have a positive `total_over(recipe, excess)`. The argument
 // is a weight for each inequality. A recipe that satisfies them can only gain when their weighted
-// margins are added to `excess`, so if no ingredient is positive after that, no recipe was before.
+// margins are added to `excess`, so if no ingredient or heading is positive after that, no recipe
+// was before.
 pub fn shows_no_excess(system: [Inequality], weights: [Integer], excess: [Integer]) -> Bool {
   require weights.size == system.size
   claim if result {
@@ -127,6 +156,7 @@ pub fn shows_no_excess(system: [Inequality], weights: [Integer], excess: [Intege
   }
 
   var totals = copy excess
+  var heading_totals = List.filled(heading_count(system), Integer.from_int(0))
   for k, weight in weights {
     invariant totals.size == excess.size
     invariant every recipe: Recipe {
@@ -147,9 +177,10 @@ pub fn shows_no_excess(system: [Inequality], weights: [Integer], excess: [Intege
     }
 
     totals = sums
+    add_terms(edit heading_totals, system[k].terms, weight)
   }
 
-  totals.all(total => total.sign() <= 0)
+  totals.all(total => total.sign() <= 0) and heading_totals.all(total => total.sign() <= 0)
 }
 
 // Checks an argument that no recipe of `count` ingredients satisfies the inequalities that it uses.

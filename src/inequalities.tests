@@ -10,6 +10,7 @@ test "a recipe has no negative part, and isn't empty" {
   expect Recipe.of(integers([3, -1])) is none
   expect Recipe.of(integers([0, 0])) is none
   expect Recipe.of([]) is none
+  expect Recipe.of(integers([3, 1]), integers([-1])) is none
 }
 
 test "an inequality allows a recipe that's exactly on its bound" {
@@ -36,4 +37,15 @@ test "an argument that there's no recipe is accepted only if it's sound" {
   half = Inequality { values: [0, 2], bound: 1 }
   expect shows_no_recipe([descending(), two_thirds], integers([3, 2]), 2)
   expect not shows_no_recipe([descending(), half], integers([each(0..4), each(0..4)]), 2)
+}
+
+test "an argument has to hold for any number of servings" {
+  // There are at least half as many servings as grams, and at most a third as many.
+  many = Inequality { values: [0], terms: [Term { heading: 0, value: 2 }], bound: 1 }
+  few = Inequality { values: [0], terms: [Term { heading: 0, value: -3 }], bound: -1 }
+  expect shows_no_recipe([many, few], integers([3, 2]), 1)
+  expect not shows_no_recipe([many, few], integers([3, each(0, 1, 3)]), 1)
+
+  elsewhere = Inequality { ..few, terms: [Term { heading: 1, value: -3 }] }
+  expect not shows_no_recipe([many, elsewhere], integers([3, 2]), 1)
 }

@@ -22,8 +22,8 @@ pub fn maximize(system: [Inequality], goal: [i128]) -> Outcome {
   }
 
   match take simplex.propose(system, goal) {
-    :best(parts, weights, goal_weight) => {
-      best = Recipe.of(parts) else panic("the solver's parts make a recipe")
+    :best(parts, servings, weights, goal_weight) => {
+      best = Recipe.of(parts, servings) else panic("the solver's parts make a recipe")
       is_right = best.parts.size == goal.size
         and system.all(inequality => inequality.allows(best))
         and inequalities.shows_best(system, weights, goal, goal_weight, best)

@@ -1,3 +1,5 @@
+import ./inequalities { Term }
+
 fn best_parts(system: [Inequality], goal: [i128]) -> Text {
   best = maximize(system, goal).best else return "none"
   best.parts.map(part => "{part}").join(" ")
@@ -25,9 +27,19 @@ test "the smallest excess leaves no recipe" {
   expect best_parts(descending() + [Inequality { ..third, bound: huge + 1 }], [1, 0, 0]) == "none"
 }
 
+test "inequalities that share a heading share its number of servings" {
+  // The second ingredient is at most twice the servings, and the first at least three times.
+  system = [
+    Inequality { values: [0, -1], terms: [Term { heading: 1, value: 2 }], bound: 0 },
+    Inequality { values: [1, 0], terms: [Term { heading: 1, value: -3 }], bound: 0 },
+  ]
+  expect best_parts(system, [0, 1]) == "3 2"
+}
+
 // Small numbers make many ties, which is where a simplex method goes wrong or cycles.
 type Small = Int where -3 <= it <= 3
-data SmallInequality { values: [Small; 4], bound: Small }
+type Heading = Int where 0 <= it <= 2
+data SmallInequality { values: [Small; 4], terms: List<(Heading, Small)>, bound: Small }
 
 type Link = Int where 0 <= it <= 2
 
@@ -47,6 +59,7 @@ test "the solver always finds an answer that passes the check" (
 ) {
   system = links.map(first => link(first)) + drawn.map(row => Inequality {
     values: row.values.map(value => i128(value)),
+    terms: row.terms.map(((heading, value)) => Term { heading, value }),
     bound: -row.bound.abs() / 2,
   })
 

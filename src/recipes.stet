@@ -1,17 +1,24 @@
 // Recipes, in exact numbers.
 import big { Integer }
 
-// Ingredient i makes up `parts[i] / whole` of the food, by weight.
-pub type Recipe { pub readonly parts: List<Integer>, pub readonly whole: Integer }
+// Ingredient i makes up `parts[i] / whole` of the food, by weight. Where the weight in a label's
+// heading h is rounded, `whole` grams make `servings[h]` servings, which fixes what one weighs.
+pub type Recipe {
+  pub readonly parts: List<Integer>,
+  pub readonly whole: Integer,
+  pub readonly servings: List<Integer>,
+}
   // Every recipe totals exactly one whole, and has no negative share.
   claim @whole.value() > 0
   claim @whole.value() == range_list(0, @parts.size).sum(i => @parts[i].value())
   claim every part in @parts { part.value() >= 0 }
+  claim every count in @servings { count.value() >= 0 }
 
-// Returns none if a part is negative, or if they're all zero.
-pub fn Recipe.of(take parts: List<Integer>) -> Recipe? {
+// Returns none if a number is negative, or if the parts are all zero.
+pub fn Recipe.of(take parts: List<Integer>, take servings: List<Integer> = []) -> Recipe? {
   claim if result is some(recipe) { recipe.parts == old parts }
 
+  if servings.any(count => count.sign() < 0) { return none }
   var whole = Integer.from_int(0)
   for part in parts {
     if part.sign() < 0 { return none }
@@ -19,7 +26,11 @@ pub fn Recipe.of(take parts: List<Integer>) -> Recipe? {
   }
 
   if whole.sign() <= 0 { return none }
-  Recipe { parts, whole }
+  Recipe { parts, whole, servings }
+}
+
+pub spec fn Recipe.servings_at(self, heading: Int) -> Int {
+  if 0 <= heading < @servings.size { @servings[heading].value() } else { 0 }
 }
 
 // A list of values has one for each ingredient, such as its fat. This makes claims about one total.

@@ -4,12 +4,17 @@ import ./inequalities { Inequality }
 
 // `weights` has one for each inequality. See `shows_best` and `shows_no_recipe`.
 pub type Proposal =
-  | best(parts: List<Integer>, weights: List<Integer>, goal_weight: Integer)
+  | best(
+    parts: List<Integer>,
+    servings: List<Integer>,
+    weights: List<Integer>,
+    goal_weight: Integer,
+  )
   | no_recipe(weights: List<Integer>)
 
-// Shares, and the slack that each inequality leaves, may not be negative. The total of the shares
-// is fixed at 1, so its column holds the tableau's constants.
-type Variable = share(Size) | slack(Size) | total
+// Shares, servings and the slack that each inequality leaves may not be negative. The total of the
+// shares is fixed at 1, so its column holds the tableau's constants.
+type Variable = share(Size) | servings(Size) | slack(Size) | total
 
 // Says that `variable` times the tableau's divisor is the sum of each cell times its column.
 type Row { variable: Variable, cells: List<Integer> }
@@ -52,8 +57,9 @@ fn Tableau.pivot(edit self, row_index: Size, column: Size) {
 fn Variable.rank(self) -> (Int, Int) {
   match self {
     :share(index) => (0, index)
-    :slack(index) => (1, index)
-    :total => (2, 0)
+    :servings(index) => (1, index)
+    :slack(index) => (2, index)
+    :total => (3, 0)
   }
 }
 
@@ -98,33 +104,40 @@ fn linked_share(inequality: Inequality) -> Size? {
   first = try values.find(1)
   is_link =
     inequality.bound == 0 and values.get(first + 1) == -1 and values.count(value => value != 0) == 2
-  if is_link { first } else { none }
+  if is_link and inequality.terms.is_empty() { first } else { none }
 }
 
 // How a system was rewritten, to keep the tableau and its numbers small.
 // - Most inequalities link one share to the next. Such a link's slack takes the share's place as a
-//   column, so it needs no row. `columns` has the variable that stands in for each share.
+//   column, so it needs no row. `columns` has the variable that stands in for each share, and
+//   then each heading's servings.
 // - Every other inequality is divided by its entry in `factors`.
 type Layout { columns: List<Variable>, factors: List<Integer> }
 
 fn Layout.of(system: [Inequality], count: Size) -> Layout {
   var columns = List.filled_by(count, ingredient => Variable.share(ingredient))
+  headings = inequalities.heading_count(system)
+  for heading in 0..headings { columns.push(:servings(heading)) }
   var factors = List<Integer>()
   for index, inequality in system {
     if linked_share(inequality) is some(ingredient) { columns[ingredient] = :slack(index) }
-    factors.push(greatest_common_divisor(margins(inequality, count)))
+    factors.push(greatest_common_divisor(coefficients(inequality, count, headings)))
   }
 
   Layout { columns, factors }
 }
 
-fn margins(inequality: Inequality, count: Size) -> List<Integer> {
-  List.filled_by(count, ingredient => inequality.margin(ingredient))
+// The inequality's margin for each ingredient, and then its value for each heading.
+fn coefficients(inequality: Inequality, count: Size, headings: Size) -> List<Integer> {
+  var by_heading = List.filled(headings, Integer.from_int(0))
+  inequalities.add_terms(edit by_heading, inequality.terms, Integer.from_int(1))
+  List.filled_by(count, ingredient => inequality.margin(ingredient)) + by_heading
 }
 
 // Turns a value for each share into one for each column. Raising a column's variable raises its own
-// share, and all those before it that are linked to it.
+// share, and all those before it that are linked to it. A heading that has no value gets 0.
 fn Layout.cells(self, take values: List<Integer>) -> List<Integer> {
+  values.grow_to(@columns.size, Integer.from_int(0))
   for at in 1..values.size {
     if @columns[at - 1] is :slack(_) { values[at] = values[at].add(values[at - 1]) }
   }
@@ -137,7 +150,8 @@ fn Layout.first_tableau(self, system: [Inequality], goal: [i128]) -> Tableau {
   var rows = List<Row>()
   for index, inequality in system {
     if @columns.has(:slack(index)) { continue }
-    reduced = margins(inequality, goal.size).map(margin => divide_exactly(margin, @factors[index]))
+    reduced = coefficients(inequality, goal.size, @columns.size - goal.size)
+      .map(margin => divide_exactly(margin, @factors[index]))
     rows.push(Row { variable: :slack(index), cells: @cells(reduced) })
   }
 
@@ -185,8 +199,8 @@ fn Tableau.argument(self, cells: [Integer]) -> Argument {
   argument
 }
 
-// Reads off the best recipe, in lowest terms, once no row is broken.
-fn Tableau.best(self, constants: Size, layout: Layout) -> Proposal {
+// Reads off the best recipe of `count` ingredients, in lowest terms, once no row is broken.
+fn Tableau.best(self, constants: Size, layout: Layout, count: Size) -> Proposal {
   var parts = List.filled(@columns.size, Integer.from_int(0))
   for at, variable in reverse layout.columns {
     if @rows.first_where(row => row.variable == variable) is some(row) {
@@ -198,7 +212,8 @@ fn Tableau.best(self, constants: Size, layout: Layout) -> Proposal {
 
   common = greatest_common_divisor(parts)
   (weights, multiple) = layout.weights(@argument(@goal))
-  :best(parts.map(part => divide_exactly(part, common)), weights, common.mul(multiple))
+  reduced = parts.map(part => divide_exactly(part, common))
+  :best(reduced[..count], reduced[count..], weights, common.mul(multiple))
 }
 
 // Reads off why there's no recipe, from a broken row that no column can raise.
@@ -227,5 +242,5 @@ pub fn propose(system: [Inequality], goal: [i128]) -> Proposal {
     tableau.pivot(row_index, column)
   }
 
-  tableau.best(constants, layout)
+  tableau.best(constants, layout, goal.size)
 }
