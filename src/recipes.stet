@@ -1,5 +1,6 @@
 // Recipes, in exact numbers.
 import big { Integer }
+import ./divisors { divide_exactly, greatest_common_divisor }
 
 // Ingredient i makes up `parts[i] / whole` of the food, by weight. Where the weight in a label's
 // heading h is rounded, `whole` grams make `servings[h]` servings, which fixes what one weighs.
@@ -31,6 +32,29 @@ pub fn Recipe.of(take parts: List<Integer>, take servings: List<Integer> = []) -
 
 pub spec fn Recipe.servings_at(self, heading: Int) -> Int {
   if 0 <= heading < @servings.size { @servings[heading].value() } else { 0 }
+}
+
+// The same shares, without the servings.
+pub fn Recipe.in_lowest_terms(self) -> Recipe {
+  common = greatest_common_divisor(@parts)
+  Recipe.of(@parts.map(part => divide_exactly(part, common))) else panic("no part changes its sign")
+}
+
+pub spec fn have_same_shares(first: Recipe, second: Recipe) -> Bool {
+  first.parts.size == second.parts.size and every at, part in first.parts {
+    part.value() * second.whole.value() == second.parts[at].value() * first.whole.value()
+  }
+}
+
+pub fn Recipe.has_shares_of(self, other: Recipe) -> Bool {
+  require other.parts.size == @parts.size
+  claim result == have_same_shares(self, other)
+
+  for at, part in @parts {
+    if part.mul(other.whole).compare(other.parts[at].mul(@whole)) != 0 { return false }
+  }
+
+  true
 }
 
 // A list of values has one for each ingredient, such as its fat. This makes claims about one total.

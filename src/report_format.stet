@@ -4,7 +4,7 @@ part of reports
 
 // Whether the text is the number that this recipe is printed under.
 spec fn is_number_of(text: Str, recipe: Recipe, cookbook: Cookbook) -> Bool {
-  any at, printed in cookbook.recipes { printed == recipe and text == "{at + 1}" }
+  any at, printed in cookbook.recipes { have_same_shares(printed, recipe) and text == "{at + 1}" }
 }
 
 spec fn are_quoted(printed: [Text], lines: [Line], indent: Str) -> Bool {

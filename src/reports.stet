@@ -6,7 +6,7 @@ import ./findings { Answer, Findings, Judgment }
 import ./labels { Label, Line, fits }
 import ./pages { Section }
 import ./ranges { End, Range }
-import ./recipes { Recipe }
+import ./recipes { Recipe, have_same_shares }
 import ./verdicts { SupplierClaim, Verdict, meets }
 
 part report_format

@@ -1,5 +1,6 @@
 // The dual simplex method, in whole numbers. It only proposes answers, and optimize checks them.
 import big { Integer }
+import ./divisors { divide_exactly, greatest_common_divisor }
 import ./inequalities { Inequality }
 
 // `weights` has one for each inequality. See `shows_best` and `shows_no_recipe`.
@@ -24,11 +25,6 @@ type Tableau { rows: List<Row>, goal: List<Integer>, columns: List<Variable>, di
 
 // The weight of each variable that holds a row, or the goal, down to its constant.
 type Argument = Map<Variable, Integer>
-
-fn divide_exactly(number: Integer, divisor: Integer) -> Integer {
-  division = number.div_rem_truncated(divisor) else panic("the divisor is positive")
-  division.quotient
-}
 
 // Rewrites `cells` without the variable in `column`, by solving the pivot row for it.
 fn substitute(edit cells: List<Integer>, pivot_row: [Integer], column: Size, divisor: Integer) {
@@ -90,12 +86,6 @@ fn Tableau.cheapest_column(self, cells: [Integer]) -> Size? {
   }
 
   cheapest
-}
-
-fn greatest_common_divisor(numbers: [Integer]) -> Integer {
-  var common = big.Nat.zero()
-  for number in numbers { common = common.gcd(number.magnitude) }
-  if common.is_zero() { Integer.from_int(1) } else { common.to_integer() }
 }
 
 // Returns i if the inequality says just that share i is at least share i + 1.
