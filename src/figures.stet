@@ -261,3 +261,10 @@ pub fn read_percent(text: Str) -> Interval {
   if measure.interval.low > 100 { fail Problem.over_hundred }
   Interval { low: measure.interval.low, high: min(measure.interval.high, 100) }
 }
+
+// A heading's weight is a figure like any other, except that a plain 100 g is exact.
+pub spec fn weight_stands_for(text: Str, grams: Amount) -> Bool {
+  (number, unit) = split_unit(text)
+  is_plain_hundred = is_numeral(number) and spelled(number) == 100 * 10_000_000 and unit == "g"
+  if is_plain_hundred { grams == 100 } else { measure_stands_for(text, grams) }
+}

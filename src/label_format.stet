@@ -34,8 +34,10 @@ spec fn is_serving(grams: Amount, heading: Str) -> Bool {
   opaque
   heading.strip_suffix(":") is some(words)
     and name_key(words).strip_prefix("nutrition per ") is some(serving)
-    and grams.units == spelled(number_in(serving))
     and figures.split_unit(serving).1 == "g"
+    and every weight: Amount {
+      (weight == grams) == figures.weight_stands_for(serving, weight)
+    }
 }
 
 // An ingredient's line names it, keeps it to the one before it, and gives any percentage its rule.

@@ -5,6 +5,7 @@ This follows README.md, and shares nothing with the program.
 import functools
 import math
 import operator
+import re
 from dataclasses import dataclass
 from fractions import Fraction
 
@@ -45,28 +46,38 @@ def draw_percent(rng, share):
     return text, low, min(high, 100)
 
 
+def draw_serving(rng):
+    """Returns a serving's real weight, a way to print it, and the ends of the interval that it stands for."""
+    form = rng.choice(["hundred"] * 2 + ["exact"] + ["rounded"] * 4)
+    if form == "hundred":
+        return 100, rng.choice(["100 g", "100.0 g"]), 100, 100
+    grams = Fraction(rng.randint(1, rng.choice([400, 2500])), 10)
+    if form == "exact":
+        return grams, f"{shortest(grams)}..{shortest(grams)} g", grams, grams
+    text, low, high = draw_figure(rng, grams, " g")
+    is_plain_hundred = re.fullmatch(r"100(\.0+)? g", text)
+    return draw_serving(rng) if low == 0 or is_plain_hundred else (grams, text, low, high)
+
+
 @dataclass(eq=False)
 class Rule:
-    """One thing that a label's line says. Each limit says that total(values, shares) >= bound.
+    """One thing that a label's line says, as limits for plain_simplex.
 
-    A nutrition figure also has its column, and the ends of what it says that 100 g holds.
+    Besides the shares, their unknowns are the amount of each nutrient in 100 g of the food, and the
+    number of each heading's servings in 100 g.
     """
 
     number: int
     meaning: str
     limits: list
-    column: int = None
-    ends: tuple = None
 
 
-def has_one_amount_of_each(rules):
-    columns = {rule.column for rule in rules if rule.ends}
-    figures = ([rule.ends for rule in rules if rule.column == column] for column in columns)
-    return all(max(low for low, _ in ends) <= min(high for _, high in ends) for ends in figures)
+def at_least(values, bound):
+    return tuple(values.items()), bound
 
 
-def between(least, most, low, high):
-    return [(most, low), ([-value for value in least], -high)]
+def at_most(values, bound):
+    return at_least({name: -value for name, value in values.items()}, -bound)
 
 
 class Food:
@@ -83,8 +94,10 @@ class Food:
             self.add_ingredient(i)
         nutrients = rng.sample(range(nutrient_count), nutrient_count)
         cut = rng.randint(0, nutrient_count)
-        self.add_section(100, nutrients[:cut])
-        self.add_section(Fraction(rng.randint(1, 2500), 10), nutrients[max(cut - 1, 0) :])
+        self.add_section(nutrients[:cut])
+        self.add_section(nutrients[max(cut - rng.choice([1, 1, 4]), 0) :])
+        if nutrients and rng.random() < 0.3:
+            self.add_section(rng.choices(nutrients, k=3))
 
     def draw_content(self):
         least = Fraction(self.rng.choice([0, self.rng.randrange(9000)]), 100)
@@ -107,29 +120,38 @@ class Food:
     def add_ingredient(self, i):
         self.add_line(f"i{i}")
         if i > 0:
-            difference = list(map(operator.sub, self.values([i - 1]), self.values([i])))
-            self.add_rule(f"no more i{i} than i{i - 1}", [(difference, 0)])
+            self.add_rule(f"no more i{i} than i{i - 1}", [at_least({i - 1: 1, i: -1}, 0)])
         if self.rng.random() < 1 / self.count:
             figure, low, high = draw_percent(self.rng, min(self.stated(self.shares[i]), 1))
             self.text[-1] += f": {figure}"
-            percent = self.values([i], 100)
-            self.add_rule(f"{shortest(low)} to {shortest(high)}% i{i}", between(percent, percent, low, high))
+            limits = [at_least({i: 100}, low), at_most({i: 100}, high)]
+            self.add_rule(f"{shortest(low)} to {shortest(high)}% i{i}", limits)
 
     @staticmethod
     def heading(n):
         """Columns come in pairs that differ only in their unit."""
         return f"n{n // 2}", ["g", "mg"][n % 2]
 
-    def add_section(self, grams, nutrients):
-        self.add_line(f"Nutrition per {shortest(grams)} g:")
-        serving = Fraction(grams, 100)
+    def add_section(self, nutrients):
+        grams, weight, lightest, heaviest = draw_serving(self.rng)
+        self.add_line(f"Nutrition per {weight}:")
+        per = shortest(lightest) + ("" if lightest == heaviest else f" to {shortest(heaviest)}")
+        servings = f"servings of line {len(self.text)}"
         for n in nutrients:
             name, unit = self.heading(n)
-            figure, low, high = draw_figure(self.rng, self.stated(self.amounts[n]) * serving, f" {unit}")
+            figure, low, high = draw_figure(self.rng, self.stated(self.amounts[n]) * Fraction(grams, 100), f" {unit}")
             self.add_line(f"{name}: {figure}")
-            least, most = ([end * serving for end in ends] for ends in zip(*self.columns[n]))
-            meaning = f"{shortest(low)} to {shortest(high)} {unit} of {name} per {shortest(grams)} g"
-            self.add_rule(meaning, between(least, most, low, high), n, (low / serving, high / serving))
+            amount = f"amount of column {n}"
+            least, most = (dict(enumerate(ends)) for ends in zip(*self.columns[n]))
+            limits = [
+                at_most({**least, amount: -1}, 0),
+                at_least({**most, amount: -1}, 0),
+                at_most({servings: low, amount: -1}, 0),
+                at_least({servings: high, amount: -1}, 0),
+                at_most({servings: lightest}, 100),
+                at_least({servings: heaviest}, 100),
+            ]
+            self.add_rule(f"{shortest(low)} to {shortest(high)} {unit} of {name} per {per} g", limits)
 
     @staticmethod
     def cell(least, most):
@@ -148,13 +170,15 @@ class Food:
                 print(f"i{i}", *(self.cell(*self.columns[n][i]) for n in nutrients), sep=",", file=table)
 
     def fits(self, shares):
-        return (
-            len(shares) == self.count
-            and sum(shares) == 1
-            and min(shares) >= 0
-            and has_one_amount_of_each(self.rules)
-            and all(total(values, shares) >= bound for rule in self.rules for values, bound in rule.limits)
-        )
+        """Takes the recipe as a single ingredient, and looks for amounts and servings that suit it."""
+        limits = []
+        for terms, bound in dict.fromkeys(limit for rule in self.rules for limit in rule.limits):
+            left = bound - sum(value * shares[name] for name, value in terms if value and isinstance(name, int))
+            others = {name: value for name, value in terms if not isinstance(name, int)}
+            if others or left > 0:
+                limits.append(at_least(others, left))
+        is_recipe = len(shares) == self.count and sum(shares) == 1 and min(shares) >= 0
+        return is_recipe and plain_simplex.span([1], limits) is not None
 
     def span(self, group, rules):
         """The group's lowest and highest percentage under these rules, or None if they clash."""
@@ -162,8 +186,6 @@ class Food:
 
     @functools.cache
     def cached_span(self, group, rules):
-        if not has_one_amount_of_each(rules):
-            return None
         return plain_simplex.span(self.values(group, 100), [limit for rule in rules for limit in rule.limits])
 
 

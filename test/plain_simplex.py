@@ -38,19 +38,25 @@ def improve(rows, basis, variable, direction):
 def span(goal, limits):
     """Returns the least and the most that total(goal, shares) can be, or None if no shares fit.
 
-    No value of the goal may be negative.
+    No value of the goal may be negative. A limit is some (unknown, value) pairs and the least that they
+    may total. The shares are unknowns 0, 1 and so on. Any others may be whatever isn't negative.
     """
-    count, size = len(goal), len(limits)
+    others = list(dict.fromkeys(name for terms, _ in limits for name, _ in terms if not isinstance(name, int)))
+    unknowns = list(range(len(goal))) + others
+    limits = [(dict(terms), bound) for terms, bound in dict.fromkeys(limits)]
+    count, size = len(unknowns), len(limits)
 
-    # The columns are the shares, a slack for each limit, the goal's total, and a shortfall that eases
+    # The columns are the unknowns, a slack for each limit, the goal's total, and a shortfall that eases
     # every limit.
     reached, shortfall = count + size, count + size + 1
     rows = [
-        whole_numbers([-value for value in values] + [int(j == i) for j in range(size)] + [0, -1, -bound])
+        whole_numbers(
+            [-values.get(name, 0) for name in unknowns] + [int(j == i) for j in range(size)] + [0, -1, -bound]
+        )
         for i, (values, bound) in enumerate(limits)
     ]
-    rows.append(goal + [0] * size + [-1, 0, 0])
-    rows.append([1] * count + [0] * size + [0, 0, 1])
+    rows.append(goal + [0] * (len(others) + size) + [-1, 0, 0])
+    rows.append([1] * len(goal) + [0] * (len(others) + size) + [0, 0, 1])
     basis = list(range(count, shortfall + 1))
     pivot(rows, basis, size, reached)
     pivot(rows, basis, size + 1, 0)
