@@ -1,18 +1,19 @@
 # Notes
 
 ## Open questions about the spec
-- **Is a serving's weight rounded?** It's taken as exact, like the 100 in `per 100 g`. If a serving of
-  14.4 g is printed as 14 g, a true claim can be called impossible. The alternative is to read any
-  weight but 100 g as an interval, which would widen the ranges.
+None.
 
 ## Rules that must always hold
-1. Each end of a range comes with a recipe that totals exactly one whole and fits the label.
+1. Each end of a range comes with a recipe. Every recipe shown totals exactly one whole and fits the
+   whole label, with one weight for each heading and one amount of each nutrient.
 2. No recipe that fits the label lies outside a range, even as it's printed.
 3. A rounded figure always stands for its whole interval.
 4. A claim is called impossible only when no fitting recipe satisfies it, certain only when they all
    do, and possible only when one does and another doesn't.
 5. The label lines that are shown as responsible are enough, by themselves, to force the answer.
 6. Input that's missing or can't be read is refused, and never guessed at or taken as zero.
+7. If a real recipe and real serving weights round to what the label prints, that recipe lies within
+   every range, and no claim that's true of it is called impossible.
 
 ## Other rules
 - A plain number in the table is exact. Only the label's figures are rounded.
@@ -21,7 +22,7 @@
 - A claim's threshold is exact, as in `hazelnuts at least 13%`, and its figure after a colon is rounded.
 - A label that no recipe fits gets no verdict. The lines that clash are shown.
 - Apart from `%`, units and nutrients are only names. So `salt: 1.0 g` and `salt: 70 mg` needn't
-  clash, nor need more saturates than fat, and `Cal` matches `cal`.
+  clash, nor need more saturates than fat, `Cal` matches `cal`, and `% DV` is scaled to its serving.
 - Neither water that's lost in cooking nor a minor ingredient that's out of order is allowed for.
 - Any run of spaces, tabs or no-break spaces counts as one space, in every input.
 - Names of ingredients, nutrients and units match whatever their case. Units are never converted, so
@@ -29,7 +30,8 @@
 - A label's lines end with LF or CR LF. Any other kind of line break inside a line is refused.
 - A number has a decimal point and no comma, at most 6 decimal places, and is at most 1,000,000,000.
 - A figure that's given `to the nearest` step has to be a multiple of that step.
-- The weight in `Nutrition per 15 g:` has to be in grams.
+- The weight in `Nutrition per 15 g:` has to be in grams. `100 g to the nearest 1` isn't a plain 100 g,
+  so it's rounded. `100..100 g` is exactly 100 g, so a figure in `%` may stand under it.
 - Every ingredient needs exactly one row in the table, and may be listed only once on the label.
   Cells that the label doesn't need may be blank or hold notes, and their columns may share a heading.
   Every row needs as many cells as there are headings.

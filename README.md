@@ -70,6 +70,13 @@ Nutrition per 100 g:
 An ingredient's percentage is read in the same way. Figures may be per serving, as in
 `Nutrition per 15 g:`, and a label may have several such sections.
 
+A serving's weight is read like any figure, so `14 g` is 13.5 to 14.5 g, and `13..16 g` and
+`30 g to the nearest 5` work too. For an exact weight, write `14..14 g`. A plain `100 g`, or `100.0 g`,
+is exact. A weight that could be zero, such as `<15 g`, is refused. A recipe fits only if each heading
+has one weight of its own that suits all its figures at once, and the food has one amount of each
+nutrient across all the headings. A figure that a report cites brings its weight's interval with it, as
+in `3.45 to 3.55 g of fat per 13.5 to 14.5 g`.
+
 A nutrition figure in `%` is refused under any weight but exactly 100 g, since it could be a share or
 a daily value. Give it per 100 g, or as a weight.
 
@@ -87,8 +94,8 @@ wherever an ingredient varies: a verdict is only as good as the table.
 | `sugar + palm oil more than 75%` | the two together |
 
 A food is taken to be a plain mix, by weight. Water lost in cooking isn't allowed for, and nor are
-minor ingredients that a label lists out of order. A serving's weight is taken as exact. Any of these
-can make a true claim look impossible, so prefer figures per 100 g, and take care with cooked foods.
+minor ingredients that a label lists out of order. Either can make a true claim look impossible, so
+take care with cooked foods.
 
 ## What's proved, checked and tested
 

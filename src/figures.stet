@@ -31,6 +31,8 @@ pub table Problem | message: Str {
   step_unit       | "a figure and what it's rounded to have to be in the same unit"
   not_percent     | "expected a percentage, such as 13%"
   over_hundred    | "a share can't be more than 100%"
+  not_grams       | "nutrition has to be per some weight in grams, such as 100 g"
+  zero_weight     | "this weight could be zero, so give one such as 14 g or 13..16 g"
 }
 
 // Returns all the amounts that could have been printed as `figure`, by rounding to the nearest
@@ -267,4 +269,22 @@ pub spec fn weight_stands_for(text: Str, grams: Amount) -> Bool {
   (number, unit) = split_unit(text)
   is_plain_hundred = is_numeral(number) and spelled(number) == 100 * 10_000_000 and unit == "g"
   if is_plain_hundred { grams == 100 } else { measure_stands_for(text, grams) }
+}
+
+// Reads the weight in a heading, such as "14 g".
+pub fn read_weight(text: Str) -> Interval {
+  claim if succeeds {
+    every grams: Amount {
+      (result.low <= grams <= result.high) == weight_stands_for(text, grams)
+    }
+  }
+
+  claim if succeeds { result.low > 0 and read_measure(text).unit == "g" }
+
+  (number, unit) = split_unit(text)
+  measure = read_measure(text)
+  if measure.unit != "g" { fail Problem.not_grams }
+  if measure.interval.low == 0 { fail Problem.zero_weight }
+  hundred = Interval { low: 100, high: 100 }
+  if unit == "g" and read_exact(number) == hundred { hundred } else { measure.interval }
 }

@@ -75,3 +75,17 @@ test "a percentage stops at 100" {
   expect read_percent("101%") fails :over_hundred
   expect read_percent(each("13", "13 g")) fails :not_percent
 }
+
+fn weight(text: Str) -> Text { "{read_weight(text)}" }
+
+test weight {
+  "14 g"                   => "13.5 to 14.5"
+  "14.4g"                  => "14.35 to 14.45"
+  "13..16 g"               => "13 to 16"
+  "14..14 g"               => "14 to 14"
+  "30 g to the nearest 5"  => "27.5 to 32.5"
+  "100 g"                  => "100 to 100"
+  "100.0 g"                => "100 to 100"
+  "100 g to the nearest 5" => "97.5 to 102.5"
+  "0.000001 g"             => "0.0000005 to 0.0000015"
+}

@@ -9,13 +9,18 @@ pub data Term { heading: Size, value: i128 }
 // `bound` times the whole.
 pub data Inequality { values: List<i128>, terms: List<Term> = [], bound: i128 }
 
-pub spec fn sum_of(recipe: Recipe, terms: [Term]) -> Int {
+spec fn sum_of(recipe: Recipe, terms: [Term]) -> Int {
   terms.sum(term => term.value * recipe.servings_at(term.heading))
 }
 
+pub spec fn slack(recipe: Recipe, inequality: Inequality) -> Int {
+  recipe.weighted(inequality.values)
+    + sum_of(recipe, inequality.terms)
+    - inequality.bound * recipe.whole.value()
+}
+
 pub spec fn satisfies(recipe: Recipe, inequality: Inequality) -> Bool {
-  recipe.weighted(inequality.values) + sum_of(recipe, inequality.terms)
-    >= inequality.bound * recipe.whole.value()
+  slack(recipe, inequality) >= 0
 }
 
 pub fn Inequality.allows(self, recipe: Recipe) -> Bool {

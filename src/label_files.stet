@@ -1,13 +1,14 @@
 // Reads a label as the buyer types it in. README.md describes the format.
 import unicode
-import ./figures { Amount, number_in, spelled }
+import ./figures { Amount, Interval }
 import ./inputs { Mistake, name_key, single_spaced }
 import ./labels { Label, Line, Nutrient }
 import ./nutrient_tables { NutrientTable }
+import ./servings { Serving }
 
 part label_format
 
-type Section = start | ingredients | nutrition(grams: Amount)
+type Section = start | ingredients | nutrition(Serving)
 
 type Draft { section: Section = :start, ingredients: List<Text> = [] }
 
@@ -16,9 +17,10 @@ spec fn Draft.is_at(self, typed: [Text], at: Int) -> Bool {
   @ingredients.size == listed_above(typed, at) and match @section {
     :start => heading_above(typed, at) < 0 and @ingredients.is_empty()
     :ingredients => is_under_first_heading(typed, at)
-    :nutrition(grams) => heading_above(typed, at) >= 0
+    :nutrition(serving) => heading_above(typed, at) >= 0
       and not is_under_first_heading(typed, at)
-      and is_serving(grams, typed[heading_above(typed, at)])
+      and is_weight_in(serving.grams, typed[heading_above(typed, at)])
+      and serving.heading == headings_above(typed, at) - 2
   }
 }
 
@@ -36,19 +38,14 @@ fn Draft.begin_section(edit self, number: Size, heading: Str) {
     return
   }
 
-  serving = heading.strip_prefix("nutrition per ")
+  weight = heading.strip_prefix("nutrition per ")
     else fail mistake_on(number, `expected "Ingredients:" or "Nutrition per 100 g:"`)
   if @ingredients.is_empty() {
     fail mistake_on(number, "the ingredients have to come first")
   }
 
-  (weight, unit) = figures.split_unit(serving)
-  grams = figures.read_number(weight)
-  if unit != "g" or grams == 0 {
-    fail mistake_on(number, "nutrition has to be per some weight in grams, such as 100 g")
-  }
-
-  @section = :nutrition(grams)
+  position = if @section is :nutrition(previous) { previous.heading + 1 } else { 0 }
+  @section = :nutrition(Serving { heading: position, grams: figures.read_weight(weight) })
 }
 
 // Splits off a declared percentage. A name may have a colon of its own, as in "emulsifier:
@@ -109,13 +106,13 @@ fn Draft.read_nutrient(
   self,
   number: Size,
   text: Str,
-  grams: Amount,
+  serving: Serving,
   nutrients: NutrientTable,
 ) -> Line {
   claim if succeeds {
     result.number == number
       and result.rule is :nutrient(nutrient)
-      and nutrient.grams == grams
+      and nutrient.serving == serving
       and states_nutrient(nutrient, text, @ingredients, nutrients)
   }
 
@@ -127,7 +124,7 @@ fn Draft.read_nutrient(
     fail mistake_on(number, "the figure needs a unit, such as g")
   }
 
-  if measure.unit == "%" and grams != 100 {
+  if measure.unit == "%" and serving.grams != (Interval { low: 100, high: 100 }) {
     fail mistake_on(
       number,
       "this could be a share or a daily value, so give it per 100 g or as a weight",
@@ -138,8 +135,8 @@ fn Draft.read_nutrient(
   contents = nutrients.contents(@ingredients, column, name)
   Line {
     number,
-    meaning: "{measure.interval} {measure.unit} of {name} per {figures.shortest(grams)} g",
-    rule: :nutrient(Nutrient { column, contents, grams, figure: measure.interval }),
+    meaning: "{measure.interval} {measure.unit} of {name} per {serving}",
+    rule: :nutrient(Nutrient { column, contents, serving, figure: measure.interval }),
   }
 }
 
@@ -175,7 +172,7 @@ fn Draft.add_line(edit self, typed: [Text], at: Size, nutrients: NutrientTable) 
   match @section {
     :start => fail mistake_on(number, `expected "Ingredients:", and then one on each line`)
     :ingredients => @add_ingredient(number, text, nutrients)
-    :nutrition(grams) => [@read_nutrient(number, text, grams, nutrients)]
+    :nutrition(serving) => [@read_nutrient(number, text, serving, nutrients)]
   }
 }
 

@@ -36,7 +36,7 @@ test "each line of a label says what it means" {
     "5: no more emulsifier: lecithin than hazelnuts",
     "5: 0 to 1% emulsifier: lecithin",
     "8: 30.85 to 30.95 g of fat per 100 g",
-    "10: 2.5 to 7.5 mg of sodium per 15 g",
+    "10: 2.5 to 7.5 mg of sodium per 14.5 to 15.5 g",
   ]
 }
 
@@ -48,7 +48,7 @@ test "each line of a label has its rule" {
   expect rules[5] == :nutrient(Nutrient {
     column: 2,
     contents: sodium,
-    grams: 15,
+    serving: Serving { heading: 1, grams: Interval { low: 14.5, high: 15.5 } },
     figure: figures.Interval { low: 2.5, high: 7.5 },
   })
 }
@@ -66,9 +66,14 @@ test "a percentage has the same rule under every heading that accepts it" {
   nutrients = NutrientTable.read("name,fat (%)\nnuts,12")
   label = "Ingredients:\nnuts\nNutrition per 100 g:\n{line}"
   expected = read_label(label, nutrients).lines[0].rule
-  weight = each("1 g", "50 g", "99.999999 g", "100.0 g", "100.000001 g", "1000 g")
+  hundreds = ["100.0 g", "100..100 g"]
+  weight = each(
+    each(hundreds),
+    each("1 g", "50 g", "99.999999 g", "100.000001 g", "1000 g"),
+    each("50..50 g", "99..100 g", "100..101 g", "100 g to the nearest 1"),
+  )
   found = read_label(label.replace("100 g", weight), nutrients) catch mistake {
-    expect mistake.place == :label_line(4)
+    expect mistake.place == :label_line(4) and not hundreds.has(weight)
     return
   }
 
@@ -125,7 +130,7 @@ fn nutrition_refusal(text: Str) -> Text { refusal("Ingredients:\nsugar\nNutritio
 
 test nutrition_refusal {
   "100 ml:"           => "label_line(3): nutrition has to be per some weight in grams, such as 100 g"
-  "0 g:"              => "label_line(3): nutrition has to be per some weight in grams, such as 100 g"
+  "0 g:"              => "label_line(3): this weight could be zero, so give one such as 14 g or 13..16 g"
   "9 g:\nfat 3 g"     => `label_line(4): expected a nutrient and its figure, such as "fat: 30.9 g"`
   "9 g:\nfat: 3"      => "label_line(4): the figure needs a unit, such as g"
   "9 g:\nfat: 3,5 g"  => "label_line(4): expected a number such as 30.9, with no sign or comma"

@@ -15,6 +15,11 @@ spec fn heading_above(typed: [Text], at: Int) -> Int {
   if is_heading(typed[at - 1]) { at - 1 } else { heading_above(typed, at - 1) }
 }
 
+spec fn headings_above(typed: [Text], at: Int) -> Int {
+  if not (0 < at <= typed.size) { return 0 }
+  headings_above(typed, at - 1) + if is_heading(typed[at - 1]) { 1 } else { 0 }
+}
+
 // The entries under the first heading are the ingredients.
 spec fn is_under_first_heading(typed: [Text], at: Int) -> Bool {
   heading = heading_above(typed, at)
@@ -30,13 +35,14 @@ spec fn listed_above(typed: [Text], at: Int) -> Int {
   listed_above(typed, at - 1) + if is_listed { 1 } else { 0 }
 }
 
-spec fn is_serving(grams: Amount, heading: Str) -> Bool {
+spec fn is_weight_in(grams: Interval, heading: Str) -> Bool {
   opaque
   heading.strip_suffix(":") is some(words)
-    and name_key(words).strip_prefix("nutrition per ") is some(serving)
-    and figures.split_unit(serving).1 == "g"
+    and name_key(words).strip_prefix("nutrition per ") is some(figure)
+    and figures.read_measure(figure) returns measure
+    and measure.unit == "g"
     and every weight: Amount {
-      (weight == grams) == figures.weight_stands_for(serving, weight)
+      (grams.low <= weight <= grams.high) == figures.weight_stands_for(figure, weight)
     }
 }
 
@@ -72,7 +78,8 @@ spec fn states_nutrient(
   text.cut_last(':') is (name, some(figure))
     and figures.read_measure(figure) returns measure
     and nutrient.figure == measure.interval
-    and (measure.unit != "%" or nutrient.grams == 100)
+    and (measure.unit != "%"
+      or (nutrient.serving.grams.low == 100 and nutrient.serving.grams.high == 100))
     and nutrients.is_column(nutrient.column, name.trim(), measure.unit)
     and nutrient.contents.size == ingredients.size
     and every at, ingredient in ingredients {
@@ -100,7 +107,8 @@ spec fn is_reading(
   heading >= 0
     and said is [only]
     and only.rule is :nutrient(nutrient)
-    and is_serving(nutrient.grams, typed[heading])
+    and is_weight_in(nutrient.serving.grams, typed[heading])
+    and nutrient.serving.heading == headings_above(typed, at) - 2
     and states_nutrient(nutrient, typed[at], ingredients, nutrients)
 }
 

@@ -3,13 +3,14 @@ import big
 import ./figures { Amount, Interval }
 import ./inequalities { Inequality, satisfies }
 import ./recipes { Group, Recipe, group_values, value_at }
+import ./servings { Serving }
 
 // 100, as in 100% or 100 g, in the units of an Amount.
 pub const hundred = 1_000_000_000
 
-// `contents` is what 100 g of each ingredient holds, and `figure` what `grams` of the food does.
+// `contents` is what 100 g of each ingredient holds, and `figure` what a serving of the food does.
 // Two figures with the same `column` of the table are for the same nutrient.
-pub data Nutrient { column: Size, contents: List<Interval>, grams: Amount, figure: Interval }
+pub data Nutrient { column: Size, contents: List<Interval>, serving: Serving, figure: Interval }
 
 pub type Rule =
   | order(earlier: Size, later: Size)
@@ -50,52 +51,92 @@ pub spec fn obeys(recipe: Recipe, rule: Rule) -> Bool {
       versus(recipe, group, percent.low) >= 0 and versus(recipe, group, percent.high) <= 0
     // What the recipe can hold has to overlap what the figure stands for.
     :nutrient(nutrient) => {
-      scale = hundred * recipe.whole.value()
-      nutrient.grams.units * most_in(recipe, nutrient.contents) >= nutrient.figure.low.units * scale
-        and nutrient.grams.units * least_in(recipe, nutrient.contents)
-          <= nutrient.figure.high.units * scale
+      scale = 100 * nutrient.serving.made_by(recipe)
+      divisor = nutrient.serving.divisor()
+      divisor * most_in(recipe, nutrient.contents) >= nutrient.figure.low.units * scale
+        and divisor * least_in(recipe, nutrient.contents) <= nutrient.figure.high.units * scale
     }
   }
 }
 
-// Whether two rules are figures for one nutrient, and the first needs more of it in a gram of food
-// than the second allows.
-pub spec fn exceeds(first: Rule, second: Rule) -> Bool {
+pub fn Rule.serving(self) -> Serving? {
+  :nutrient(nutrient) = self else return none
+  nutrient.serving
+}
+
+// A figure brings its heading's weight with it.
+pub spec fn has_weight_for(recipe: Recipe, rule: Rule) -> Bool {
+  if rule.serving() is some(serving) { serving.suits(recipe) } else { true }
+}
+
+// Whether two rules are figures for one nutrient, and the first needs more of it in the recipe than
+// the second allows.
+pub spec fn exceeds(recipe: Recipe, first: Rule, second: Rule) -> Bool {
   first is :nutrient(higher)
     and second is :nutrient(lower)
     and higher.column == lower.column
-    and higher.figure.low.units * lower.grams.units > lower.figure.high.units * higher.grams.units
+    and higher.figure.low.units * lower.serving.divisor() * higher.serving.made_by(recipe)
+      > lower.figure.high.units * higher.serving.divisor() * lower.serving.made_by(recipe)
 }
 
 // Where the table has ranges, a recipe can obey each of two figures that no one food could have.
-pub spec fn are_consistent(lines: [Line]) -> Bool {
+pub spec fn are_consistent(recipe: Recipe, lines: [Line]) -> Bool {
   every first in lines {
-    every second in lines { not exceeds(first.rule, second.rule) }
+    every second in lines { not exceeds(recipe, first.rule, second.rule) }
   }
 }
 
 // Whether a recipe has `count` ingredients and agrees with all these lines at once.
 pub spec fn fits(recipe: Recipe, count: Int, lines: [Line]) -> Bool {
-  recipe.parts.size == count
-    and are_consistent(lines)
-    and every line in lines { obeys(recipe, line.rule) }
+  recipe.parts.size == count and are_consistent(recipe, lines) and every line in lines {
+    obeys(recipe, line.rule) and has_weight_for(recipe, line.rule)
+  }
 }
 
-fn Rule.is_above(self, other: Rule) -> Bool {
-  claim result == exceeds(self, other)
+// Between exact weights, whether one figure exceeds another doesn't depend on the recipe.
+pub fn Rule.is_above(self, other: Rule) -> Bool {
+  claim if result {
+    every recipe: Recipe { exceeds(recipe, self, other) }
+  }
 
   :nutrient(own) = self else return false
   :nutrient(lower) = other else return false
   own.column == lower.column
-    and i128(own.figure.low.units) * lower.grams.units
-      > i128(lower.figure.high.units) * own.grams.units
+    and own.serving.is_exact()
+    and lower.serving.is_exact()
+    and own.figure.low.units * lower.serving.divisor()
+      > lower.figure.high.units * own.serving.divisor()
 }
 
-// Returns two figures for one nutrient that can't both be true, whatever the recipe.
+// If either weight is rounded, it takes an inequality to keep one figure from exceeding another.
+pub fn Rule.kept_under(self, other: Rule, count: Size) -> List<Inequality> {
+  claim every recipe: Recipe {
+    if recipe.parts.size == count and not @is_above(other) {
+      exceeds(recipe, self, other) != every inequality in result { satisfies(recipe, inequality) }
+    }
+  }
+
+  :nutrient(own) = self else return []
+  :nutrient(limit) = other else return []
+  if own.column != limit.column or own == limit { return [] }
+  if own.serving.is_exact() and limit.serving.is_exact() { return [] }
+  blank = Inequality { values: group_values(count, [], 0), bound: 0 }
+  allowed = limit.serving.added_to(blank, limit.figure.high.units * own.serving.divisor())
+  [own.serving.added_to(allowed, -own.figure.low.units * limit.serving.divisor())]
+}
+
+pub spec fn has_no_contradiction(lines: [Line]) -> Bool {
+  every first in lines {
+    every second in lines { not first.rule.is_above(second.rule) }
+  }
+}
+
+// Returns two figures for one nutrient, both per exact weights, that can't both be true.
 pub fn contradiction(lines: [Line]) -> List<Line>? {
-  claim (result is none) == are_consistent(lines)
+  claim (result is none) == has_no_contradiction(lines)
   claim if result is some(pair) {
-    not are_consistent(pair) and every line in pair { lines.has(line) }
+    (every recipe: Recipe { not are_consistent(recipe, pair) })
+      and every line in pair { lines.has(line) }
   }
 
   for first in lines {
@@ -175,39 +216,34 @@ fn nutrient_inequalities(nutrient: Nutrient) -> List<Inequality> {
       == obeys(recipe, :nutrient(nutrient))
   }
 
-  grams = i128(nutrient.grams.units)
-  enough = Inequality {
-    values: nutrient.contents.map(content => grams * content.high.units),
-    bound: i128(nutrient.figure.low.units) * hundred,
-  }
-
-  not_too_much = Inequality {
-    values: nutrient.contents.map(content => -grams * content.low.units),
-    bound: -i128(nutrient.figure.high.units) * hundred,
-  }
-
+  divisor = nutrient.serving.divisor()
+  most = nutrient.contents.map(content => divisor * content.high.units)
+  least = nutrient.contents.map(content => -divisor * content.low.units)
   prove every recipe: Recipe {
-    recipe.weighted(enough.values) == grams * most_in(recipe, nutrient.contents)
+    recipe.weighted(most) == divisor * most_in(recipe, nutrient.contents)
   } by {
     sum_scaled(
       range_list(0, recipe.parts.size),
-      grams,
+      divisor,
       i => most_at(nutrient.contents, i) * recipe.parts[i].value(),
-      i => value_at(enough.values, i) * recipe.parts[i].value(),
+      i => value_at(most, i) * recipe.parts[i].value(),
     )
   }
 
   prove every recipe: Recipe {
-    recipe.weighted(not_too_much.values) == -grams * least_in(recipe, nutrient.contents)
+    recipe.weighted(least) == -divisor * least_in(recipe, nutrient.contents)
   } by {
     sum_scaled(
       range_list(0, recipe.parts.size),
-      -grams,
+      -divisor,
       i => least_at(nutrient.contents, i) * recipe.parts[i].value(),
-      i => value_at(not_too_much.values, i) * recipe.parts[i].value(),
+      i => value_at(least, i) * recipe.parts[i].value(),
     )
   }
 
+  (serving, figure) = (nutrient.serving, nutrient.figure)
+  enough = serving.added_to(Inequality { values: most, bound: 0 }, -100 * figure.low.units)
+  not_too_much = serving.added_to(Inequality { values: least, bound: 0 }, 100 * figure.high.units)
   [enough, not_too_much]
 }
 

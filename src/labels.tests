@@ -1,4 +1,5 @@
 import big { Integer }
+import ./samples { exactly }
 
 fn allows(rule: Rule, parts: [Int]) -> Bool {
   recipe = Recipe.of(parts.map(part => Integer.from_int(part))) else panic("that's a recipe")
@@ -9,7 +10,7 @@ fn nutrient_rule(contents: [Str], grams: Amount, figure: Str) -> Rule {
   :nutrient(Nutrient {
     column: 1,
     contents: contents.map(cell => figures.read_exact(cell)),
-    grams,
+    serving: exactly(grams),
     figure: figures.read_rounded(figure),
   })
 }

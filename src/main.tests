@@ -68,7 +68,7 @@ test "two figures for one nutrient clash, even if the table's ranges reach each"
     write_file("table", nutrients.replace("nuts,60", "nuts,10..90"))
     (figure, meaning) =
       each(("19", "18.5 to 19.5"), ("17", "16.5 to 17.5"), ("18.250001..19", "18.250001 to 19"))
-    write_file("label", "{spread}\nNutrition per 50 g:\nFAT: {figure} g")
+    write_file("label", "{spread}\nNutrition per 50..50 g:\nFAT: {figure} g")
     expect run_command("label table") == CommandResult {
       exit_code: 1,
       stdout: """
@@ -83,8 +83,19 @@ test "two figures for one nutrient clash, even if the table's ranges reach each"
 
 test "two figures for one nutrient agree if their intervals so much as touch" with scenarios {
   with_tool(() => {
-    write_file("label", "{spread}\nNutrition per 50 g:\nfat: {each("17.7", "18", "18.3")} g")
+    write_file("label", "{spread}\nNutrition per 50..50 g:\nfat: {each("17.7", "18", "18.3")} g")
     expect run_command("label table").exit_code == 0
+  })
+}
+
+// 35.5% of 49.5 g is 17.5725 g, and 36.5% of 50.5 g is 18.4325 g.
+test "two figures for one nutrient agree just if some weight makes them touch" with scenarios {
+  with_tool(() => {
+    write_file("table", nutrients.replace("nuts,60", "nuts,10..90"))
+    (figure, exit_code) =
+      each(("<17.572499", 1), ("<17.5725", 0), ("18.4325..19", 0), ("18.432501..19", 1))
+    write_file("label", "{spread}\nNutrition per 50 g:\nfat: {figure} g")
+    expect run_command("label table").exit_code == exit_code
   })
 }
 
@@ -165,9 +176,9 @@ test "the largest and the smallest numbers stay exact" with scenarios {
         Ingredients:
         a
         b
-        Nutrition per 1000000000 g:
+        Nutrition per 1000000000..1000000000 g:
         y: 1000000000 g to the nearest 1000000000
-        Nutrition per 0.000001 g:
+        Nutrition per 0.000001..0.000001 g:
         x: 10.000000 g
         """,
     )
@@ -177,6 +188,20 @@ test "the largest and the smallest numbers stay exact" with scenarios {
     expect verdict_on("b more than 0.000005%").starts_with("POSSIBLE")
     expect verdict_on("b more than 0.000004%").starts_with("CERTAIN")
     expect verdict_on("b at least 0.000006%").starts_with("IMPOSSIBLE")
+  })
+}
+
+test "the largest and the smallest weights can be compared" with scenarios {
+  largest =
+    each("1000000000 g", "1000000000..1000000000 g", "1000000000 g to the nearest 1000000000")
+  smallest = each("0.000001 g", "0.000001..0.000001 g", "0.000001..1000000000 g")
+  (figure, exit_code) =
+    each(("0.000001", 0), ("1000000000", if smallest.ends_with("1000000000 g") { 0 } else { 1 }))
+  with_tool(() => {
+    write_file("table", "name,x (g)\na,<1000000000\n")
+    first = "Nutrition per {largest}:\nx: 1000000000 g to the nearest 1000000000"
+    write_file("label", "Ingredients:\na\n{first}\nNutrition per {smallest}:\nx: {figure} g")
+    expect run_command("label table").exit_code == exit_code
   })
 }
 
@@ -486,4 +511,14 @@ test "a food has one amount of each nutrient, whatever its servings weigh" with 
     expect snack_exit_code("{start}\nprotein: 5.0 g") == 0
     expect snack_exit_code("{start}\nprotein: 4.5 g") == 1
   })
+}
+
+test "a figure isn't cited just for its heading's weight" with scenarios {
+  with_snack(
+    "Ingredients:\nsugar\nhazelnuts\nNutrition per 14 g:\nprotein: <5 g\nfat: 3.5 g",
+    () => {
+      expect run_command("label table").stdout.lines()[3]
+        == "  hazelnuts   39.65%       2  6              43.83%       1  6"
+    },
+  )
 }

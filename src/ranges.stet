@@ -1,7 +1,7 @@
 // The lowest and highest share that an ingredient can have.
 import big { Integer }
 import ./inequalities { Inequality, satisfies, satisfies_used, total_at }
-import ./labels { Label, Line, fits, obeys }
+import ./labels { Label, Line, Rule, exceeds, fits, has_no_contradiction, has_weight_for, obeys }
 import ./optimize
 import ./recipes { Recipe, group_values }
 
@@ -27,13 +27,25 @@ pub spec fn are_among(reasons: [Line], lines: [Line]) -> Bool {
   every line in reasons { lines.has(line) }
 }
 
-// `sources` has the position of the line that each inequality came from.
-data System { inequalities: List<Inequality>, sources: List<Size> }
+// What an inequality came from: a line's rule, two figures for one nutrient, or the weight of a
+// figure's heading. Each has the positions of its lines.
+type Source = rule(Size) | pair(Size, Size) | weight(Size)
+
+data System { inequalities: List<Inequality>, sources: List<Source> }
+
+spec fn holds(source: Source, recipe: Recipe, lines: [Line]) -> Bool {
+  match source {
+    :rule(at) => at >= lines.size or obeys(recipe, lines[at].rule)
+    :pair(first, second) =>
+      max(first, second) >= lines.size or not exceeds(recipe, lines[first].rule, lines[second].rule)
+    :weight(at) => at >= lines.size or has_weight_for(recipe, lines[at].rule)
+  }
+}
 
 spec fn follows_from(system: System, count: Int, lines: [Line]) -> Bool {
   system.sources.size == system.inequalities.size and every k, source in system.sources {
-    source < lines.size and every recipe: Recipe {
-      if recipe.parts.size == count and obeys(recipe, lines[source].rule) {
+    every recipe: Recipe {
+      if recipe.parts.size == count and holds(source, recipe, lines) {
         satisfies(recipe, system.inequalities[k])
       }
     }
@@ -44,39 +56,71 @@ spec fn satisfies_all(recipe: Recipe, system: [Inequality]) -> Bool {
   every inequality in system { satisfies(recipe, inequality) }
 }
 
+fn System.add(edit self, source: Source, take added: List<Inequality>) {
+  @sources.grow_by(added.size, source)
+  @inequalities.append(added)
+}
+
 fn system_of(count: Size, lines: [Line]) -> System {
   claim follows_from(result, count, lines)
   claim every recipe: Recipe {
-    if recipe.parts.size == count and satisfies_all(recipe, result.inequalities) {
-      every line in lines { obeys(recipe, line.rule) }
+    if recipe.parts.size == count
+        and has_no_contradiction(lines)
+        and satisfies_all(recipe, result.inequalities) {
+      fits(recipe, count, lines)
     }
   }
 
   var system = System { inequalities: [], sources: [] }
   for at, line in lines {
-    added = line.rule.inequalities(count)
-    system.sources.grow_by(added.size, at)
-    system.inequalities.append(added)
+    serving = line.rule.serving() else continue
+    if lines[..at].any(earlier => earlier.rule.serving() == serving) { continue }
+    system.add(:weight(at), serving.inequalities(count))
+  }
+
+  for at, line in lines { system.add(:rule(at), line.rule.inequalities(count)) }
+  for first, line in lines {
+    if line.rule is not :nutrient(_) { continue }
+    for second, other in lines {
+      system.add(:pair(first, second), line.rule.kept_under(other.rule, count))
+    }
   }
 
   system
 }
 
+fn cites_serving(lines: [Line], is_used: [Bool], rule: Rule) -> Bool {
+  for at, line in lines {
+    if is_used[at] and line.rule.serving() == rule.serving() { return true }
+  }
+
+  false
+}
+
 // Returns the lines that gave an inequality which has some weight.
-fn weighted_lines(lines: [Line], sources: [Size], weights: [Integer]) -> List<Line> {
+fn weighted_lines(lines: [Line], sources: [Source], weights: [Integer]) -> List<Line> {
   require weights.size == sources.size
   claim are_among(result, lines)
-  claim every k, source in sources {
-    if source < lines.size and total_at(weights, k) != 0 { result.has(lines[source]) }
+  claim every recipe: Recipe {
+    every k, source in sources {
+      if total_at(weights, k) != 0 and fits(recipe, recipe.parts.size, result) {
+        holds(source, recipe, lines)
+      }
+    }
   }
 
   var is_used = List.filled(lines.size, false)
-  for k, source in sources {
-    invariant every done in 0..k {
-      if sources[done] < lines.size and total_at(weights, done) != 0 { is_used[sources[done]] }
+  for k, source in reverse sources {
+    if weights[k].sign() == 0 { continue }
+    match source {
+      :rule(at) => is_used[at] = true
+      :pair(first, second) => {
+        is_used[first] = true
+        is_used[second] = true
+      }
+      // Any of a heading's figures brings its weight. Going backward, they've all been seen.
+      :weight(at) => if not cites_serving(lines, is_used, lines[at].rule) { is_used[at] = true }
     }
-
-    if weights[k].sign() != 0 { is_used[source] = true }
   }
 
   var used = List<Line>()

@@ -3,6 +3,7 @@ import unicode
 import ./figures { Amount, Interval }
 import ./labels { Label, Line, Nutrient, Rule }
 import ./recipes { Recipe }
+import ./servings { Serving }
 
 type Grams = Int where 0 <= it <= 60
 type Spread = Int where 0 <= it <= 4
@@ -17,6 +18,10 @@ pub data Fact { contents: [Content; 3], figure: Grams }
 pub data Sample { facts: List<Fact>, declared: Grams? } where facts.size <= 3
 
 pub fn amount(whole: Int) -> Amount { figures.Number.units(whole * 10_000_000) }
+
+pub fn exactly(grams: Amount) -> Serving {
+  Serving { heading: 0, grams: Interval { low: grams, high: grams } }
+}
 
 fn around(figure: Int) -> Interval {
   Interval { low: amount(max(figure - 5, 0)), high: amount(figure + 5) }
@@ -36,7 +41,12 @@ pub fn Sample.label(self) -> Label {
       high: amount(content.least + content.spread),
     })
 
-    rules.push(:nutrient(Nutrient { column, contents, grams: 100, figure: around(fact.figure) }))
+    rules.push(:nutrient(Nutrient {
+      column,
+      contents,
+      serving: exactly(100),
+      figure: around(fact.figure),
+    }))
   }
 
   if @declared is some(percent) { rules.push(:share([1], around(percent))) }
