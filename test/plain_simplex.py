@@ -1,25 +1,33 @@
 """The textbook two-phase simplex method, as a second opinion on the program's.
 
-Each row is an equation in whole numbers, whose last cell is its constant.
+Each row is an equation in whole numbers. It maps columns to the cells that aren't zero.
 """
 import math
 from fractions import Fraction
 
+CONSTANT = -1
+
 
 def whole_numbers(row):
-    scale = math.lcm(*(cell.denominator for cell in row))
-    return [cell.numerator * (scale // cell.denominator) for cell in row]
+    scale = math.lcm(*(cell.denominator for cell in row.values()))
+    return {j: cell.numerator * (scale // cell.denominator) for j, cell in row.items() if cell}
+
+
+def ratio(row, column):
+    return Fraction(row.get(CONSTANT, 0), row[column])
 
 
 def pivot(rows, basis, at, column):
     if rows[at][column] < 0:
-        rows[at] = [-cell for cell in rows[at]]
+        rows[at] = {j: -cell for j, cell in rows[at].items()}
     for other, row in enumerate(rows):
-        if other != at and row[column]:
-            kept, removed = rows[at][column], row[column]
-            cells = [a * kept - b * removed for a, b in zip(row, rows[at])]
-            common = math.gcd(*cells)
-            rows[other] = [cell // common for cell in cells]
+        if other != at and column in row:
+            removed, kept = Fraction(row[column], rows[at][column]).as_integer_ratio()
+            cells = {j: cell * kept for j, cell in row.items()}
+            for j, cell in rows[at].items():
+                cells[j] = cells.get(j, 0) - cell * removed
+            common = math.gcd(*cells.values())
+            rows[other] = {j: cell // common for j, cell in cells.items() if cell}
     basis[at] = column
 
 
@@ -27,10 +35,11 @@ def improve(rows, basis, variable, direction):
     """Raises a variable as far as it goes, or lowers it if `direction` is -1, by Bland's rule."""
     while variable in basis:
         own = rows[basis.index(variable)]
-        column = next((j for j, cell in enumerate(own[:-1]) if j != variable and cell * direction < 0), None)
-        if column is None:
-            return Fraction(own[-1], own[variable])
-        ratios = ((Fraction(row[-1], row[column]), basis[i], i) for i, row in enumerate(rows) if row[column] > 0)
+        helpful = [j for j, cell in own.items() if j not in (variable, CONSTANT) and cell * direction < 0]
+        if not helpful:
+            return ratio(own, variable)
+        column = min(helpful)
+        ratios = ((ratio(row, column), basis[i], i) for i, row in enumerate(rows) if row.get(column, 0) > 0)
         pivot(rows, basis, min(ratios)[2], column)
     return Fraction(0)
 
@@ -42,33 +51,32 @@ def span(goal, limits):
     may total. The shares are unknowns 0, 1 and so on. Any others may be whatever isn't negative.
     """
     others = list(dict.fromkeys(name for terms, _ in limits for name, _ in terms if not isinstance(name, int)))
-    unknowns = list(range(len(goal))) + others
-    limits = [(dict(terms), bound) for terms, bound in dict.fromkeys(limits)]
-    count, size = len(unknowns), len(limits)
+    columns = {name: j for j, name in enumerate(list(range(len(goal))) + others)}
+    limits = list(dict.fromkeys(limits))
+    count, size = len(columns), len(limits)
 
     # The columns are the unknowns, a slack for each limit, the goal's total, and a shortfall that eases
     # every limit.
     reached, shortfall = count + size, count + size + 1
     rows = [
-        whole_numbers(
-            [-values.get(name, 0) for name in unknowns] + [int(j == i) for j in range(size)] + [0, -1, -bound]
-        )
-        for i, (values, bound) in enumerate(limits)
+        {**{columns[name]: -value for name, value in terms}, count + i: 1, shortfall: -1, CONSTANT: -bound}
+        for i, (terms, bound) in enumerate(limits)
     ]
-    rows.append(goal + [0] * (len(others) + size) + [-1, 0, 0])
-    rows.append([1] * len(goal) + [0] * (len(others) + size) + [0, 0, 1])
+    rows.append({**dict(enumerate(goal)), reached: -1})
+    rows.append({**dict.fromkeys(range(len(goal)), 1), CONSTANT: 1})
+    rows = list(map(whole_numbers, rows))
     basis = list(range(count, shortfall + 1))
     pivot(rows, basis, size, reached)
     pivot(rows, basis, size + 1, 0)
-    worst = min(range(len(rows)), key=lambda i: Fraction(rows[i][-1], rows[i][basis[i]]))
-    if rows[worst][-1] < 0:
+    least, worst = min((ratio(row, basis[i]), i) for i, row in enumerate(rows))
+    if least < 0:
         pivot(rows, basis, worst, shortfall)
     if improve(rows, basis, shortfall, -1) > 0:
         return None
     if shortfall in basis:
         at = basis.index(shortfall)
-        pivot(rows, basis, at, next(j for j in range(shortfall) if rows[at][j]))
+        pivot(rows, basis, at, next(j for j in range(shortfall) if j in rows[at]))
 
     for row in rows:
-        del row[shortfall]
+        row.pop(shortfall, None)
     return improve(rows, basis, reached, -1), improve(rows, basis, reached, 1)
