@@ -41,13 +41,6 @@ pub fn heading_count(system: [Inequality]) -> Size {
   system.flat_map(inequality => inequality.terms.map(term => term.heading + 1)).max() else 0
 }
 
-// Adds `weight` times each term's value to its heading's total.
-pub fn add_terms(edit totals: List<Integer>, terms: [Term], weight: Integer) {
-  for term in terms {
-    totals[term.heading] = totals[term.heading].add(weight.mul(Integer.from_i128(term.value)))
-  }
-}
-
 // How far a food that was all one ingredient would clear the bound. It's negative if it falls
 // short.
 spec fn margin_of(inequality: Inequality, ingredient: Int) -> Int {
@@ -67,6 +60,41 @@ pub spec fn total_over(recipe: Recipe, totals: [Integer]) -> Int {
 
 pub spec fn total_at(totals: [Integer], i: Int) -> Int {
   if 0 <= i < totals.size { totals[i].value() } else { 0 }
+}
+
+// The sum of `totals[h]` times the servings under heading h.
+pub spec fn total_served(recipe: Recipe, totals: [Integer]) -> Int {
+  range_list(0, totals.size).sum(h => total_at(totals, h) * recipe.servings_at(h))
+}
+
+// Adds `weight` times each term's value to its heading's total.
+pub fn add_terms(edit totals: List<Integer>, terms: [Term], weight: Integer) {
+  claim every recipe: Recipe {
+    total_served(recipe, totals)
+      == total_served(recipe, old totals) + weight.value() * sum_of(recipe, terms)
+  }
+
+  for at, term in terms {
+    invariant every recipe: Recipe {
+      total_served(recipe, totals)
+        == total_served(recipe, old totals) + weight.value() * sum_of(recipe, terms[..at])
+    }
+
+    spec before = totals
+    totals[term.heading] = totals[term.heading].add(weight.mul(Integer.from_i128(term.value)))
+    prove every recipe: Recipe {
+      total_served(recipe, totals)
+        == total_served(recipe, before)
+          + weight.value() * term.value * recipe.servings_at(term.heading)
+    } by {
+      sum_differs_at(
+        range_list(0, totals.size),
+        term.heading,
+        h => total_at(totals, h) * recipe.servings_at(h),
+        h => total_at(before, h) * recipe.servings_at(h),
+      )
+    }
+  }
 }
 
 // Whether a recipe satisfies each inequality that an argument gives any weight to.
@@ -133,7 +161,8 @@ proof fn adding_margins_never_lowers(
     after[i].value() == before[i].value() + weight * margin_of(inequality, i)
   }
 
-  claim total_over(recipe, after) >= total_over(recipe, before)
+  claim total_over(recipe, after) + weight * sum_of(recipe, inequality.terms)
+    >= total_over(recipe, before)
 
   totals_are_linear(
     recipe,
@@ -166,7 +195,8 @@ pub fn shows_no_excess(system: [Inequality], weights: [Integer], excess: [Intege
     invariant totals.size == excess.size
     invariant every recipe: Recipe {
       if recipe.parts.size == excess.size and satisfies_used(recipe, system, weights) {
-        total_over(recipe, excess) <= total_over(recipe, totals)
+        total_over(recipe, excess)
+          <= total_over(recipe, totals) + total_served(recipe, heading_totals)
       }
     }
 
@@ -175,7 +205,8 @@ pub fn shows_no_excess(system: [Inequality], weights: [Integer], excess: [Intege
     sums = add_margins(totals, system[k], weight)
     prove every recipe: Recipe {
       if recipe.parts.size == excess.size and satisfies_used(recipe, system, weights) {
-        total_over(recipe, totals) <= total_over(recipe, sums)
+        total_over(recipe, totals)
+          <= total_over(recipe, sums) + weight.value() * sum_of(recipe, system[k].terms)
       }
     } by {
       adding_margins_never_lowers(recipe, totals, sums, system[k], weight.value())

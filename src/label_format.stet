@@ -16,6 +16,9 @@ spec fn heading_above(typed: [Text], at: Int) -> Int {
 }
 
 spec fn headings_above(typed: [Text], at: Int) -> Int {
+  claim result >= 0 and (result == 0) == (heading_above(typed, at) < 0)
+  claim (result == 1) == is_under_first_heading(typed, at)
+
   if not (0 < at <= typed.size) { return 0 }
   headings_above(typed, at - 1) + if is_heading(typed[at - 1]) { 1 } else { 0 }
 }

@@ -64,6 +64,10 @@ pub fn Rule.serving(self) -> Serving? {
   nutrient.serving
 }
 
+pub fn Rule.shares_column(self, other: Rule) -> Bool {
+  self is :nutrient(first) and other is :nutrient(second) and first.column == second.column
+}
+
 // A figure brings its heading's weight with it.
 pub spec fn has_weight_for(recipe: Recipe, rule: Rule) -> Bool {
   if rule.serving() is some(serving) { serving.suits(recipe) } else { true }

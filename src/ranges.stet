@@ -56,37 +56,111 @@ spec fn satisfies_all(recipe: Recipe, system: [Inequality]) -> Bool {
   every inequality in system { satisfies(recipe, inequality) }
 }
 
-fn System.add(edit self, source: Source, take added: List<Inequality>) {
-  @sources.grow_by(added.size, source)
-  @inequalities.append(added)
+fn Source.inequalities(self, count: Size, lines: [Line]) -> List<Inequality> {
+  claim every recipe: Recipe {
+    if recipe.parts.size == count and has_no_contradiction(lines) {
+      holds(self, recipe, lines) == satisfies_all(recipe, result)
+    }
+  }
+
+  match self {
+    :rule(at) => lines[at].rule.inequalities(count)
+    :pair(first, second) => lines[first].rule.kept_under(lines[second].rule, count)
+    :weight(at) => if lines[at].rule.serving() is some(serving) {
+      serving.inequalities(count)
+    } else {
+      []
+    }
+  }
+}
+
+// Each heading's weight comes once, from its first figure.
+fn weight_sources(lines: [Line]) -> List<Source> {
+  claim every line in lines {
+    line.rule.serving() is none or any at, first in lines {
+      result.has(:weight(at)) and first.rule.serving() == line.rule.serving()
+    }
+  }
+
+  var sources = List<Source>()
+  for at, line in lines {
+    invariant every done in 0..at {
+      lines[done].rule.serving() is none or any first in 0..at {
+        sources.has(:weight(first)) and lines[first].rule.serving() == lines[done].rule.serving()
+      }
+    }
+
+    serving = line.rule.serving() else continue
+    if lines[..at].all(earlier => earlier.rule.serving() != serving) { sources.push(:weight(at)) }
+  }
+
+  sources
+}
+
+fn pair_sources(lines: [Line]) -> List<Source> {
+  claim every first, line in lines {
+    every second, other in lines {
+      if line.rule.shares_column(other.rule) { result.has(:pair(first, second)) }
+    }
+  }
+
+  var sources = List<Source>()
+  for first, line in lines {
+    for second, other in lines {
+      if line.rule.shares_column(other.rule) { sources.push(:pair(first, second)) }
+    }
+  }
+
+  sources
+}
+
+fn sources_of(lines: [Line]) -> List<Source> {
+  claim every recipe: Recipe {
+    if every source in result { holds(source, recipe, lines) } {
+      fits(recipe, recipe.parts.size, lines)
+    }
+  }
+
+  rules = List.filled_by(lines.size, at => Source.rule(at))
+  prove every at in 0..lines.size { rules[at] == :rule(at) and rules.has(:rule(at)) }
+  weight_sources(lines) + rules + pair_sources(lines)
 }
 
 fn system_of(count: Size, lines: [Line]) -> System {
+  proved require has_no_contradiction(lines)
   claim follows_from(result, count, lines)
   claim every recipe: Recipe {
-    if recipe.parts.size == count
-        and has_no_contradiction(lines)
-        and satisfies_all(recipe, result.inequalities) {
+    if recipe.parts.size == count and satisfies_all(recipe, result.inequalities) {
       fits(recipe, count, lines)
     }
   }
 
   var system = System { inequalities: [], sources: [] }
-  for at, line in lines {
-    serving = line.rule.serving() else continue
-    if lines[..at].any(earlier => earlier.rule.serving() == serving) { continue }
-    system.add(:weight(at), serving.inequalities(count))
-  }
-
-  for at, line in lines { system.add(:rule(at), line.rule.inequalities(count)) }
-  for first, line in lines {
-    if line.rule is not :nutrient(_) { continue }
-    for second, other in lines {
-      system.add(:pair(first, second), line.rule.kept_under(other.rule, count))
+  sources = sources_of(lines)
+  for at, source in sources {
+    invariant follows_from(system, count, lines)
+    invariant every recipe: Recipe {
+      if recipe.parts.size == count and satisfies_all(recipe, system.inequalities) {
+        every done in 0..at { holds(sources[done], recipe, lines) }
+      }
     }
+
+    added = source.inequalities(count, lines)
+    system.sources.grow_by(added.size, source)
+    system.inequalities.append(added)
   }
 
   system
+}
+
+spec fn is_cited(source: Source, lines: [Line], is_used: [Bool]) -> Bool {
+  match source {
+    :rule(at) => is_used.get(at) == true
+    :pair(first, second) => is_used.get(first) == true and is_used.get(second) == true
+    :weight(first) => first < lines.size and any at, line in lines {
+      is_used.get(at) == true and line.rule.serving() == lines[first].rule.serving()
+    }
+  }
 }
 
 fn cites_serving(lines: [Line], is_used: [Bool], rule: Rule) -> Bool {
@@ -111,6 +185,11 @@ fn weighted_lines(lines: [Line], sources: [Source], weights: [Integer]) -> List<
 
   var is_used = List.filled(lines.size, false)
   for k, source in reverse sources {
+    invariant is_used.size == lines.size
+    invariant every done in k..sources.size {
+      if total_at(weights, done) != 0 { is_cited(sources[done], lines, is_used) }
+    }
+
     if weights[k].sign() == 0 { continue }
     match source {
       :rule(at) => is_used[at] = true
@@ -125,6 +204,10 @@ fn weighted_lines(lines: [Line], sources: [Source], weights: [Integer]) -> List<
 
   var used = List<Line>()
   for at, line in lines {
+    invariant every done in 0..at {
+      if is_used[done] { used.has(lines[done]) }
+    }
+
     if is_used[at] { used.push(line) }
   }
 
