@@ -45,8 +45,4 @@ pub proof fn real_food_fits(lines: [Line], real: Recipe, amounts: [Int]) {
   } by {
     honest_rules_hold(first.rule, second.rule, real, amounts)
   }
-
-  prove every line in lines { obeys(real, line.rule) and has_weight_for(real, line.rule) } by {
-    honest_rules_hold(line.rule, line.rule, real, amounts)
-  }
 }

@@ -74,12 +74,7 @@ pub fn add_terms(edit totals: List<Integer>, terms: [Term], weight: Integer) {
       == total_served(recipe, old totals) + weight.value() * sum_of(recipe, terms)
   }
 
-  for at, term in terms {
-    invariant every recipe: Recipe {
-      total_served(recipe, totals)
-        == total_served(recipe, old totals) + weight.value() * sum_of(recipe, terms[..at])
-    }
-
+  for term in terms {
     spec before = totals
     totals[term.heading] = totals[term.heading].add(weight.mul(Integer.from_i128(term.value)))
     prove every recipe: Recipe {

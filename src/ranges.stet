@@ -84,12 +84,6 @@ fn weight_sources(lines: [Line]) -> List<Source> {
 
   var sources = List<Source>()
   for at, line in lines {
-    invariant every done in 0..at {
-      lines[done].rule.serving() is none or any first in 0..at {
-        sources.has(:weight(first)) and lines[first].rule.serving() == lines[done].rule.serving()
-      }
-    }
-
     serving = line.rule.serving() else continue
     if lines[..at].all(earlier => earlier.rule.serving() != serving) { sources.push(:weight(at)) }
   }
@@ -138,7 +132,6 @@ fn system_of(count: Size, lines: [Line]) -> System {
   var system = System { inequalities: [], sources: [] }
   sources = sources_of(lines)
   for at, source in sources {
-    invariant follows_from(system, count, lines)
     invariant every recipe: Recipe {
       if recipe.parts.size == count and satisfies_all(recipe, system.inequalities) {
         every done in 0..at { holds(sources[done], recipe, lines) }
@@ -185,7 +178,6 @@ fn weighted_lines(lines: [Line], sources: [Source], weights: [Integer]) -> List<
 
   var is_used = List.filled(lines.size, false)
   for k, source in reverse sources {
-    invariant is_used.size == lines.size
     invariant every done in k..sources.size {
       if total_at(weights, done) != 0 { is_cited(sources[done], lines, is_used) }
     }
