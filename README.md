@@ -101,16 +101,21 @@ take care with cooked foods.
 
 **Proved,** for any input that's accepted:
 - A figure stands for just the amounts in the table above, going by the digits that were typed and the
-  step that they imply or state. A percentage loses only what's above 100%.
+  step that they imply or state. So does a heading's weight, except that a plain 100 g is exact. A
+  percentage loses only what's above 100%.
+- No heading's weight can be zero, and a nutrition figure in `%` is per exactly 100 g.
 - Every line of the label that isn't blank, a comment or a heading becomes its own rules, under its own
   number, and no rule is made up. Each has the right ingredient, figure and serving, and takes its
-  contents from the one column and the one row of the table that have its names.
+  contents from the one column and the one row of the table that have its names. Figures share a
+  weight just if they're under the same heading.
+- A real recipe fits any label whose intervals hold its real percentages, serving weights and amounts,
+  if the order and the table are true of it.
 - A claim is about the ingredients that it names, and its names can't be read in any other way.
 - "At least", "at most", "more than" and "less than" mean what they say, even for a share that's
   exactly at the threshold.
-- The inequalities say exactly what the label's order, percentages and nutrition intervals do.
-- Two figures for one nutrient, in the same unit, are always noticed if they don't overlap. Figures
-  in different units, such as g and mg, aren't compared.
+- The inequalities say exactly what the label's order, percentages, weights and nutrition intervals do.
+- Two figures for one nutrient, in the same unit, have to overlap at the weights that go with a
+  recipe, or it doesn't fit. Figures in different units, such as g and mg, aren't compared.
 - Every recipe totals exactly one whole, and has no negative share.
 - Rounding a range's ends for printing never narrows it.
 - Until the report is laid out, each row has its own ingredient's range, each recipe number leads to
@@ -119,7 +124,8 @@ take care with cooked foods.
 
 **Checked on every run.** The solver itself isn't proved. Each of its answers has to pass an exact
 check, or else the command stops with exit code 101 and no report. It's proved that passing means:
-- Each end of a range has a recipe that fits the label, and no fitting recipe goes beyond it.
+- Each end of a range has a recipe that fits the label, with one weight for each heading, and no
+  fitting recipe goes beyond it.
 - No fitting recipe satisfies an impossible claim, and every one satisfies a certain claim. A possible
   claim has a fitting recipe on each side.
 - The lines that are given for an end, a verdict or a clash are enough by themselves to force it.
@@ -131,13 +137,16 @@ It stops in the same way if the report would refer to a recipe that it doesn't p
 - That well-formed input is accepted, and what a refusal says.
 - Which names count as the same, and that extra or unusual spaces make no difference.
 - That an unusual line break can't hide a line of the label.
+- That when a nutrient's figures overlap two by two, and each suits the recipe, one amount suits all.
 - That reading the CSV file keeps all its rows and headings.
 - The words that say back a label's line or a claim, the report's other fixed words, and the rounded
   percentages in a recipe.
 - Laying the report out in columns, and writing a row's line numbers as `6-8, 13`.
 - That no line can be left out of those that are shown for a certain or impossible claim, or a clash.
 - That the solver finishes and passes its check. With 30 ingredients and 8 nutrients it takes about a
-  tenth of a second, and with 100 and 15, from 4 to 25 seconds.
+  tenth of a second, and with 100 and 15, from 4 to 25 seconds. Giving every nutrient both per 100 g
+  and per serving doubles that, and each further rounded heading costs more: 10 ingredients with the
+  same 8 nutrients take 2 seconds under 10 headings, and half a minute under 20.
 
 [test/real_size.py](test/real_size.py) runs the built command on labels that are drawn from known
 recipes, some with wrong figures, and aims claims at the ends of their ranges. It reads each report

@@ -108,6 +108,7 @@ fn pair_sources(lines: [Line]) -> List<Source> {
   sources
 }
 
+// The headings' weights come first, so that `weighted_lines` gets to them last.
 fn sources_of(lines: [Line]) -> List<Source> {
   claim every recipe: Recipe {
     if every source in result { holds(source, recipe, lines) } {
