@@ -123,6 +123,12 @@ fn range_in_words(range: Range, group: [Size], cookbook: Cookbook) -> Text {
   claim sums_up(result, range, group, cookbook)
 
   (lowest, highest) = printed_range(range, group)
+
+  // An end is exact just if rounding it the other way gives the same.
+  prove (percent(range.lowest.recipe, group, :ceiling) == lowest)
+    == is_exactly(lowest, range.lowest.recipe, group)
+  prove (percent(range.highest.recipe, group, :floor) == highest)
+    == is_exactly(highest, range.highest.recipe, group)
   over = if percent(range.lowest.recipe, group, :ceiling) == lowest { "" } else { "just over " }
   under = if percent(range.highest.recipe, group, :floor) == highest { "" } else { "just under " }
   first = cookbook.number_of(range.lowest.recipe)
