@@ -1,7 +1,13 @@
 # Notes
 
 ## Open questions about the spec
-None.
+- Should a compound whose parts' percentages can't all be true be a clash? A listed ingredient may be
+  0%, and any percentage `of the compound` is true of one that weighs nothing. So parts of 70% and 60%
+  hold their compound to 0%, with those lines cited, and clash only if another line needs some of it.
+- Should a claim be able to name one place, as in `hazelnuts in paste`? The ticket gives only bare
+  names, so a full name, or `hazelnuts (total)`, is refused as not listed.
+- Should a name that reads like a full name or a total be refused? `tuna in sauce` is accepted even
+  beside a compound `sauce` with `tuna` in it. They're kept apart, but their rows are named alike.
 
 ## Rules that must always hold
 1. Each end of a range comes with a recipe. Every recipe shown totals exactly one whole and fits the
@@ -13,7 +19,9 @@ None.
 5. The label lines that are shown as responsible are enough, by themselves, to force the answer.
 6. Input that's missing or can't be read is refused, and never guessed at or taken as zero.
 7. If a real recipe and real serving weights round to what the label prints, that recipe lies within
-   every range, and no claim that's true of it is called impossible.
+   every range, compounds and totals included, and no claim that's true of it is called impossible.
+8. No gram is lost or counted twice: in every range, recipe and claim, a compound is exactly its
+   parts, and a total is exactly its places.
 
 ## Other rules
 - A plain number in the table is exact. Only the label's figures are rounded.
@@ -32,13 +40,18 @@ None.
 - A figure that's given `to the nearest` step has to be a multiple of that step.
 - The weight in `Nutrition per 15 g:` has to be in grams. `100 g to the nearest 1` isn't a plain 100 g,
   so it's rounded. `100..100 g` is exactly 100 g, so a figure in `%` may stand under it.
-- Every ingredient needs exactly one row in the table, and may be listed only once on the label.
+- Every plain ingredient needs exactly one row in the table, under its bare name.
   Cells that the label doesn't need may be blank or hold notes, and their columns may share a heading.
   Every row needs as many cells as there are headings.
 - Ranges in the table are independent: an ingredient may be at its most for fat and its least for
   energy at once. But a food has only one amount of each nutrient, so two figures for the same column,
   such as per 100 g and per serving, clash unless their intervals overlap once they're scaled.
-- An ingredient's place in the order is reported as its own line, compared with the one before it.
+- An ingredient's place in the order is reported as its own line, compared with the one before it in
+  its own list. A compound's order and percentage are cited by its opening line.
+- One name may be a compound in one list and plain in another. Its total has both.
+- Each place of a name may be anywhere in the table's range, whatever its other places are.
+- `of the food` and `of the compound` are in lower case, like `to the nearest`.
+- A colon directly before an opening `(` isn't part of the name, so `oils: (` is `oils (`.
 - Where several sets of lines would force an answer, one is shown, and it may not be the shortest.
   A range's end that needs no line, such as 0%, is set by "none".
 - A claim's rounded figure needs its colon, as on the label, since a name may end with a number.
