@@ -90,7 +90,7 @@ fn Draft.add_ingredient(
   var said = List<Line>()
   if @ingredients.last() is some(previous) {
     meaning = "no more {name} than {previous}"
-    said.push(Line { number, meaning, rule: :order(position - 1, position) })
+    said.push(Line { number, meaning, rule: :order([position - 1], [position]) })
   }
 
   if share is some(figure) {

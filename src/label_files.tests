@@ -43,7 +43,7 @@ test "each line of a label says what it means" {
 test "each line of a label has its rule" {
   rules = read(full_label).lines.map(line => line.rule)
   sodium = ["1", "2", "3"].map(cell => figures.read_exact(cell))
-  expect rules[0] == :order(0, 1) and rules[2] == :order(1, 2)
+  expect rules[0] == :order([0], [1]) and rules[2] == :order([1], [2])
   expect rules[1] == :share([1], figures.Interval { low: 12.5, high: 13.5 })
   expect rules[5] == :nutrient(Nutrient {
     column: 2,

@@ -58,7 +58,9 @@ spec fn states_ingredient(said: [Line], text: Str, position: Int, name: Str) -> 
     and name == written
     and said.size == orders + (if share is none { 0 } else { 1 })
     and (position == 0
-      or (said[0].rule is :order(earlier, later) and earlier == position - 1 and later == position))
+      or (said[0].rule is :order([earlier], [later])
+        and earlier == position - 1
+        and later == position))
     and if share is some(figure) {
       said[orders].rule is :share([only], percent)
         and only == position

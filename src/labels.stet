@@ -13,8 +13,9 @@ pub const hundred = 1_000_000_000
 pub data Nutrient { column: Size, contents: List<Interval>, serving: Serving, figure: Interval }
 
 pub type Rule =
-  | order(earlier: Size, later: Size)
+  | order(earlier: Group, later: Group)
   | share(group: Group, percent: Interval)
+  | share_of(group: Group, compound: Group, percent: Interval)
   | nutrient(Nutrient)
 
 // One thing that the label says. An ingredient with a percentage has two, with the same `number`.
@@ -46,9 +47,12 @@ spec fn most_at(contents: [Interval], i: Int) -> Int {
 
 pub spec fn obeys(recipe: Recipe, rule: Rule) -> Bool {
   match rule {
-    :order(earlier, later) => recipe.parts_in([earlier]) >= recipe.parts_in([later])
+    :order(earlier, later) => recipe.parts_in(earlier) >= recipe.parts_in(later)
     :share(group, percent) =>
       versus(recipe, group, percent.low) >= 0 and versus(recipe, group, percent.high) <= 0
+    :share_of(group, compound, percent) => percent.low.units * recipe.parts_in(compound)
+      <= hundred * recipe.parts_in(group)
+      <= percent.high.units * recipe.parts_in(compound)
     // What the recipe can hold has to overlap what the figure stands for.
     :nutrient(nutrient) => {
       scale = 100 * nutrient.serving.made_by(recipe)
@@ -177,15 +181,23 @@ proof fn weights_subtract(
   }
 }
 
-fn order_inequality(count: Size, earlier: Size, later: Size) -> Inequality {
+// Says that a multiple of one group weighs at least as much as a multiple of another.
+fn outweighs(
+  count: Size,
+  heavier: [Size],
+  heavier_times: i128,
+  lighter: [Size],
+  lighter_times: i128,
+) -> Inequality {
   claim every recipe: Recipe {
     if recipe.parts.size == count {
-      satisfies(recipe, result) == obeys(recipe, :order(earlier, later))
+      satisfies(recipe, result)
+        == (heavier_times * recipe.parts_in(heavier) >= lighter_times * recipe.parts_in(lighter))
     }
   }
 
-  first = group_values(count, [earlier], 1)
-  second = group_values(count, [later], 1)
+  first = group_values(count, heavier, heavier_times)
+  second = group_values(count, lighter, lighter_times)
   values = List.filled_by(count, i => first[i] - second[i])
   prove every recipe: Recipe {
     if recipe.parts.size == count {
@@ -260,8 +272,12 @@ pub fn Rule.inequalities(self, count: Size) -> List<Inequality> {
   }
 
   match self {
-    :order(earlier, later) => [order_inequality(count, earlier, later)]
+    :order(earlier, later) => [outweighs(count, earlier, 1, later, 1)]
     :share(group, percent) => share_inequalities(count, group, percent)
+    :share_of(group, compound, percent) => [
+      outweighs(count, group, hundred, compound, percent.low.units),
+      outweighs(count, compound, percent.high.units, group, hundred),
+    ]
     :nutrient(nutrient) => nutrient_inequalities(nutrient)
   }
 }

@@ -18,14 +18,29 @@ fn nutrient_rule(contents: [Str], grams: Amount, figure: Str) -> Rule {
 expect Amount.units(hundred) == 100
 
 test "an ingredient may tie with the one before it, but not outweigh it" {
-  expect allows(:order(0, 1), [5, 4, 9]) and allows(:order(0, 1), [5, 5, 9])
-  expect not allows(:order(0, 1), [5, 6, 0])
+  expect allows(:order([0], [1]), [5, 4, 9]) and allows(:order([0], [1]), [5, 5, 9])
+  expect not allows(:order([0], [1]), [5, 6, 0])
 }
 
 test "a percentage allows its whole interval, and nothing more" {
   rule = Rule.share([1], figures.read_rounded("13"))
   nuts = each(1240..1360)
   expect allows(rule, [10_000 - nuts, nuts]) == (1250 <= nuts <= 1350)
+}
+
+test "a compound takes its place in the order as a whole" {
+  expect allows(:order([0, 1], [2]), [3, 2, 5]) and not allows(:order([0, 1], [2]), [3, 2, 6])
+  expect allows(:order([0], [1, 2]), [5, 3, 2]) and not allows(:order([0], [1, 2]), [5, 3, 3])
+}
+
+test "a percentage of a compound allows its whole interval, whatever else is in the food" {
+  rule = Rule.share_of([1], [1, 2], figures.read_rounded("40"))
+  nuts = each(390..410)
+  expect allows(rule, [each(0, 7, 5000), nuts, 1000 - nuts]) == (395 <= nuts <= 405)
+}
+
+test "any percentage is true of a compound that weighs nothing" {
+  expect allows(:share_of([1], [1, 2], figures.read_rounded("40")), [1, 0, 0])
 }
 
 test "a nutrient's figure allows its whole interval, and nothing more" {

@@ -34,7 +34,7 @@ pub fn label_of(ingredients: [Str], rules: [Rule]) -> Label {
 
 // Lines 0 and 1 give the order, the facts follow, and the declared share comes last.
 pub fn Sample.label(self) -> Label {
-  var rules: List<Rule> = [:order(0, 1), :order(1, 2)]
+  var rules: List<Rule> = [:order([0], [1]), :order([1], [2])]
   for column, fact in @facts {
     contents = fact.contents.map(content => Interval {
       low: amount(content.least),

@@ -4,7 +4,7 @@ fn numbers(lines: [Line]) -> List<Size> { lines.map(line => line.number) }
 
 // By order alone, the second of three ingredients is from 0% to 50%.
 fn verdict_by_order(group: Group, condition: Condition) -> Text {
-  label = label_of(["a", "b", "c"], [:order(0, 1), :order(1, 2)])
+  label = label_of(["a", "b", "c"], [:order([0], [1]), :order([1], [2])])
   match judge(label, SupplierClaim { group, condition }) {
     :certain(reasons) => "certain {numbers(reasons)}"
     :possible(_, _) => "possible"
@@ -30,9 +30,9 @@ test verdict_by_order {
 
 test "a clash leaves out the lines that have no part in it" {
   too_much = labels.Rule.share([1], Interval { low: 60, high: 70 })
-  label = label_of(["a", "b", "c"], [:order(0, 1), :order(1, 2), too_much])
+  label = label_of(["a", "b", "c"], [:order([0], [1]), :order([1], [2]), too_much])
   expect clashing_lines(label).map(clash => numbers(clash)) == [0, 2]
-  expect clashing_lines(label_of(["a", "b"], [:order(0, 1)])) is none
+  expect clashing_lines(label_of(["a", "b"], [:order([0], [1])])) is none
 }
 
 type Percent = Int where 0 <= it <= 100
