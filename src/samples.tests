@@ -1,6 +1,7 @@
 // Small labels for the tests, and a slow, plain account of which recipes fit them.
 import unicode
 import ./figures { Amount, Interval }
+import ./ingredients { Ingredients, Place }
 import ./labels { Label, Line, Nutrient, Rule }
 import ./recipes { Recipe }
 import ./servings { Serving }
@@ -25,6 +26,19 @@ pub fn exactly(grams: Amount) -> Serving {
 
 fn around(figure: Int) -> Interval {
   Interval { low: amount(max(figure - 5, 0)), high: amount(figure + 5) }
+}
+
+// Sugar, filling (praline (nuts, sugar), oil), NUTS
+pub fn praline_bar() -> Ingredients {
+  var bar = Ingredients.new()
+  bar.add(Place { name: "Sugar", around: [] }, :plain)
+  bar.add(Place { name: "filling", around: [] }, :compound)
+  bar.add(Place { name: "praline", around: [1] }, :compound)
+  bar.add(Place { name: "nuts", around: [1, 2] }, :plain)
+  bar.add(Place { name: "sugar", around: [1, 2] }, :plain)
+  bar.add(Place { name: "oil", around: [1] }, :plain)
+  bar.add(Place { name: "NUTS", around: [] }, :plain)
+  bar
 }
 
 pub fn label_of(ingredients: [Str], rules: [Rule]) -> Label {
