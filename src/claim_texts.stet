@@ -46,47 +46,45 @@ fn read_threshold(text: Str) -> Written {
 
 type Unreadable { message: Text }
 
-fn position_of(name: Str, label: Label) -> Size? {
-  claim if result is some(at) { name_key(label.ingredients[at]) == name_key(name) }
-  claim (result is none) == every listed in label.ingredients { name_key(listed) != name_key(name) }
+// Each name is given by the position of its first place on the label.
+type Names = List<Size>
 
-  label.ingredients.find_where(listed => name_key(listed) == name_key(name))
-}
+fn position_of(name: Str, label: Label) -> Size? { label.ingredients.first_called(name) }
 
-// Whether the text is the names of just these ingredients, with a plus sign between each two.
-spec fn is_named_by(group: [Size], text: Str, label: Label) -> Bool {
-  decreases group.size
+// Whether the text is just these names, with a plus sign between each two.
+spec fn is_named_by(named: [Size], text: Str, label: Label) -> Bool {
+  decreases named.size
 
-  if group.size == 0 { return false }
-  if group.size == 1 { return position_of(text, label) == group[0] }
+  if named.size == 0 { return false }
+  if named.size == 1 { return position_of(text, label) == named[0] }
   any at in 0..text.size {
     text[at] == '+'
-      and position_of(text[..at], label) == group[0]
-      and is_named_by(group[1..], text[at + 1..], label)
+      and position_of(text[..at], label) == named[0]
+      and is_named_by(named[1..], text[at + 1..], label)
   }
 }
 
-spec fn has_repeat(group: [Size]) -> Bool {
-  any at, position in group { group[..at].has(position) }
+spec fn has_repeat(named: [Size]) -> Bool {
+  any at, position in named { named[..at].has(position) }
 }
 
-spec fn is_only_reading(group: [Size], text: Str, label: Label) -> Bool {
+spec fn is_only_reading(named: [Size], text: Str, label: Label) -> Bool {
   opaque
-  is_named_by(group, text, label) and every other: Group {
-    if is_named_by(other, text, label) { other == group }
+  is_named_by(named, text, label) and every other: Names {
+    if is_named_by(other, text, label) { other == named }
   }
 }
 
-// Returns each group that the text could name, since a name may have a plus sign of its own.
-fn readings(text: Str, label: Label) -> List<Group> {
-  claim every group: Group { result.has(group) == is_named_by(group, text, label) }
+// Returns each list of names that the text could be, since a name may have a plus sign of its own.
+fn readings(text: Str, label: Label) -> List<Names> {
+  claim every named: Names { result.has(named) == is_named_by(named, text, label) }
 
-  var found = List<Group>()
+  var found = List<Names>()
   if position_of(text, label) is some(only) { found.push([only]) }
   for at in 0..text.size {
-    invariant every group in found { is_named_by(group, text, label) }
+    invariant every named in found { is_named_by(named, text, label) }
     invariant every done in 0..at {
-      every rest: Group {
+      every rest: Names {
         if text[done] == '+'
             and position_of(text[..done], label) is some(head)
             and is_named_by(rest, text[done + 1..], label) {
@@ -100,8 +98,8 @@ fn readings(text: Str, label: Label) -> List<Group> {
     found.append(readings(text[at + 1..], label).map(rest => [first] + rest))
   }
 
-  prove every group: Group {
-    if group.size > 1 and is_named_by(group, text, label) { found.has(group) }
+  prove every named: Names {
+    if named.size > 1 and is_named_by(named, text, label) { found.has(named) }
   }
 
   found
@@ -109,35 +107,41 @@ fn readings(text: Str, label: Label) -> List<Group> {
 
 // Returns what to blame when the text has no reading: a piece that's in no name, or else all of it.
 fn unknown_name(text: Str, label: Label) -> Str {
-  known = label.ingredients.flat_map(name => name.split('+').map(piece => name_key(piece)))
+  known =
+    label.ingredients.places.flat_map(place => place.name.split('+').map(piece => name_key(piece)))
   (text.split('+').first_where(piece => not known.has(name_key(piece))) else text).trim()
 }
 
-fn read_group(text: Str, label: Label) -> Group {
+fn read_names(text: Str, label: Label) -> Names {
   // A claim is never judged for other ingredients than the buyer could have meant.
   claim if succeeds { is_only_reading(result, text, label) }
 
-  // Names that can mean only one thing are accepted, unless they count an ingredient twice.
-  claim every group: Group {
-    if is_only_reading(group, text, label) and not has_repeat(group) { succeeds }
+  // Names that can mean only one thing are accepted, unless one is given twice.
+  claim every named: Names {
+    if is_only_reading(named, text, label) and not has_repeat(named) { succeeds }
   }
 
-  groups = readings(text, label)
-  group = groups.first()
+  candidates = readings(text, label)
+  named = candidates.first()
     else fail Unreadable { message: "the label doesn't list \"{unknown_name(text, label)}\"" }
-  if groups.any(other => other != group) {
+  if candidates.any(other => other != named) {
     fail Unreadable {
       message: "a + here could be a sum or part of a name, so rename the ingredient that has one",
     }
   }
 
-  for at, position in group {
-    if group[..at].has(position) {
-      fail Unreadable { message: "it counts \"{label.ingredients[position]}\" twice" }
+  for at, position in named {
+    if named[..at].has(position) {
+      fail Unreadable { message: "it counts \"{label.ingredients.places[position].name}\" twice" }
     }
   }
 
-  group
+  named
+}
+
+spec fn is_about(claimed: SupplierClaim, names: Str, label: Label) -> Bool {
+  is_only_reading(claimed.named, names, label)
+    and label.ingredients.is_total(claimed.group, claimed.named)
 }
 
 // Whether the claim is about the named ingredients, and is met by just the shares whose side of the
@@ -149,7 +153,7 @@ spec fn compares(
   sides: [Int],
   label: Label,
 ) -> Bool {
-  is_only_reading(claimed.group, names.trim_suffix(":"), label) and every recipe: Recipe {
+  is_about(claimed, names.trim_suffix(":"), label) and every recipe: Recipe {
     excess = hundred * recipe.parts_in(claimed.group)
       - spelled(number_in(threshold)) * recipe.whole.value()
     meets(recipe, claimed.group, claimed.condition) == sides.has(excess.sign())
@@ -174,7 +178,7 @@ spec fn is_meant_by(claimed: SupplierClaim, text: Str, label: Label) -> Bool {
     compares(claimed, names, threshold, [-1], label)
   } else {
     text.cut_last(':') is (names, some(figure))
-      and is_only_reading(claimed.group, names, label)
+      and is_about(claimed, names, label)
       and figures.read_percent(figure) returns percent
       and claimed.condition == :within(percent)
   }
@@ -190,15 +194,18 @@ fn parse(text: Str, label: Label) -> SupplierClaim {
     // If more than a percentage follows, the words are part of a name.
     if figures.split_unit(threshold).1 is not "%" | "" { continue }
     condition = comparison.condition(read_threshold(threshold))
-    return SupplierClaim { group: read_group(names.trim_suffix(":"), label), condition }
+    named = read_names(names.trim_suffix(":"), label)
+    return SupplierClaim { named, group: label.ingredients.total_of(named), condition }
   }
 
   (names, some(figure)) = text.cut_last(':') else fail Unreadable {
     message: `expected something like "hazelnuts at least 13%" or "hazelnuts: 13%"`,
   }
 
+  named = read_names(names, label)
   SupplierClaim {
-    group: read_group(names, label),
+    named,
+    group: label.ingredients.total_of(named),
     condition: :within(figures.read_percent(figure)),
   }
 }

@@ -1,4 +1,4 @@
-import ./samples { label_of }
+import ./samples { label_of, praline_bar }
 
 fn read(text: Str) -> Text {
   label = label_of(["Sugar", "hazelnuts", "almonds", "vitamins B+C", "emulsifier: lecithin"], [])
@@ -9,7 +9,8 @@ fn read(text: Str) -> Text {
     :above(limit) => "above {figures.shortest(limit)}"
   }
 
-  "{claimed.group} {condition}"
+  expect claimed.group == claimed.named.sorted()
+  "{claimed.named} {condition}"
 }
 
 test read {
@@ -34,7 +35,8 @@ test read {
 // Returns the positions of the ingredients that a claim is about, or why it's refused.
 fn subject(text: Str, ingredients: [Str]) -> Text {
   claimed = read_claim(text, label_of(ingredients, [])) catch mistake { return mistake.message }
-  "{claimed.group}"
+  expect claimed.group == claimed.named.sorted()
+  "{claimed.named}"
 }
 
 test "a plus sign that could be a sum or part of a name isn't guessed at" {
@@ -55,6 +57,28 @@ test "a claim can be about an ingredient whose name has a comparison in it" {
   ending = each(": 13%", " at least 13%", " less than 13%")
   expect subject("paste of at least 90% nuts{ending}", ["sugar", "paste of at least 90% nuts"])
     == "[1]"
+}
+
+fn subject_in_bar(names: Str) -> Text {
+  claimed = read_claim("{names}: 5%", Label {
+    ingredients: praline_bar(),
+    lines: [],
+  }) catch mistake {
+    return mistake.message
+  }
+
+  "{claimed.group}"
+}
+
+test subject_in_bar {
+  "oil"               => "[3]"
+  "nuts"              => "[1, 4]"
+  "filling"           => "[1, 2, 3]"
+  "praline + filling" => "[1, 2, 3]"
+  "praline + nuts"    => "[1, 2, 4]"
+  "NUTS + oil + nuts" => `it counts "nuts" twice`
+  "praline + praline" => `it counts "praline" twice`
+  "oil in filling"    => `the label doesn't list "oil in filling"`
 }
 
 // Words that mean something in a claim, and can also be in a name.

@@ -14,12 +14,14 @@ pub type Findings = answer(Answer) | clash(List<Line>)
 // Each ingredient has its own range and each claim its own verdict, unless the label's lines clash.
 pub spec fn are_right(found: Findings, label: Label, claims: [SupplierClaim]) -> Bool {
   match found {
-    :answer(answer) => answer.ranges.size == label.ingredients.size
+    :answer(answer) => answer.ranges.size == label.ingredients.places.size
       and answer.judgments.size == claims.size
-      and (every at, range in answer.ranges { is_range(range, label, [at]) })
+      and (every at, range in answer.ranges {
+        is_range(range, label, label.ingredients.group_of([at]))
+      })
       and every at, judgment in answer.judgments { is_judgment_of(judgment, label, claims[at]) }
     :clash(lines) => are_among(lines, label.lines)
-      and every recipe: Recipe { not fits(recipe, label.ingredients.size, lines) }
+      and every recipe: Recipe { not fits(recipe, label.ingredients.count(), lines) }
   }
 }
 
@@ -40,11 +42,11 @@ fn judgment_of(label: Label, claimed: SupplierClaim) -> Judgment {
 pub fn Findings.of(label: Label, claims: [SupplierClaim]) -> Findings {
   claim are_right(result, label, claims)
   claim (result is :clash(_))
-    == every recipe: Recipe { not fits(recipe, label.ingredients.size, label.lines) }
+    == every recipe: Recipe { not fits(recipe, label.ingredients.count(), label.lines) }
 
   var found = List<Range>()
-  for at in 0..label.ingredients.size {
-    range = ranges.range_of(label, [at]) else return :clash(
+  for at in 0..label.ingredients.places.size {
+    range = ranges.range_of(label, label.ingredients.group_of([at])) else return :clash(
       verdicts.clashing_lines(label) else panic("a label with no range has no recipe")
     )
 

@@ -48,6 +48,12 @@ pub fn Ingredients.add(edit self, place: Place, kind: Kind) {
   @places.push(place)
 }
 
+pub fn Ingredients.flat(names: [Text]) -> Ingredients {
+  var flat = Ingredients.new()
+  for name in names { flat.add(Place { name, around: [] }, :plain) }
+  flat
+}
+
 pub fn Place.is_called(self, name: Str) -> Bool { name_key(@name) == name_key(name) }
 
 pub fn Ingredients.plain_names(self) -> List<Text> {
@@ -90,4 +96,51 @@ pub fn Ingredients.group_of(self, positions: [Size]) -> Group {
 // Returns the place that comes directly before this one in its own list.
 pub fn Ingredients.previous(self, at: Size) -> Size? {
   @places[..at].find_last_where(place => place.around == @places[at].around)
+}
+
+pub fn Ingredients.first_called(self, name: Str) -> Size? {
+  claim if result is some(at) {
+    @places[at].is_called(name) and every earlier in 0..at { not @places[earlier].is_called(name) }
+  }
+
+  claim (result is none) == every place in @places { not place.is_called(name) }
+
+  @places.find_where(place => place.is_called(name))
+}
+
+pub spec fn Ingredients.is_named_like(self, at: Int, named: [Size]) -> Bool {
+  0 <= at < @places.size and any other in named {
+    other < @places.size and @places[at].is_called(@places[other].name)
+  }
+}
+
+// Returns every place that has the name of one of these.
+pub fn Ingredients.namesakes(self, named: [Size]) -> List<Size> {
+  claim every at: Size { result.has(at) == @is_named_like(at, named) }
+
+  var found = List<Size>()
+  for at, place in @places {
+    if named.any(other => place.is_called(@places[other].name)) { found.push(at) }
+  }
+
+  found
+}
+
+// Whether the group is all that's listed under these places' names, anywhere on the label.
+pub spec fn Ingredients.is_total(self, group: [Size], named: [Size]) -> Bool {
+  every ingredient in 0..@plain.size {
+    group.has(ingredient)
+      == any at in 0..@places.size { @is_named_like(at, named) and @is_in(ingredient, at) }
+  }
+}
+
+pub fn Ingredients.total_of(self, named: [Size]) -> Group {
+  claim @is_total(result, named)
+
+  @group_of(@namesakes(named))
+}
+
+// As in "hazelnuts (total)", or just "hazelnuts" if that name has only one place.
+pub fn Ingredients.total_name(self, at: Size) -> Text {
+  if @namesakes([at]).size > 1 { "{@places[at].name} (total)" } else { @places[at].name }
 }

@@ -1,6 +1,7 @@
 // Reads a label as the buyer types it in. README.md describes the format.
 import unicode
 import ./figures { Amount, Interval }
+import ./ingredients { Ingredients }
 import ./inputs { Mistake, name_key, single_spaced }
 import ./labels { Label, Line, Nutrient }
 import ./nutrient_tables { NutrientTable }
@@ -232,5 +233,5 @@ pub fn read_label(text: Str, nutrients: NutrientTable) -> Label {
     fail Mistake { place: :label, message: "there are no ingredients" }
   }
 
-  Label { ingredients: draft.ingredients, lines }
+  Label { ingredients: Ingredients.flat(draft.ingredients), lines }
 }

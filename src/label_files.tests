@@ -29,7 +29,7 @@ const full_label = """
 
 test "each line of a label says what it means" {
   label = read(each(full_label, "\u{feff}" + full_label.replace("\n", "\r\n")))
-  expect label.ingredients == ["Sugar", "hazelnuts", "emulsifier: lecithin"]
+  expect label.ingredients.plain_names() == ["Sugar", "hazelnuts", "emulsifier: lecithin"]
   expect label.lines.map(line => "{line.number}: {line.meaning}") == [
     "4: no more hazelnuts than Sugar",
     "4: 12.5 to 13.5% hazelnuts",
@@ -100,7 +100,8 @@ test "what could be shown as two lines is never read as one" {
 }
 
 test "a comment may have any kind of space in it" {
-  expect read("Ingredients:\nsugar\n# no{each(gaps)}hazelnuts").ingredients == ["sugar"]
+  expect read("Ingredients:\nsugar\n# no{each(gaps)}hazelnuts").ingredients.plain_names()
+    == ["sugar"]
 }
 
 test "only a comment can be left out with no effect, wherever it stands" {

@@ -123,9 +123,15 @@ spec fn numbered(lines: [Line], number: Int) -> [Line] {
 
 // No ingredient or rule is lost, made up or given the wrong line's number.
 spec fn is_label_of(label: Label, typed: [Text], nutrients: NutrientTable) -> Bool {
-  label.ingredients.size == listed_above(typed, typed.size)
+  label.ingredients.count() == listed_above(typed, typed.size)
     and (every line in label.lines { 1 <= line.number <= typed.size })
     and every at in 0..typed.size {
-      is_reading(numbered(label.lines, at + 1), typed, at, label.ingredients, nutrients)
+      is_reading(
+        numbered(label.lines, at + 1),
+        typed,
+        at,
+        label.ingredients.plain_names(),
+        nutrients,
+      )
     }
 }

@@ -2,6 +2,7 @@
 import big
 import ./figures { Amount, Interval }
 import ./inequalities { Inequality, satisfies }
+import ./ingredients { Ingredients }
 import ./recipes { Group, Recipe, group_values, value_at }
 import ./servings { Serving }
 
@@ -21,7 +22,7 @@ pub type Rule =
 // One thing that the label says. An ingredient with a percentage has two, with the same `number`.
 pub data Line { number: Size, meaning: Text, rule: Rule }
 
-pub data Label { ingredients: List<Text>, lines: List<Line> } where ingredients.size > 0
+pub data Label { ingredients: Ingredients, lines: List<Line> } where ingredients.count() > 0
 
 // Negative, zero or positive, as the group's share is below, at or above `percent`.
 pub spec fn versus(recipe: Recipe, group: [Size], percent: Amount) -> Int {

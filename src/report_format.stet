@@ -12,19 +12,25 @@ spec fn are_quoted(printed: [Text], lines: [Line], indent: Str) -> Bool {
     and every at, line in lines { printed[at] == "{indent}line {line.number}: {line.meaning}" }
 }
 
-spec fn shows_end(cells: [Text], end: End, at: Size, outward: Round, cookbook: Cookbook) -> Bool {
+spec fn shows_end(
+  cells: [Text],
+  end: End,
+  group: [Size],
+  outward: Round,
+  cookbook: Cookbook,
+) -> Bool {
   cells is [share, recipe, lines]
-    and share == "{percent(end.recipe, [at], outward)}%"
+    and share == "{percent(end.recipe, group, outward)}%"
     and is_number_of(recipe, end.recipe, cookbook)
     and lines == line_numbers(end.reasons)
 }
 
 spec fn shows_range(row: [Text], label: Label, at: Size, range: Range, cookbook: Cookbook) -> Bool {
   row.size == 7
-    and at < label.ingredients.size
-    and row[0] == label.ingredients[at]
-    and shows_end(row[1..4], range.lowest, at, :floor, cookbook)
-    and shows_end(row[4..7], range.highest, at, :ceiling, cookbook)
+    and at < label.ingredients.places.size
+    and row[0] == label.ingredients.full_name(at)
+    and shows_end(row[1..4], range.lowest, label.ingredients.group_of([at]), :floor, cookbook)
+    and shows_end(row[4..7], range.highest, label.ingredients.group_of([at]), :ceiling, cookbook)
 }
 
 spec fn shows_ranges(section: Section, label: Label, answer: Answer, cookbook: Cookbook) -> Bool {
@@ -95,11 +101,11 @@ spec fn shows_recipe(section: Section, label: Label, number: Int, recipe: Recipe
   opaque
   section.heading == "Recipe {number}:"
     and section.body is :grid(rows, _)
-    and rows.size == label.ingredients.size
+    and rows.size == label.ingredients.count()
     and rows.size <= recipe.parts.size
     and every at, row in rows {
       row is [name, _, share]
-        and name == label.ingredients[at]
+        and name == label.ingredients.full_name(label.ingredients.plain[at])
         and share == "{recipe.parts[at]}/{recipe.whole}"
     }
 }

@@ -86,8 +86,8 @@ fn end_cells(share: Percent, end: End, cookbook: Cookbook) -> List<Text> {
 fn range_row(label: Label, at: Size, range: Range, cookbook: Cookbook) -> List<Text> {
   claim shows_range(result, label, at, range, cookbook)
 
-  (lowest, highest) = printed_range(range, [at])
-  [label.ingredients[at]]
+  (lowest, highest) = printed_range(range, label.ingredients.group_of([at]))
+  [label.ingredients.full_name(at)]
     + end_cells(lowest, range.lowest, cookbook)
     + end_cells(highest, range.highest, cookbook)
 }
@@ -115,7 +115,7 @@ fn wording(label: Label, claimed: SupplierClaim) -> Text {
     :above(limit) => "more than {shortest(limit)}"
   }
 
-  "{share}% {claimed.group.map(at => label.ingredients[at]).join(" + ")}"
+  "{share}% {claimed.named.map(at => label.ingredients.total_name(at)).join(" + ")}"
 }
 
 // A verdict can turn on less than the last printed digit, so this says when an end isn't exact.
@@ -179,8 +179,8 @@ fn claim_section(label: Label, judgment: Judgment, cookbook: Cookbook) -> Sectio
 fn recipe_section(label: Label, number: Int, recipe: Recipe) -> Section {
   claim shows_recipe(result, label, number, recipe)
 
-  rows: List<List<Text>> = List.filled_by(label.ingredients.size, at => [
-    label.ingredients[at],
+  rows: List<List<Text>> = List.filled_by(label.ingredients.count(), at => [
+    label.ingredients.full_name(label.ingredients.plain[at]),
     "{percent(recipe, [at], :half_up)}%",
     "{recipe.parts[at]}/{recipe.whole}",
   ])
@@ -222,11 +222,11 @@ pub fn report(label: Label, claims: [SupplierClaim]) -> Report {
   }
 
   claim result.label_fits
-    == any recipe: Recipe { fits(recipe, label.ingredients.size, label.lines) }
+    == any recipe: Recipe { fits(recipe, label.ingredients.count(), label.lines) }
 
   // The buyer never reads IMPOSSIBLE over a claim that's true, or CERTAIN over one that's false.
   claim every real: Recipe {
-    if fits(real, label.ingredients.size, label.lines) {
+    if fits(real, label.ingredients.count(), label.lines) {
       result.sections.size > claims.size and every at, claimed in claims {
         if meets(real, claimed.group, claimed.condition) {
           not result.sections[at].heading.starts_with("IMPOSSIBLE")

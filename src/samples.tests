@@ -41,9 +41,9 @@ pub fn praline_bar() -> Ingredients {
   bar
 }
 
-pub fn label_of(ingredients: [Str], rules: [Rule]) -> Label {
+pub fn label_of(names: [Str], rules: [Rule]) -> Label {
   lines = List.filled_by(rules.size, at => Line { number: at, meaning: "", rule: rules[at] })
-  Label { ingredients: ingredients.map(name => "{name}"), lines }
+  Label { ingredients: Ingredients.flat(names.map(name => "{name}")), lines }
 }
 
 // Lines 0 and 1 give the order, the facts follow, and the declared share comes last.

@@ -7,7 +7,8 @@ import ./recipes { Group, Recipe }
 // What's claimed of a share, in percent.
 pub type Condition = within(Interval) | below(Amount) | above(Amount)
 
-pub data SupplierClaim { group: Group, condition: Condition }
+// `named` has the first place of each name in the claim, and `group` is all that they stand for.
+pub data SupplierClaim { named: List<Size>, group: Group, condition: Condition }
 
 pub type Verdict =
   | certain(reasons: List<Line>)
@@ -151,9 +152,9 @@ fn search(count: Size, lines: [Line], group: [Size], conditions: [Condition]) ->
 
 // Like `search`, but drops each reason that the others can do without.
 fn explain(label: Label, group: [Size], conditions: [Condition]) -> Finding {
-  claim is_sound(result, label.ingredients.size, label.lines, group, conditions)
+  claim is_sound(result, label.ingredients.count(), label.lines, group, conditions)
 
-  count = label.ingredients.size
+  count = label.ingredients.count()
   finding = search(count, label.lines, group, conditions)
   :ruled_out(candidates) = finding else return finding
   var reasons = copy candidates
@@ -171,7 +172,7 @@ fn explain(label: Label, group: [Size], conditions: [Condition]) -> Finding {
 
 // The verdict is right, and its lines or its recipes show why.
 pub spec fn is_justified(verdict: Verdict, label: Label, claimed: SupplierClaim) -> Bool {
-  count = label.ingredients.size
+  count = label.ingredients.count()
   match verdict {
     :certain(reasons) => are_among(reasons, label.lines) and every recipe: Recipe {
       if fits(recipe, count, reasons) { meets(recipe, claimed.group, claimed.condition) }
@@ -192,7 +193,7 @@ pub fn judge(label: Label, claimed: SupplierClaim) -> Verdict {
   // An honest supplier is never accused: if the real recipe fits the label and the claim is true of
   // it, the claim isn't called impossible. Nor is a claim that's false of it ever called certain.
   claim every real: Recipe {
-    if fits(real, label.ingredients.size, label.lines) {
+    if fits(real, label.ingredients.count(), label.lines) {
       if meets(real, claimed.group, claimed.condition) {
         result is not :impossible(_)
       } else {
@@ -216,11 +217,11 @@ pub fn judge(label: Label, claimed: SupplierClaim) -> Verdict {
 pub fn clashing_lines(label: Label) -> List<Line>? {
   claim if result is some(clash) {
     are_among(clash, label.lines)
-      and every recipe: Recipe { not fits(recipe, label.ingredients.size, clash) }
+      and every recipe: Recipe { not fits(recipe, label.ingredients.count(), clash) }
   }
 
   claim if result is none {
-    any recipe: Recipe { fits(recipe, label.ingredients.size, label.lines) }
+    any recipe: Recipe { fits(recipe, label.ingredients.count(), label.lines) }
   }
 
   // Every recipe has less than 1% of nothing.

@@ -5,7 +5,7 @@ fn numbers(lines: [Line]) -> List<Size> { lines.map(line => line.number) }
 // By order alone, the second of three ingredients is from 0% to 50%.
 fn verdict_by_order(group: Group, condition: Condition) -> Text {
   label = label_of(["a", "b", "c"], [:order([0], [1]), :order([1], [2])])
-  match judge(label, SupplierClaim { group, condition }) {
+  match judge(label, SupplierClaim { named: group, group, condition }) {
     :certain(reasons) => "certain {numbers(reasons)}"
     :possible(_, _) => "possible"
     :impossible(reasons) => "impossible {numbers(reasons)}"
@@ -57,7 +57,7 @@ fn is_true_of_second(parts: [Int], wording: Wording, percent: Percent) -> Bool {
 }
 
 fn label_without(lines: [Line], dropped: Line) -> Label {
-  Label { ingredients: ["a", "b", "c"], lines: lines.filter(line => line != dropped) }
+  Label { ..label_of(["a", "b", "c"], []), lines: lines.filter(line => line != dropped) }
 }
 
 test "a verdict agrees with trying every recipe on a grid, and needs each of its lines" (
@@ -66,7 +66,7 @@ test "a verdict agrees with trying every recipe on a grid, and needs each of its
   percent: Percent,
 ) {
   label = sample.label()
-  claimed = SupplierClaim { group: [1], condition: condition_of(wording, percent) }
+  claimed = SupplierClaim { named: [1], group: [1], condition: condition_of(wording, percent) }
   match judge(label, claimed) {
     :certain(reasons) => {
       expect sample.grid(reasons).all(parts => is_true_of_second(parts, wording, percent))
