@@ -2,6 +2,7 @@
 import ./labels { Label, Line, fits }
 import ./ranges { Range, are_among, is_range }
 import ./recipes { Recipe }
+import ./subjects { subjects_of }
 import ./verdicts { SupplierClaim, Verdict, is_justified }
 
 // `range` is that of the claim's ingredients together.
@@ -11,13 +12,13 @@ pub data Answer { ranges: List<Range>, judgments: List<Judgment> }
 
 pub type Findings = answer(Answer) | clash(List<Line>)
 
-// Each ingredient has its own range and each claim its own verdict, unless the label's lines clash.
+// Each subject has its own range and each claim its own verdict, unless the label's lines clash.
 pub spec fn are_right(found: Findings, label: Label, claims: [SupplierClaim]) -> Bool {
   match found {
-    :answer(answer) => answer.ranges.size == label.ingredients.places.size
+    :answer(answer) => answer.ranges.size == subjects_of(label.ingredients).size
       and answer.judgments.size == claims.size
       and (every at, range in answer.ranges {
-        is_range(range, label, label.ingredients.group_of([at]))
+        is_range(range, label, subjects_of(label.ingredients)[at].group)
       })
       and every at, judgment in answer.judgments { is_judgment_of(judgment, label, claims[at]) }
     :clash(lines) => are_among(lines, label.lines)
@@ -45,8 +46,8 @@ pub fn Findings.of(label: Label, claims: [SupplierClaim]) -> Findings {
     == every recipe: Recipe { not fits(recipe, label.ingredients.count(), label.lines) }
 
   var found = List<Range>()
-  for at in 0..label.ingredients.places.size {
-    range = ranges.range_of(label, label.ingredients.group_of([at])) else return :clash(
+  for subject in subjects_of(label.ingredients) {
+    range = ranges.range_of(label, subject.group) else return :clash(
       verdicts.clashing_lines(label) else panic("a label with no range has no recipe")
     )
 

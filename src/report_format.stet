@@ -25,20 +25,23 @@ spec fn shows_end(
     and lines == line_numbers(end.reasons)
 }
 
-spec fn shows_range(row: [Text], label: Label, at: Size, range: Range, cookbook: Cookbook) -> Bool {
+spec fn shows_range(row: [Text], subject: Subject, range: Range, cookbook: Cookbook) -> Bool {
   row.size == 7
-    and at < label.ingredients.places.size
-    and row[0] == label.ingredients.full_name(at)
-    and shows_end(row[1..4], range.lowest, label.ingredients.group_of([at]), :floor, cookbook)
-    and shows_end(row[4..7], range.highest, label.ingredients.group_of([at]), :ceiling, cookbook)
+    and row[0] == subject.name
+    and shows_end(row[1..4], range.lowest, subject.group, :floor, cookbook)
+    and shows_end(row[4..7], range.highest, subject.group, :ceiling, cookbook)
 }
 
 spec fn shows_ranges(section: Section, label: Label, answer: Answer, cookbook: Cookbook) -> Bool {
   opaque
+  subjects = subjects_of(label.ingredients)
   section.body is :grid(rows, _)
+    and answer.ranges.size <= subjects.size
     and rows.size == 1 + answer.ranges.size
     and rows[0] is [_, "Lowest", _, _, "Highest", _, _]
-    and every at, range in answer.ranges { shows_range(rows[at + 1], label, at, range, cookbook) }
+    and every at, range in answer.ranges {
+      shows_range(rows[at + 1], subjects[at], range, cookbook)
+    }
 }
 
 spec fn shows_verdict(

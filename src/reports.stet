@@ -7,6 +7,7 @@ import ./labels { Label, Line, fits }
 import ./pages { Section }
 import ./ranges { End, Range }
 import ./recipes { Recipe, have_same_shares }
+import ./subjects { Subject, subjects_of }
 import ./verdicts { SupplierClaim, Verdict, meets }
 
 part report_format
@@ -83,11 +84,11 @@ fn end_cells(share: Percent, end: End, cookbook: Cookbook) -> List<Text> {
   ["{share}%", "{cookbook.number_of(end.recipe)}", line_numbers(end.reasons)]
 }
 
-fn range_row(label: Label, at: Size, range: Range, cookbook: Cookbook) -> List<Text> {
-  claim shows_range(result, label, at, range, cookbook)
+fn range_row(subject: Subject, range: Range, cookbook: Cookbook) -> List<Text> {
+  claim shows_range(result, subject, range, cookbook)
 
-  (lowest, highest) = printed_range(range, label.ingredients.group_of([at]))
-  [label.ingredients.full_name(at)]
+  (lowest, highest) = printed_range(range, subject.group)
+  [subject.name]
     + end_cells(lowest, range.lowest, cookbook)
     + end_cells(highest, range.highest, cookbook)
 }
@@ -98,7 +99,8 @@ fn range_section(label: Label, answer: Answer, cookbook: Cookbook) -> Section {
   var rows: List<List<Text>> = [
     ["Ingredient", "Lowest", "Recipe", "Set by lines", "Highest", "Recipe", "Set by lines"],
   ]
-  for at, range in answer.ranges { rows.push(range_row(label, at, range, cookbook)) }
+  subjects = subjects_of(label.ingredients)
+  for at, range in answer.ranges { rows.push(range_row(subjects[at], range, cookbook)) }
   Section {
     heading: "Possible shares, rounded outward:",
     body: :grid(rows, [:left, :right, :right, :left, :right, :right, :left]),

@@ -6,11 +6,11 @@ fn row_names(section: Section) -> List<Text> {
   rows.map(row => row[0])
 }
 
-test "every place has a range, but only a plain one is in a recipe" {
+test "every place and total has a range, but only a plain place is in a recipe" {
   sections = report(Label { ingredients: praline_bar(), lines: [] }, []).sections
   in_filling = "nuts in praline in filling, sugar in praline in filling, oil in filling"
   expect row_names(sections[0]).join(", ")
-    == "Ingredient, Sugar, filling, praline in filling, {in_filling}, NUTS"
+    == "Ingredient, Sugar, filling, praline in filling, {in_filling}, NUTS, Sugar (total), nuts (total)"
   expect row_names(sections[1]).join(", ") == "Sugar, {in_filling}, NUTS"
 }
 
