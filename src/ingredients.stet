@@ -48,12 +48,6 @@ pub fn Ingredients.add(edit self, place: Place, kind: Kind) {
   @places.push(place)
 }
 
-pub fn Ingredients.flat(names: [Text]) -> Ingredients {
-  var flat = Ingredients.new()
-  for name in names { flat.add(Place { name, around: [] }, :plain) }
-  flat
-}
-
 pub fn Place.is_called(self, name: Str) -> Bool { name_key(@name) == name_key(name) }
 
 pub fn Ingredients.plain_names(self) -> List<Text> {
@@ -77,6 +71,10 @@ pub spec fn Ingredients.is_in(self, ingredient: Int, outer: Int) -> Bool {
     and (@plain[ingredient] == outer or @places[@plain[ingredient]].around.has(outer))
 }
 
+pub spec fn Ingredients.is_group(self, group: [Size], at: Int) -> Bool {
+  every ingredient in 0..@plain.size { group.has(ingredient) == @is_in(ingredient, at) }
+}
+
 // Returns the plain ingredients that make up these places, each once even if the places overlap.
 pub fn Ingredients.group_of(self, positions: [Size]) -> Group {
   claim every ingredient in 0..@plain.size {
@@ -95,6 +93,14 @@ pub fn Ingredients.group_of(self, positions: [Size]) -> Group {
 
 // Returns the place that comes directly before this one in its own list.
 pub fn Ingredients.previous(self, at: Size) -> Size? {
+  claim if result is some(earlier) {
+    earlier < at and @places[earlier].around == @places[at].around
+  }
+
+  claim every other in 0..at {
+    if @places[other].around == @places[at].around { result is some(earlier) and other <= earlier }
+  }
+
   @places[..at].find_last_where(place => place.around == @places[at].around)
 }
 

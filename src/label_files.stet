@@ -1,27 +1,43 @@
 // Reads a label as the buyer types it in. README.md describes the format.
 import unicode
 import ./figures { Amount, Interval }
-import ./ingredients { Ingredients }
+import ./ingredients { Ingredients, Kind, Place }
 import ./inputs { Mistake, name_key, single_spaced }
-import ./labels { Label, Line, Nutrient }
+import ./labels { Label, Nutrient }
 import ./nutrient_tables { NutrientTable }
 import ./servings { Serving }
+import ./statements { Share, Statement }
 
 part label_format
 
 type Section = start | ingredients | nutrition(Serving)
 
-type Draft { section: Section = :start, ingredients: List<Text> = [] }
+// `open` has the positions of the compounds that aren't closed yet, outermost first.
+type Draft {
+  section: Section = :start,
+  ingredients: Ingredients,
+  line_numbers: List<Size> = [],  // one for each place
+  open: List<Size> = [],
+}
 
 // Whether the draft has taken in just the lines above `at`.
 spec fn Draft.is_at(self, typed: [Text], at: Int) -> Bool {
-  @ingredients.size == listed_above(typed, at) and match @section {
-    :start => heading_above(typed, at) < 0 and @ingredients.is_empty()
-    :ingredients => is_under_first_heading(typed, at)
-    :nutrition(serving) => heading_above(typed, at) >= 0
-      and not is_under_first_heading(typed, at)
-      and is_weight_in(serving.grams, typed[heading_above(typed, at)])
-      and serving.heading == headings_above(typed, at) - 2
+  @ingredients.places.size == listed_above(typed, at)
+    and @open == open_above(typed, at)
+    and match @section {
+      :start => heading_above(typed, at) < 0 and @ingredients.places.is_empty()
+      :ingredients => is_under_first_heading(typed, at)
+      :nutrition(serving) => heading_above(typed, at) >= 0
+        and not is_under_first_heading(typed, at)
+        and is_weight_in(serving.grams, typed[heading_above(typed, at)])
+        and serving.heading == headings_above(typed, at) - 2
+    }
+}
+
+// Whether the earlier places are all still there, and as they were.
+spec fn extends(later: Ingredients, earlier: Ingredients) -> Bool {
+  earlier.places.size <= later.places.size and every at, place in earlier.places {
+    later.places[at] == place and later.plain.has(at) == earlier.plain.has(at)
   }
 }
 
@@ -29,8 +45,15 @@ fn mistake_on(number: Size, message: Str) -> Mistake {
   Mistake { place: :label_line(number), message }
 }
 
+fn Draft.refuse_open_compound(self) {
+  innermost = @open.last() else return
+  name = @ingredients.places[innermost].name
+  fail mistake_on(@line_numbers[innermost], "\"{name}\" needs a line \")\" after its parts")
+}
+
 fn Draft.begin_section(edit self, number: Size, heading: Str) {
   if heading == "ingredients" {
+    @refuse_open_compound()
     if @section != :start {
       fail mistake_on(number, "a label has only one list of ingredients")
     }
@@ -41,7 +64,8 @@ fn Draft.begin_section(edit self, number: Size, heading: Str) {
 
   weight = heading.strip_prefix("nutrition per ")
     else fail mistake_on(number, `expected "Ingredients:" or "Nutrition per 100 g:"`)
-  if @ingredients.is_empty() {
+  @refuse_open_compound()
+  if @ingredients.places.is_empty() {
     fail mistake_on(number, "the ingredients have to come first")
   }
 
@@ -65,42 +89,88 @@ fn split_share(text: Str) -> (Str, Str?) {
   if share.get(0) is some('0'..='9' | '<') { (name.trim(), share) } else { (text, none) }
 }
 
-fn Draft.add_ingredient(
-  edit self,
-  number: Size,
-  text: Str,
-  nutrients: NutrientTable,
-) -> List<Line> {
-  claim if succeeds {
-    position = (old @ingredients).size
-    @ingredients.size == position + 1
-      and @ingredients[..position] == old @ingredients
-      and nutrients.has_one_row(@ingredients[position])
-      and states_ingredient(result, text, position, @ingredients[position])
-      and every line in result { line.number == number }
+// Splits off the bracket that opens a compound.
+fn split_opening(text: Str) -> (Str, Kind) {
+  claim match text.strip_suffix("(") {
+    some(before) => result.0 == before.trim().trim_suffix(":").trim() and result.1 == :compound
+    none => result.0 == text and result.1 == :plain
   }
 
-  (name, share) = split_share(text)
+  before = text.strip_suffix("(") else return (text, :plain)
+  (before.trim().trim_suffix(":").trim(), :compound)
+}
+
+fn read_share(number: Size, text: Str, is_part: Bool) -> Share {
+  claim if succeeds { is_share_in(result, text, is_part) }
+
+  if not is_part { return :outright(figures.read_percent(text)) }
+  if text.strip_suffix("of the food") is some(figure) {
+    return :of_food(figures.read_percent(figure))
+  }
+
+  figure = text.strip_suffix("of the compound") else fail mistake_on(
+    number,
+    `a part's percentage has to end with "of the food" or "of the compound"`,
+  )
+  :of_compound(figures.read_percent(figure))
+}
+
+fn Draft.check_name(self, number: Size, name: Str) {
   if name.is_blank() { fail mistake_on(number, "the ingredient has no name") }
-  if @ingredients.any(earlier => name_key(earlier) == name_key(name)) {
+  if @ingredients.places.any(earlier => earlier.around == @open and earlier.is_called(name)) {
     fail mistake_on(number, "\"{name}\" is already listed")
   }
 
-  nutrients.check_has(name)
-  position = @ingredients.size
-  var said = List<Line>()
-  if @ingredients.last() is some(previous) {
-    meaning = "no more {name} than {previous}"
-    said.push(Line { number, meaning, rule: :order([position - 1], [position]) })
+  if @open.any(outer => @ingredients.places[outer].is_called(name)) {
+    fail mistake_on(number, "\"{name}\" is inside a compound of the same name")
+  }
+}
+
+fn Draft.add_ingredient(edit self, number: Size, text: Str, nutrients: NutrientTable) -> Statement {
+  spec position = (old @ingredients).places.size
+  claim if succeeds {
+    @ingredients.places.size == position + 1
+      and extends(@ingredients, old @ingredients)
+      and @open == if opens(text) { old @open + [position] } else { old @open }
   }
 
-  if share is some(figure) {
-    percent = figures.read_percent(figure)
-    said.push(Line { number, meaning: "{percent}% {name}", rule: :share([position], percent) })
+  claim if succeeds {
+    result is :listing(at, share)
+      and at == position
+      and @ingredients.places[at].around == old @open
+      and states_ingredient(
+        @ingredients.places[at],
+        @ingredients.plain.has(at),
+        share,
+        text,
+        nutrients,
+      )
   }
 
-  @ingredients.push(name)
-  said
+  (listed, kind) = split_opening(text)
+  (name, declared) = split_share(listed)
+  @check_name(number, name)
+  if kind == :plain { nutrients.check_has(name) }
+  share: Share? = if declared is some(figure) {
+    read_share(number, figure, @open.size > 0)
+  } else {
+    none
+  }
+
+  at = @ingredients.places.size
+  @ingredients.add(Place { name, around: @open }, kind)
+  @line_numbers.push(number)
+  if kind == :compound { @open.push(at) }
+  :listing(at, share)
+}
+
+fn Draft.close_compound(edit self, number: Size, text: Str) {
+  if text != ")" { fail mistake_on(number, `expected ")"`) }
+  compound = @open.pop() else fail mistake_on(number, "there's no compound to close")
+  if compound == @ingredients.places.size - 1 {
+    name = @ingredients.places[compound].name
+    fail mistake_on(@line_numbers[compound], "\"{name}\" has no parts")
+  }
 }
 
 fn Draft.read_nutrient(
@@ -109,10 +179,9 @@ fn Draft.read_nutrient(
   text: Str,
   serving: Serving,
   nutrients: NutrientTable,
-) -> Line {
+) -> Statement {
   claim if succeeds {
-    result.number == number
-      and result.rule is :nutrient(nutrient)
+    result is :figure(_, nutrient)
       and nutrient.serving == serving
       and states_nutrient(nutrient, text, @ingredients, nutrients)
   }
@@ -133,26 +202,24 @@ fn Draft.read_nutrient(
   }
 
   column = nutrients.column(name, measure.unit)
-  contents = nutrients.contents(@ingredients, column, name)
-  Line {
-    number,
-    meaning: "{measure.interval} {measure.unit} of {name} per {serving}",
-    rule: :nutrient(Nutrient { column, contents, serving, figure: measure.interval }),
-  }
+  contents = nutrients.contents(@ingredients.plain_names(), column, name)
+  :figure("{measure.interval} {measure.unit} of {name} per {serving}", Nutrient {
+    column,
+    contents,
+    serving,
+    figure: measure.interval,
+  })
 }
 
 // Returns what line `at` says.
-fn Draft.add_line(edit self, typed: [Text], at: Size, nutrients: NutrientTable) -> List<Line> {
+fn Draft.add_line(edit self, typed: [Text], at: Size, nutrients: NutrientTable) -> Statement {
   require at < typed.size
   proved require @is_at(typed, at)
   claim if succeeds { @is_at(typed, at + 1) }
   claim if succeeds { is_reading(result, typed, at, @ingredients, nutrients) }
-  claim if succeeds {
-    every line in result { line.number == at + 1 }
-  }
 
   // The ingredients are complete before the first nutrient is looked up.
-  claim if succeeds { (old @ingredients).is_prefix_of(@ingredients) }
+  claim if succeeds { extends(@ingredients, old @ingredients) }
   claim if succeeds and (old @section) is :nutrition(_) {
     @section is :nutrition(_) and @ingredients == old @ingredients
   }
@@ -163,17 +230,21 @@ fn Draft.add_line(edit self, typed: [Text], at: Size, nutrients: NutrientTable) 
 
   text = typed[at]
   number = at + 1
-  if text.is_empty() { return [] }
-  if text.starts_with("#") and text.get(1) is not some('0'..='9') { return [] }
+  if text.is_empty() { return :nothing }
+  if text.starts_with("#") and text.get(1) is not some('0'..='9') { return :nothing }
   if text.strip_suffix(":") is some(heading) {
     @begin_section(number, name_key(heading))
-    return []
+    return :nothing
   }
 
   match @section {
     :start => fail mistake_on(number, `expected "Ingredients:", and then one on each line`)
+    :ingredients if text.starts_with(")") => {
+      @close_compound(number, text)
+      :nothing
+    }
     :ingredients => @add_ingredient(number, text, nutrients)
-    :nutrition(serving) => [@read_nutrient(number, text, serving, nutrients)]
+    :nutrition(serving) => @read_nutrient(number, text, serving, nutrients)
   }
 }
 
@@ -205,33 +276,28 @@ pub fn read_label(text: Str, nutrients: NutrientTable) -> Label {
 
   refuse_stray_breaks(text)
   typed = single_spaced_lines(text)
-  var draft = Draft {}, lines = List<Line>()
+  var draft = Draft { ingredients: Ingredients.new() }, said = List<Statement>()
   for at in 0..typed.size {
-    invariant draft.is_at(typed, at)
-    invariant every line in lines { 1 <= line.number <= at }
+    invariant draft.is_at(typed, at) and said.size == at
     invariant every done in 0..at {
-      is_reading(numbered(lines, done + 1), typed, done, draft.ingredients, nutrients)
+      is_reading(said[done], typed, done, draft.ingredients, nutrients)
     }
 
     invariant draft.section is :nutrition(_) or every done in 0..at {
       not is_entry(typed[done]) or is_under_first_heading(typed, done)
     }
 
-    said = draft.add_line(typed, at, nutrients) catch figures.Problem(problem) {
+    statement = draft.add_line(typed, at, nutrients) catch figures.Problem(problem) {
       fail mistake_on(at + 1, problem.message)
     }
 
-    prove numbered(lines + said, at + 1) == said
-    prove every done in 0..at {
-      numbered(lines + said, done + 1) == numbered(lines, done + 1)
-    }
-
-    lines.append(said)
+    said.push(statement)
   }
 
-  if draft.ingredients.is_empty() {
+  draft.refuse_open_compound()
+  if draft.ingredients.count() == 0 {
     fail Mistake { place: :label, message: "there are no ingredients" }
   }
 
-  Label { ingredients: Ingredients.flat(draft.ingredients), lines }
+  Label { ingredients: draft.ingredients, lines: statements.lines_of(said, draft.ingredients) }
 }

@@ -137,3 +137,83 @@ test nutrition_refusal {
   "9 g:\nfat: 3,5 g"  => "label_line(4): expected a number such as 30.9, with no sign or comma"
   "9 g:\nsodium: 3 g" => `nutrients: there's no column "sodium (g)"`
 }
+
+const compound_label = """
+  Ingredients:
+  filling: 60% (
+    praline: 50% of the compound(
+      hazelnuts: 40% to the nearest 5 of the compound
+      # a note (
+      sugar: <8% of the food
+    )
+
+    sugar
+  )
+  Sugar
+  Nutrition per 100 g:
+  fat: 9 g
+  """
+
+fn meanings(text: Str) -> List<Text> {
+  read(text).lines.map(line => "{line.number}: {line.meaning}")
+}
+
+test "a compound's lines say what they mean, by full names" {
+  expect meanings(compound_label) == [
+    "2: 59.5 to 60.5% filling",
+    "3: 49.5 to 50.5% of filling is praline",
+    "4: 37.5 to 42.5% of praline in filling is hazelnuts",
+    "6: no more sugar in praline in filling than hazelnuts in praline in filling",
+    "6: 0 to 8% of the food is sugar in praline in filling",
+    "9: no more sugar in filling than praline in filling",
+    "11: no more Sugar than filling",
+    "13: 8.5 to 9.5 g of fat per 100 g",
+  ]
+}
+
+test "a compound takes nothing from rows of its own" {
+  rows = each("filling,99,99", "praline,a note,", "filling,1,1\nfilling,2,2")
+  nutrients = NutrientTable.read("{nutrients_csv}\n{rows}")
+  expect read_label(compound_label, nutrients) == read(compound_label)
+}
+
+fn compound_name(opening: Str) -> Text {
+  read("Ingredients:\n{opening}\nsugar\n)").ingredients.places[0].name
+}
+
+test compound_name {
+  "paste("              => "paste"
+  "paste : ("           => "paste"
+  "paste (sweet) ("     => "paste (sweet)"
+  "glaze: dark: 100% (" => "glaze: dark"
+  "#2 mix\u{a0}( "      => "#2 mix"
+}
+
+// The list starts on line 2, and a slash stands for a line break.
+fn list_refusal(list: Str) -> Text { refusal("Ingredients:\n{list.replace("/", "\n")}") }
+
+test list_refusal {
+  "a (/sugar: 8%/)"                   => `label_line(3): a part's percentage has to end with "of the food" or "of the compound"`
+  "a (/b: 8% (/sugar/)/)"             => `label_line(3): a part's percentage has to end with "of the food" or "of the compound"`
+  "a (/sugar: 8 of the food/)"        => "label_line(3): expected a percentage, such as 13%"
+  "a (/sugar: 101% of the compound/)" => "label_line(3): a share can't be more than 100%"
+  "sugar: 8% of the food"             => "label_line(2): expected a percentage, such as 13%"
+  "a: 8% of the compound (/sugar/)"   => "label_line(2): expected a percentage, such as 13%"
+  "a (/sugar/b (/# hazelnuts/)/)"     => `label_line(4): "b" has no parts`
+  "a ("                               => `label_line(2): "a" needs a line ")" after its parts`
+  "a (/b (/sugar"                     => `label_line(3): "b" needs a line ")" after its parts`
+  "a (/b (/sugar/)"                   => `label_line(2): "a" needs a line ")" after its parts`
+  "a (/Nutrition per 100 g:/)"        => `label_line(2): "a" needs a line ")" after its parts`
+  "a (/sugar/Ingredients:"            => `label_line(2): "a" needs a line ")" after its parts`
+  "a (/sugar/)/)"                     => "label_line(5): there's no compound to close"
+  "a (/b (/sugar/))"                  => `label_line(5): expected ")"`
+  "a (/sugar/) b ("                   => `label_line(4): expected ")"`
+  "a (/sugar/):"                      => `label_line(4): expected "Ingredients:" or "Nutrition per 100 g:"`
+  "(/sugar/)"                         => "label_line(2): the ingredient has no name"
+  "a (/sugar/b (/sugar/)/SUGAR/)"     => `label_line(7): "SUGAR" is already listed`
+  "sugar/Sugar (/hazelnuts/)"         => `label_line(3): "Sugar" is already listed`
+  "sugar (/b (/Sugar/)/)"             => `label_line(4): "Sugar" is inside a compound of the same name`
+  "a (/A (/sugar/)/)"                 => `label_line(3): "A" is inside a compound of the same name`
+  "a (/figs/)"                        => `nutrients: there's no row for "figs"`
+  "sugar (/hazelnuts/)/a (/sugar/)"   => "accepted"
+}

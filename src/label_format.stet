@@ -29,13 +29,29 @@ spec fn is_under_first_heading(typed: [Text], at: Int) -> Bool {
   heading >= 0 and heading_above(typed, heading) < 0
 }
 
-// How many ingredients are listed above line `at`.
+spec fn is_in_list(typed: [Text], at: Int) -> Bool {
+  0 <= at < typed.size and is_entry(typed[at]) and is_under_first_heading(typed, at)
+}
+
+spec fn opens(line: [u8]) -> Bool { line.size > 0 and line[line.size - 1] == '(' }
+spec fn closes(line: [u8]) -> Bool { line is [')', ..] }
+
+// How many ingredients, plain or compound, are listed above line `at`.
 spec fn listed_above(typed: [Text], at: Int) -> Int {
   claim result >= 0
 
   if not (0 < at <= typed.size) { return 0 }
-  is_listed = is_entry(typed[at - 1]) and is_under_first_heading(typed, at - 1)
+  is_listed = is_in_list(typed, at - 1) and not closes(typed[at - 1])
   listed_above(typed, at - 1) + if is_listed { 1 } else { 0 }
+}
+
+// The positions of the compounds that are opened above line `at` and not closed, outermost first.
+spec fn open_above(typed: [Text], at: Int) -> [Int] {
+  if not (0 < at <= typed.size) { return [] }
+  open = open_above(typed, at - 1)
+  if not is_in_list(typed, at - 1) { return open }
+  if closes(typed[at - 1]) { return open[..max(open.size - 1, 0)] }
+  if opens(typed[at - 1]) { open + [listed_above(typed, at - 1)] } else { open }
 }
 
 spec fn is_weight_in(grams: Interval, heading: Str) -> Bool {
@@ -49,34 +65,46 @@ spec fn is_weight_in(grams: Interval, heading: Str) -> Bool {
     }
 }
 
-// An ingredient's line names it, keeps it to the one before it, and gives any percentage its rule.
-spec fn states_ingredient(said: [Line], text: Str, position: Int, name: Str) -> Bool {
+// A part's percentage says what it's a share of, and no other does.
+spec fn is_share_in(share: Share, text: Str, is_part: Bool) -> Bool {
   opaque
-  (written, share) = split_share(text)
-  orders = min(position, 1)
-  position >= 0
-    and name == written
-    and said.size == orders + (if share is none { 0 } else { 1 })
-    and (position == 0
-      or (said[0].rule is :order([earlier], [later])
-        and earlier == position - 1
-        and later == position))
-    and if share is some(figure) {
-      said[orders].rule is :share([only], percent)
-        and only == position
-        and figures.read_percent(figure) returns read
-        and read == percent
-    } else {
-      true
+  (percent, figure) = match share {
+    :outright(percent) => (percent, some(text))
+    :of_food(percent) => (percent, text.strip_suffix("of the food"))
+    :of_compound(percent) => (percent, text.strip_suffix("of the compound"))
+  }
+
+  (share is :outright(_)) != is_part
+    and figure is some(typed)
+    and figures.read_percent(typed) returns read
+    and read == percent
+}
+
+// An ingredient's line names it, gives any percentage, and says whether it's a compound.
+spec fn states_ingredient(
+  place: Place,
+  is_plain: Bool,
+  share: Share?,
+  text: Str,
+  nutrients: NutrientTable,
+) -> Bool {
+  opaque
+  (name, declared) = split_share(split_opening(text).0)
+  place.name == name
+    and is_plain != opens(text)
+    and (not is_plain or nutrients.has_one_row(name))
+    and match declared {
+      some(figure) => share is some(read) and is_share_in(read, figure, place.around.size > 0)
+      none => share is none
     }
 }
 
-// A nutrient's line has its own figure and column, and a content for each ingredient, in order.
+// A nutrient's line has its own figure and column, and a content for each plain ingredient.
 // A percentage is only ever taken as so much in a hundred.
 spec fn states_nutrient(
   nutrient: Nutrient,
   text: Str,
-  ingredients: [Text],
+  listed: Ingredients,
   nutrients: NutrientTable,
 ) -> Bool {
   opaque
@@ -86,52 +114,57 @@ spec fn states_nutrient(
     and (measure.unit != "%"
       or (nutrient.serving.grams.low == 100 and nutrient.serving.grams.high == 100))
     and nutrients.is_column(nutrient.column, name.trim(), measure.unit)
-    and nutrient.contents.size == ingredients.size
-    and every at, ingredient in ingredients {
+    and nutrient.contents.size == listed.count()
+    and every at, ingredient in listed.plain_names() {
       nutrients.gives(ingredient, nutrient.column, nutrient.contents[at])
     }
 }
 
 // Whether `said` is all that line `at` says, and no more.
 spec fn is_reading(
-  said: [Line],
+  said: Statement,
   typed: [Text],
   at: Int,
-  ingredients: [Text],
+  listed: Ingredients,
   nutrients: NutrientTable,
 ) -> Bool {
-  if not (0 <= at < typed.size and is_entry(typed[at])) { return said.size == 0 }
+  if not (0 <= at < typed.size and is_entry(typed[at])) { return said is :nothing }
   if is_under_first_heading(typed, at) {
-    position = listed_above(typed, at)
-    return position < ingredients.size
-      and nutrients.has_one_row(ingredients[position])
-      and states_ingredient(said, typed[at], position, ingredients[position])
+    if closes(typed[at]) {
+      return said is :nothing and open_above(typed, at).size > 0 and typed[at] == ")"
+    }
+
+    return said is :listing(position, share)
+      and position == listed_above(typed, at)
+      and position < listed.places.size
+      and listed.places[position].around == open_above(typed, at)
+      and states_ingredient(
+        listed.places[position],
+        listed.plain.has(position),
+        share,
+        typed[at],
+        nutrients,
+      )
   }
 
   heading = heading_above(typed, at)
   heading >= 0
-    and said is [only]
-    and only.rule is :nutrient(nutrient)
+    and said is :figure(_, nutrient)
     and is_weight_in(nutrient.serving.grams, typed[heading])
     and nutrient.serving.heading == headings_above(typed, at) - 2
-    and states_nutrient(nutrient, typed[at], ingredients, nutrients)
+    and states_nutrient(nutrient, typed[at], listed, nutrients)
 }
 
-spec fn numbered(lines: [Line], number: Int) -> [Line] {
-  lines.filter(line => line.number == number)
-}
-
-// No ingredient or rule is lost, made up or given the wrong line's number.
+// No ingredient or rule is lost, made up or given the wrong line's number, and no compound is left
+// open.
 spec fn is_label_of(label: Label, typed: [Text], nutrients: NutrientTable) -> Bool {
-  label.ingredients.count() == listed_above(typed, typed.size)
-    and (every line in label.lines { 1 <= line.number <= typed.size })
-    and every at in 0..typed.size {
-      is_reading(
-        numbered(label.lines, at + 1),
-        typed,
-        at,
-        label.ingredients.plain_names(),
-        nutrients,
-      )
+  label.ingredients.places.size == listed_above(typed, typed.size)
+    and open_above(typed, typed.size).size == 0
+    and any said: List<Statement> {
+      said.size == typed.size
+        and (every at in 0..typed.size {
+          is_reading(said[at], typed, at, label.ingredients, nutrients)
+        })
+        and statements.are_lines_of(label.lines, said, label.ingredients)
     }
 }

@@ -42,8 +42,10 @@ pub fn praline_bar() -> Ingredients {
 }
 
 pub fn label_of(names: [Str], rules: [Rule]) -> Label {
+  var listed = Ingredients.new()
+  for name in names { listed.add(Place { name, around: [] }, :plain) }
   lines = List.filled_by(rules.size, at => Line { number: at, meaning: "", rule: rules[at] })
-  Label { ingredients: Ingredients.flat(names.map(name => "{name}")), lines }
+  Label { ingredients: listed, lines }
 }
 
 // Lines 0 and 1 give the order, the facts follow, and the declared share comes last.
