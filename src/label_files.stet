@@ -164,13 +164,19 @@ fn Draft.add_ingredient(edit self, number: Size, text: Str, nutrients: NutrientT
   :listing(at, share)
 }
 
-fn Draft.close_compound(edit self, number: Size, text: Str) {
-  if text != ")" { fail mistake_on(number, `expected ")"`) }
+fn Draft.close_compound(edit self, number: Size, text: Str) -> Statement {
+  is_varying = text != ")"
+  if is_varying and name_key(text) != ") in varying proportions" {
+    fail mistake_on(number, `expected ")" or ") in varying proportions"`)
+  }
+
   compound = @open.pop() else fail mistake_on(number, "there's no compound to close")
   if compound == @ingredients.places.size - 1 {
     name = @ingredients.places[compound].name
     fail mistake_on(@line_numbers[compound], "\"{name}\" has no parts")
   }
+
+  if is_varying { :in_varying_proportions(compound) } else { :nothing }
 }
 
 fn Draft.read_nutrient(
@@ -239,10 +245,7 @@ fn Draft.add_line(edit self, typed: [Text], at: Size, nutrients: NutrientTable) 
 
   match @section {
     :start => fail mistake_on(number, `expected "Ingredients:", and then one on each line`)
-    :ingredients if text.starts_with(")") => {
-      @close_compound(number, text)
-      :nothing
-    }
+    :ingredients if text.starts_with(")") => @close_compound(number, text)
     :ingredients => @add_ingredient(number, text, nutrients)
     :nutrition(serving) => @read_nutrient(number, text, serving, nutrients)
   }

@@ -171,6 +171,19 @@ test "a compound's lines say what they mean, by full names" {
   ]
 }
 
+fn ordered_lines(inner: Str, outer: Str) -> List<Size> {
+  list = "a (\nb (\nsugar\nhazelnuts\n){inner}\nsugar\n){outer}\nsugar"
+  read("Ingredients:\n{list}").lines.map(line => line.number)
+}
+
+test "varying proportions lift the order among a compound's direct parts only" {
+  varying = each(" in varying proportions", "  In VARYING\u{a0}proportions")
+  expect ordered_lines("", "") == [5, 7, 9]
+  expect ordered_lines(varying, "") == [7, 9]
+  expect ordered_lines("", varying) == [5, 9]
+  expect ordered_lines(varying, varying) == [9]
+}
+
 test "a compound takes nothing from rows of its own" {
   rows = each("filling,99,99", "praline,a note,", "filling,1,1\nfilling,2,2")
   nutrients = NutrientTable.read("{nutrients_csv}\n{rows}")
@@ -206,8 +219,11 @@ test list_refusal {
   "a (/Nutrition per 100 g:/)"        => `label_line(2): "a" needs a line ")" after its parts`
   "a (/sugar/Ingredients:"            => `label_line(2): "a" needs a line ")" after its parts`
   "a (/sugar/)/)"                     => "label_line(5): there's no compound to close"
-  "a (/b (/sugar/))"                  => `label_line(5): expected ")"`
-  "a (/sugar/) b ("                   => `label_line(4): expected ")"`
+  "a (/b (/sugar/))"                  => `label_line(5): expected ")" or ") in varying proportions"`
+  "a (/sugar/) b ("                   => `label_line(4): expected ")" or ") in varying proportions"`
+  "a (/sugar/) in varying proportion" => `label_line(4): expected ")" or ") in varying proportions"`
+  "sugar/) in varying proportions"    => "label_line(3): there's no compound to close"
+  "a (/) in varying proportions"      => `label_line(2): "a" has no parts`
   "a (/sugar/):"                      => `label_line(4): expected "Ingredients:" or "Nutrition per 100 g:"`
   "(/sugar/)"                         => "label_line(2): the ingredient has no name"
   "a (/sugar/b (/sugar/)/SUGAR/)"     => `label_line(7): "SUGAR" is already listed`

@@ -131,7 +131,11 @@ spec fn is_reading(
   if not (0 <= at < typed.size and is_entry(typed[at])) { return said is :nothing }
   if is_under_first_heading(typed, at) {
     if closes(typed[at]) {
-      return said is :nothing and open_above(typed, at).size > 0 and typed[at] == ")"
+      innermost = open_above(typed, at).last() else return false
+      if typed[at] == ")" { return said is :nothing }
+      return name_key(typed[at]) == ") in varying proportions"
+        and said is :in_varying_proportions(compound)
+        and compound == innermost
     }
 
     return said is :listing(position, share)

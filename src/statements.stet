@@ -10,6 +10,7 @@ pub type Share = outright(Interval) | of_food(Interval) | of_compound(Interval)
 pub type Statement =
   | nothing
   | listing(position: Size, share: Share?)
+  | in_varying_proportions(compound: Size)
   | figure(meaning: Text, nutrient: Nutrient)
 
 spec fn is_order_rule(rule: Rule, listed: Ingredients, previous: Size, at: Size) -> Bool {
@@ -69,15 +70,38 @@ fn share_line(number: Size, listed: Ingredients, at: Size, share: Share) -> Line
   }
 }
 
-// Whether `lines` is all that the statement says, and no more. An ingredient is kept to the one
-// before it in its own list, and any percentage has its rule.
-spec fn are_rules_of(lines: [Line], statement: Statement, listed: Ingredients) -> Bool {
+// Returns the place that this one may not outweigh, if there is one.
+fn heavier_neighbor(at: Size, said: [Statement], listed: Ingredients) -> Size? {
+  claim result
+    == if any statement in said {
+      statement is :in_varying_proportions(compound) and listed.places[at].around.last() == compound
+    } {
+      none
+    } else {
+      listed.previous(at)
+    }
+
+  if listed.places[at].around.last() is some(outer) and said.has(:in_varying_proportions(outer)) {
+    return none
+  }
+
+  listed.previous(at)
+}
+
+// Whether `lines` is all that the statement says, and no more. An ingredient is kept to its
+// heavier neighbor, and any percentage has its rule.
+spec fn are_rules_of(
+  lines: [Line],
+  statement: Statement,
+  said: [Statement],
+  listed: Ingredients,
+) -> Bool {
   opaque
   match statement {
-    :nothing => lines.size == 0
+    :nothing | :in_varying_proportions(_) => lines.size == 0
     :figure(_, nutrient) => lines is [only] and only.rule == :nutrient(nutrient)
     :listing(at, share) => {
-      previous = listed.previous(at)
+      previous = heavier_neighbor(at, said, listed)
       orders = if previous is none { 0 } else { 1 }
       lines.size == orders + (if share is none { 0 } else { 1 })
         and (if previous is some(earlier) {
@@ -94,16 +118,16 @@ spec fn are_rules_of(lines: [Line], statement: Statement, listed: Ingredients) -
   }
 }
 
-fn Statement.lines(self, number: Size, listed: Ingredients) -> List<Line> {
-  claim are_rules_of(result, self, listed)
+fn Statement.lines(self, number: Size, said: [Statement], listed: Ingredients) -> List<Line> {
+  claim are_rules_of(result, self, said, listed)
   claim every line in result { line.number == number }
 
   match self {
-    :nothing => []
+    :nothing | :in_varying_proportions(_) => []
     :figure(meaning, nutrient) => [Line { number, meaning, rule: :nutrient(nutrient) }]
     :listing(at, share) => {
       var lines = List<Line>()
-      if listed.previous(at) is some(previous) {
+      if heavier_neighbor(at, said, listed) is some(previous) {
         lines.push(order_line(number, listed, previous, at))
       }
 
@@ -119,8 +143,9 @@ spec fn numbered(lines: [Line], number: Int) -> [Line] {
 
 // No rule is lost, made up or given the wrong line's number.
 pub spec fn are_lines_of(lines: [Line], said: [Statement], listed: Ingredients) -> Bool {
-  (every line in lines { 1 <= line.number <= said.size })
-    and every at, statement in said { are_rules_of(numbered(lines, at + 1), statement, listed) }
+  (every line in lines { 1 <= line.number <= said.size }) and every at, statement in said {
+    are_rules_of(numbered(lines, at + 1), statement, said, listed)
+  }
 }
 
 // `said` has a statement for each line of the file.
@@ -130,9 +155,11 @@ pub fn lines_of(said: [Statement], listed: Ingredients) -> List<Line> {
   var lines = List<Line>()
   for at, statement in said {
     invariant every line in lines { 1 <= line.number <= at }
-    invariant every done in 0..at { are_rules_of(numbered(lines, done + 1), said[done], listed) }
+    invariant every done in 0..at {
+      are_rules_of(numbered(lines, done + 1), said[done], said, listed)
+    }
 
-    added = statement.lines(at + 1, listed)
+    added = statement.lines(at + 1, said, listed)
     prove numbered(lines + added, at + 1) == added
     prove every done in 0..at {
       numbered(lines + added, done + 1) == numbered(lines, done + 1)
