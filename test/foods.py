@@ -80,24 +80,53 @@ def at_most(values, bound):
     return at_least({name: -value for name, value in values.items()}, -bound)
 
 
+@dataclass
+class Subject:
+    """What a claim is about. `group` has the positions of its plain ingredients."""
+
+    typed: str
+    said_back: str
+    group: list
+
+    def __add__(self, other):
+        group = sorted({*self.group, *other.group})
+        return Subject(f"{self.typed} + {other.typed}", f"{self.said_back} + {other.said_back}", group)
+
+
 class Food:
     """`shares` is the real recipe. A label that isn't honest has some figures wrong, and may clash."""
 
+    LAST_LIMIT = 51  # A percentage that the label's last name can't exceed.
+
     def __init__(self, rng, ingredient_count, nutrient_count, is_honest=True):
         self.rng, self.count, self.is_honest = rng, ingredient_count, is_honest
-        parts = sorted((int(rng.paretovariate(0.9) * 20) for _ in range(self.count)), reverse=True)
-        self.shares = [Fraction(part, sum(parts)) for part in parts]
-        self.columns = [[self.draw_content() for _ in parts] for _ in range(nutrient_count)]
+        self.draw_recipe()
+        self.columns = [self.draw_column() for _ in range(nutrient_count)]
         self.amounts = [total(map(rng.choice, column), self.shares) for column in self.columns]
         self.text, self.rules = ["Ingredients:"], []
-        for i in range(self.count):
-            self.add_ingredient(i)
+        self.add_ingredients()
         nutrients = rng.sample(range(nutrient_count), nutrient_count)
         cut = rng.randint(0, nutrient_count)
         self.add_section(nutrients[:cut])
         self.add_section(nutrients[max(cut - rng.choice([1, 1, 4]), 0) :])
         if nutrients and rng.random() < 0.3:
             self.add_section(rng.choices(nutrients, k=3))
+
+    def draw_recipe(self):
+        parts = sorted((int(self.rng.paretovariate(0.9) * 20) for _ in range(self.count)), reverse=True)
+        self.shares = [Fraction(part, sum(parts)) for part in parts]
+        self.names = self.full_names = [f"i{i}" for i in range(self.count)]
+
+    def rows(self):
+        """The name and the group of each row of the report."""
+        return [(name, [i]) for i, name in enumerate(self.names)]
+
+    def subjects(self):
+        return [Subject(name, name, group) for name, group in self.rows()]
+
+    def draw_column(self):
+        contents = {name: self.draw_content() for name in dict.fromkeys(self.names)}
+        return [contents[name] for name in self.names]
 
     def draw_content(self):
         least = Fraction(self.rng.choice([0, self.rng.randrange(9000)]), 100)
@@ -116,6 +145,10 @@ class Food:
 
     def add_rule(self, *details):
         self.rules.append(Rule(len(self.text), *details))
+
+    def add_ingredients(self):
+        for i in range(self.count):
+            self.add_ingredient(i)
 
     def add_ingredient(self, i):
         self.add_line(f"i{i}")
@@ -167,7 +200,8 @@ class Food:
         with open("table", "w") as table:
             print("name", *("{} ({})".format(*self.heading(n)) for n in nutrients), sep=",", file=table)
             for i in self.rng.sample(range(self.count), self.count):
-                print(f"i{i}", *(self.cell(*self.columns[n][i]) for n in nutrients), sep=",", file=table)
+                if self.names.index(self.names[i]) == i:
+                    print(self.names[i], *(self.cell(*self.columns[n][i]) for n in nutrients), sep=",", file=table)
 
     def fits(self, shares):
         """Takes the recipe as a single ingredient, and looks for amounts and servings that suit it."""
@@ -194,22 +228,23 @@ COMPARISONS = {"at least": operator.ge, "at most": operator.le, "more than": ope
 
 @dataclass
 class Claim:
-    """Says that the group's percentage passes each test, which is a comparison and its threshold."""
+    """Says that the subject's percentage passes each test, which is a comparison and its threshold."""
 
-    group: list
+    subject: Subject
     ending: str
     tests: list
 
     @staticmethod
-    def comparing(group, words, percent):
-        return Claim(group, f" {words} {decimal(percent, 6)}%", [(words, percent)])
+    def comparing(subject, words, percent):
+        return Claim(subject, f" {words} {decimal(percent, 6)}%", [(words, percent)])
 
     @staticmethod
-    def rounded(group, figure, low, high):
-        return Claim(group, f": {figure}", [("at least", low), ("at most", high)])
+    def rounded(subject, figure, low, high):
+        return Claim(subject, f": {figure}", [("at least", low), ("at most", high)])
 
-    def names(self):
-        return " + ".join(f"i{i}" for i in self.group)
+    @property
+    def group(self):
+        return self.subject.group
 
     def allows(self, percent):
         return all(COMPARISONS[words](percent, threshold) for words, threshold in self.tests)
@@ -227,8 +262,9 @@ class Claim:
 
 def draw_claims(rng, food):
     """Aims claims at an end of a group's range, as nearly as six decimal places can, on both sides."""
-    group = rng.sample(range(food.count), rng.randint(1, min(food.count, 3)))
-    end = rng.choice(food.span(group, food.rules) or [50])
+    subjects = food.subjects()
+    subject = functools.reduce(operator.add, rng.sample(subjects, rng.randint(1, min(len(subjects), 3))))
+    end = rng.choice(food.span(subject.group, food.rules) or [50])
     nearest = sorted({Fraction(rounded(end * 10**6), 10**6) for rounded in (math.floor, math.ceil)})
-    claims = [Claim.comparing(group, words, percent) for words in COMPARISONS for percent in nearest]
-    return claims + [Claim.rounded(group, *draw_percent(rng, Fraction(end) / 100))]
+    claims = [Claim.comparing(subject, words, percent) for words in COMPARISONS for percent in nearest]
+    return claims + [Claim.rounded(subject, *draw_percent(rng, Fraction(end) / 100))]

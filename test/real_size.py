@@ -26,9 +26,9 @@ def read_recipe(food, number, section):
     heading, *rows = section.splitlines()
     assert heading == f"Recipe {number}:", section
     shares = []
-    for i, (name, percent, share) in enumerate(map(str.split, rows)):
+    for i, (name, percent, share) in enumerate(re.split("  +", row.strip()) for row in rows):
         shares.append(Fraction(share))
-        assert name == f"i{i}" and abs(Fraction(percent[:-1]) - 100 * shares[i]) <= Fraction(1, 200), section
+        assert name == food.full_names[i] and abs(Fraction(percent[:-1]) - 100 * shares[i]) <= Fraction(1, 200), section
     assert food.fits(shares), section
     return shares
 
@@ -58,23 +58,26 @@ def numbered_rules(food, cell):
 
 def check_row(food, i, row, recipes):
     name, low, low_recipe, low_lines, high, high_recipe, high_lines = re.split("  +", row.strip())
-    lowest, highest = 100 * recipes[int(low_recipe)][i], 100 * recipes[int(high_recipe)][i]
-    assert name == f"i{i}", row
+    expected_name, group = food.rows()[i]
+    percents = {number: 100 * sum(recipe[j] for j in group) for number, recipe in recipes.items()}
+    lowest, highest = percents[int(low_recipe)], percents[int(high_recipe)]
+    assert name == expected_name, row
     assert (Fraction(low[:-1]), Fraction(high[:-1])) == rounded_outward(lowest, highest), row
-    assert all(lowest <= 100 * recipe[i] <= highest for recipe in recipes.values()), row
-    assert lowest <= 100 * food.shares[i] <= highest or not food.is_honest, row
-    if i < 10 or i == food.count - 1:  # The plain solver is too slow for every row of a long label.
-        assert food.span([i], numbered_rules(food, low_lines))[0] == lowest, row
-        assert food.span([i], numbered_rules(food, high_lines))[1] == highest, row
+    assert all(lowest <= percent <= highest for percent in percents.values()), row
+    assert lowest <= 100 * sum(food.shares[j] for j in group) <= highest or not food.is_honest, row
+    # The plain solver is too slow for every row of a long label.
+    if i < 10 or i == len(food.rows()) - 1 or food.count <= 10:
+        assert food.span(group, numbered_rules(food, low_lines))[0] == lowest, row
+        assert food.span(group, numbered_rules(food, high_lines))[1] == highest, row
 
 
 def check_wording(claim, wording):
     """The claim that's printed has to be true of the same shares as the one that was given."""
     start, end, names = re.fullmatch(r"(.+) ([\d.]+)% (.+)", wording).groups()
     tests = [("at least", start[:-3]), ("at most", end)] if start.endswith(" to") else [(start, end)]
-    printed = Claim(claim.group, "", [(words, Fraction(number)) for words, number in tests])
+    printed = Claim(claim.subject, "", [(words, Fraction(number)) for words, number in tests])
     near = [at + Fraction(side, 10**8) for _, at in claim.tests + printed.tests for side in (-1, 0, 1)]
-    assert names == claim.names(), wording
+    assert names == claim.subject.said_back, wording
     assert all(printed.allows(at) == claim.allows(at) for at in near if 0 <= at <= 100), wording
 
 
@@ -117,11 +120,11 @@ def check_clash(food, report):
 
 def check(food, drawn_claims):
     food.write()
-    last = food.count - 1
-    true_percent = math.floor(food.shares[last] * 100_000) / Fraction(1000)
-    claims = [Claim.comparing([last], "at least", true_percent), Claim.comparing([last], "more than", 51)]
+    last = food.subjects()[-1]
+    true_percent = math.floor(sum(food.shares[i] for i in last.group) * 100_000) / Fraction(1000)
+    claims = [Claim.comparing(last, "at least", true_percent), Claim.comparing(last, "more than", food.LAST_LIMIT)]
     claims += drawn_claims
-    options = [f"--claim={claim.names()}{claim.ending}" for claim in claims]
+    options = [f"--claim={claim.subject.typed}{claim.ending}" for claim in claims]
     command = [os.environ["PROGRAM"], "label", "table", *options]
     run = subprocess.run(command, capture_output=True, text=True, timeout=300)
     assert (run.returncode, run.stderr) == (0 if food.span([], food.rules) else 1, ""), run
@@ -136,21 +139,22 @@ def check(food, drawn_claims):
     for claim, section in zip(claims, sections):
         check_claim(food, claim, section, recipes)
     rows = ranges.splitlines()[2:]
-    assert len(rows) == food.count
+    assert len(rows) == len(food.rows())
     for i, row in enumerate(rows):
         check_row(food, i, row, recipes)
 
 
-def main():
+def main(food_type, honest_count, wrong_count, largest):
     rng = random.Random(1)
     if len(sys.argv) == 3:  # One food, with this many ingredients and nutrients.
-        return check(Food(rng, int(sys.argv[1]), int(sys.argv[2])), [])
-    for is_honest in [True] * 150 + [False] * 80:
-        food = Food(rng, rng.randint(2, 10), rng.randint(0, 8), is_honest)
+        return check(food_type(rng, int(sys.argv[1]), int(sys.argv[2])), [])
+    for is_honest in [True] * honest_count + [False] * wrong_count:
+        food = food_type(rng, rng.randint(2, 10), rng.randint(0, 8), is_honest)
         check(food, draw_claims(rng, food))
     kinds = ["CERTAIN", "POSSIBLE", "IMPOSSIBLE", "exactly at an end", "clash"]
     assert all(seen[kind] >= 20 for kind in kinds), seen
-    check(Food(rng, 60, 15), [])
+    check(food_type(rng, *largest), [])
 
 
-main()
+if __name__ == "__main__":
+    main(Food, honest_count=150, wrong_count=80, largest=(60, 15))
