@@ -34,13 +34,14 @@ pub fn Ingredients.count(self) -> Size { @plain.size }
 
 pub type Kind = plain | compound
 
-pub fn Ingredients.add(edit self, place: Place, kind: Kind) {
-  require if place.around.last() is some(outer) {
-    outer < @places.size
-      and not @plain.has(outer)
-      and place.around == @places[outer].around + [outer]
-  }
+// Whether these positions are all that's around one of the label's lists.
+pub spec fn Ingredients.has_list(self, around: [Size]) -> Bool {
+  outer = around.last() else return true
+  outer < @places.size and not @plain.has(outer) and around == @places[outer].around + [outer]
+}
 
+pub fn Ingredients.add(edit self, place: Place, kind: Kind) {
+  proved require @has_list(place.around)
   claim @places == old @places + [place]
   claim @plain == if kind == :plain { old @plain + [(old @places).size] } else { old @plain }
 

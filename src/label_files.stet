@@ -24,6 +24,7 @@ type Draft {
 spec fn Draft.is_at(self, typed: [Text], at: Int) -> Bool {
   @ingredients.places.size == listed_above(typed, at)
     and @open == open_above(typed, at)
+    and @ingredients.has_list(@open)
     and match @section {
       :start => heading_above(typed, at) < 0 and @ingredients.places.is_empty()
       :ingredients => is_under_first_heading(typed, at)
@@ -127,6 +128,7 @@ fn Draft.check_name(self, number: Size, name: Str) {
 }
 
 fn Draft.add_ingredient(edit self, number: Size, text: Str, nutrients: NutrientTable) -> Statement {
+  proved require @ingredients.has_list(@open)
   spec position = (old @ingredients).places.size
   claim if succeeds {
     @ingredients.places.size == position + 1

@@ -19,6 +19,10 @@ fn repeated(places: [Place]) -> List<Size> {
   keys = places.map(place => name_key(place.name))
   var firsts = List<Size>()
   for at, key in keys {
+    invariant every done: Size {
+      firsts.has(done) == (done < at and is_first_of_several(places, done))
+    }
+
     if not keys[..at].has(key) and keys[at + 1..].has(key) { firsts.push(at) }
   }
 
