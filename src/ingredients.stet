@@ -10,6 +10,7 @@ pub data Place { name: Text, around: List<Size> }
 // recipe, so a Group counts along `plain`, and a compound has no weight but that of its parts.
 pub type Ingredients { pub readonly places: List<Place>, pub readonly plain: List<Size> }
   claim is_nested(@places)
+  claim every place in @places { is_named_apart(place, @places) }
   claim every at in @plain { at < @places.size }
   claim every later, at in @plain {
     every earlier in 0..later { @plain[earlier] < at }
@@ -27,6 +28,13 @@ pub spec fn is_nested(places: [Place]) -> Bool {
   }
 }
 
+// A part isn't named like any compound around it, so that a name's places never overlap.
+pub spec fn is_named_apart(place: Place, places: [Place]) -> Bool {
+  every outer in place.around {
+    outer < places.size and not places[outer].is_called(place.name)
+  }
+}
+
 pub fn Ingredients.new() -> Ingredients { Ingredients { places: [], plain: [] } }
 
 // How many parts a recipe has.
@@ -41,7 +49,7 @@ pub spec fn Ingredients.has_list(self, around: [Size]) -> Bool {
 }
 
 pub fn Ingredients.add(edit self, place: Place, kind: Kind) {
-  proved require @has_list(place.around)
+  proved require @has_list(place.around), is_named_apart(place, @places)
   claim @places == old @places + [place]
   claim @plain == if kind == :plain { old @plain + [(old @places).size] } else { old @plain }
 

@@ -33,7 +33,7 @@ fn repeated(places: [Place]) -> List<Size> {
 pub fn subjects_of(listed: Ingredients) -> List<Subject> {
   claim result.size == listed.places.size + repeated(listed.places).size
   claim every at in 0..listed.places.size {
-    result[at].name == listed.full_name(at) and result[at].group == listed.group_of([at])
+    result[at].name == listed.full_name(at) and listed.is_group(result[at].group, at)
   }
 
   claim every k, first in repeated(listed.places) {
