@@ -92,6 +92,7 @@ proof fn is_in_a_part(i: Int, listed: Ingredients, compound: Size) {
   claim listed.is_in(i, compound)
     == any at, place in listed.places { place.around.last() == compound and listed.is_in(i, at) }
 
+  // The part is the next place on the way in from the compound to the ingredient.
   if listed.is_in(i, compound) {
     around = listed.places[listed.plain[i]].around
     if around.find(compound) is some(depth) {

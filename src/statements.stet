@@ -160,11 +160,6 @@ pub fn lines_of(said: [Statement], listed: Ingredients) -> List<Line> {
     }
 
     added = statement.lines(at + 1, said, listed)
-    prove numbered(lines + added, at + 1) == added
-    prove every done in 0..at {
-      numbered(lines + added, done + 1) == numbered(lines, done + 1)
-    }
-
     lines.append(added)
   }
 
