@@ -81,7 +81,7 @@ A nutrition figure in `%` is refused under any weight but exactly 100 g, since i
 a daily value. Give it per 100 g, or as a weight.
 
 **The table** is a CSV file like [examples/nutrients.csv](examples/nutrients.csv), whose numbers are
-only illustrations. It has a row for each ingredient, with its name first, and a column such as
+only illustrations. It has a row for each plain ingredient, with its name first, and a column such as
 `fat (g)` for what 100 g of it holds. A plain number there is exact, so write a range such as `58..64`
 wherever an ingredient varies: a verdict is only as good as the table.
 
@@ -97,6 +97,91 @@ A food is taken to be a plain mix, by weight. Water lost in cooking isn't allowe
 minor ingredients that a label lists out of order. Either can make a true claim look impossible, so
 take care with cooked foods.
 
+## Compound ingredients
+
+This is [examples/compounds.txt](examples/compounds.txt):
+
+```
+Ingredients:
+  sugar
+  vegetable oils (
+    palm oil
+    rapeseed oil
+  ) in varying proportions
+  hazelnut paste: 20% (
+    sugar
+    hazelnuts: 40% of the compound
+  )
+  skimmed milk powder
+  hazelnuts
+
+Nutrition per 100 g:
+  fat: 33 g
+  saturates: 6.6 g
+  sugars: 59 g
+  protein: 4.8 g
+```
+
+    out/giveaway examples/compounds.txt examples/nutrients.csv --claim "hazelnuts at least 18%"
+
+```
+IMPOSSIBLE: at least 18% hazelnuts (total)
+  The label allows from just over 7.70% to just under 15.99%. See recipes 14 and 15.
+  The claim is ruled out by:
+    line 7: 19.5 to 20.5% hazelnut paste
+    line 9: no more hazelnuts in hazelnut paste than sugar in hazelnut paste
+    line 12: no more hazelnuts than skimmed milk powder
+    line 18: 4.75 to 4.85 g of protein per 100 g
+
+Possible shares, rounded outward:
+  Ingredient                      Lowest  Recipe  Set by lines         Highest  Recipe  Set by lines
+  sugar                           39.89%       1  7, 9, 17-18           43.97%       2  7, 9, 12, 17-18
+  vegetable oils                  22.19%       3  7, 9, 12, 15, 18      28.99%       4  7, 9, 15, 18
+  palm oil in vegetable oils       8.79%       5  7, 9, 15-17           11.37%       6  15-18
+  rapeseed oil in vegetable oils  10.83%       3  7, 9, 12, 15-16, 18   20.19%       5  7, 9, 15-17
+  hazelnut paste                  19.50%       7  7                     20.50%       8  7
+  sugar in hazelnut paste         11.60%       7  7, 9                  12.41%       8  7, 9
+  hazelnuts in hazelnut paste      7.70%       9  7, 9                   8.31%      10  7, 9
+  skimmed milk powder              6.58%      11  7, 9, 12, 18          11.10%      12  7, 9, 18
+  hazelnuts                        0.00%      13  none                   7.86%       9  7, 9, 12, 18
+  sugar (total)                   52.23%      12  7, 9, 17-18           55.62%      11  7, 9, 12, 17-18
+  hazelnuts (total)                7.70%      14  7, 9                  15.99%      15  7, 9, 12, 18
+```
+
+**On the label,** an ingredient's line that ends with `(` opens a compound. Its parts follow, until a
+line `)`, and may be compounds themselves. Indentation means nothing, and `emulsifier (lecithin)` is a
+plain name.
+- A compound weighs exactly what its parts do, and takes its place in the order as a whole. Its parts
+  are in descending order among themselves only. Closing with `) in varying proportions`, in capitals
+  or not, lifts the order among that compound's direct parts.
+- A part's percentage ends with `of the food` or `of the compound`, meaning the one directly around
+  it. Every form of figure works, as in `40% to the nearest 5 of the food`. Outside compounds, a
+  percentage has no such ending.
+- A name may appear in several lists, once in each. Only plain ingredients need a row in the table,
+  and a compound never takes nutrients from a row of its own.
+
+**In a claim,** a name, plain or compound, means its total over all its places, as a share of the whole
+food. Where names overlap, as in `hazelnut paste + hazelnuts`, each gram counts once. Giving the same
+name twice is refused.
+
+**In the report,** rows, recipes and cited order lines use full names, such as
+`sugar in praline in filling`.
+- Every compound and plain ingredient has a row, in the label's order, with its share of the whole
+  food. Then each name with several places has a row such as `hazelnuts (total)`, in order of first
+  appearance and spelled as it first appears. A total has its own exact ends, recipes and lines, which
+  may be narrower than its places' ranges added up.
+- A claim's names are said back bare, or as `hazelnuts (total)` for a name with several places.
+- Recipes list only plain ingredients, with a line for each place, so their fractions total one.
+- A part's percentage is cited as `7.5 to 8.5% of the food is hazelnuts in paste`, or as
+  `39.5 to 40.5% of paste is hazelnuts`. What's inside what is taken as given, and never cited.
+
+**These are refused,** with exit code 2 and the line's number:
+- A part's percentage with neither ending, since labels use both meanings.
+- A compound that's empty, or is still open at the next heading or the label's end. The number is that
+  of its opening line, the innermost if several are open.
+- A closing line with nothing open, or any other line in the list that starts with `)`.
+- A name's second appearance in one list, or a part named like any compound around it.
+
 ## What's proved, checked and tested
 
 **Proved,** for any input that's accepted:
@@ -104,13 +189,18 @@ take care with cooked foods.
   step that they imply or state. So does a heading's weight, except that a plain 100 g is exact. A
   percentage loses only what's above 100%.
 - No heading's weight can be zero, and a nutrition figure in `%` is per exactly 100 g.
-- Every line of the label that isn't blank, a comment or a heading becomes its own rules, under its own
-  number, and no rule is made up. Each has the right ingredient, figure and serving, and takes its
-  contents from the one column and the one row of the table that have its names. Figures share a
-  weight just if they're under the same heading.
+- Every ingredient's or nutrient's line becomes its own rules, under its own number, and no rule is
+  made up. Each has the right ingredient, compound, figure and serving, and takes its contents from
+  the one column and the one row of the table that have its names. Figures share a weight just if
+  they're under the same heading.
+- An ingredient is inside just the compounds that are open at its line. It's held to the one before it
+  in its own list, unless that list closes `in varying proportions`.
+- In any recipe, a compound weighs exactly what its direct parts add up to, and a total what its
+  places add up to.
 - A real recipe fits any label whose intervals hold its real percentages, serving weights and amounts,
   if the order and the table are true of it.
-- A claim is about the ingredients that it names, and its names can't be read in any other way.
+- A claim is about all the places of the names that it gives, with each gram counted once, and its
+  names can't be read in any other way.
 - "At least", "at most", "more than" and "less than" mean what they say, even for a share that's
   exactly at the threshold.
 - The inequalities say exactly what the label's order, percentages, weights and nutrition intervals do.
@@ -118,8 +208,9 @@ take care with cooked foods.
   recipe, or it doesn't fit. Figures in different units, such as g and mg, aren't compared.
 - Every recipe totals exactly one whole, and has no negative share.
 - Rounding a range's ends for printing never narrows it.
-- Until the report is laid out, each row has its own ingredient's range, each recipe number leads to
-  the right recipe's exact fractions, and each claim has its own verdict's word and lines.
+- Until the report is laid out, each place and then each total has a row with its own range, each
+  recipe number leads to the right recipe's exact fractions, and each claim has its own verdict's
+  word and lines.
 - The report is for the files and claims that were given. With exit code 0 or 1, all of it was printed.
 
 **Checked on every run.** The solver itself isn't proved. Each of its answers has to pass an exact
@@ -135,19 +226,23 @@ It stops in the same way if the report would refer to a recipe that it doesn't p
 
 **Only tested:**
 - That well-formed input is accepted, and what a refusal says.
+- That an empty compound is refused, and so is a name's second appearance in one list.
 - Which names count as the same, and that extra or unusual spaces make no difference.
 - That an unusual line break can't hide a line of the label.
 - That when a nutrient's figures overlap two by two, and each suits the recipe, one amount suits all.
 - That reading the CSV file keeps all its rows and headings.
-- The words that say back a label's line or a claim, the report's other fixed words, and the rounded
-  percentages in a recipe.
+- The words that say back a label's line or a claim, full names and `(total)`, the report's other
+  fixed words, and the rounded percentages in a recipe.
 - Laying the report out in columns, and writing a row's line numbers as `6-8, 13`.
 - That no line can be left out of those that are shown for a certain or impossible claim, or a clash.
 - That the solver finishes and passes its check. With 30 ingredients and 8 nutrients it takes about a
   tenth of a second, and with 100 and 15, from 4 to 25 seconds. Giving every nutrient both per 100 g
   and per serving doubles that, and each further rounded heading costs more: 10 ingredients with the
-  same 8 nutrients take 2 seconds under 10 headings, and half a minute under 20.
+  same 8 nutrients take 2 seconds under 10 headings, and half a minute under 20. Compounds cost more
+  too. With about one for every two plain ingredients, 30 of those and 8 nutrients take a second, 60
+  and 15 take 11 seconds, and 100 and 15 take 3 minutes.
 
 [test/real_size.py](test/real_size.py) runs the built command on labels that are drawn from known
 recipes, some with wrong figures, and aims claims at the ends of their ranges. It reads each report
 back, and checks it with a second solver that shares no code with the command.
+[test/compounds.py](test/compounds.py) does the same for labels with compounds.

@@ -33,6 +33,11 @@ if [ -c /dev/full ]; then
   expect_text err 'the output is incomplete'
 fi
 
+examples=$(dirname "$0")/../examples
+expect_exit 0 "$PROGRAM" "$examples/compounds.txt" "$examples/nutrients.csv" -c 'hazelnuts at least 18%'
+expect_text out 'IMPOSSIBLE: at least 18% hazelnuts (total)'
+expect_text out 'from just over 7.70% to just under 15.99%'
+
 expect_exit 2 "$PROGRAM" missing table
 expect_text err 'no such file or folder'
 
