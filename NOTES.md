@@ -58,5 +58,7 @@
 - A name may have a plus sign in it. A claim whose names can be read in two ways is refused, as
   `a + b` is if the label lists `a`, `b` and `a + b`.
 - A report says a claim back by what it means, so `at most 100%` comes back as `at least 0%`.
-- A claim is judged against the whole label, so one that repeats a percentage that's on the label is
-  certain. To test that percentage, leave it off the label and give it as the claim.
+- A claim is judged against the whole label, so one that repeats the label's percentage of the food,
+  for a name with one place, is certain. To test that percentage, leave it off the label and give it as
+  the claim.
+- A claim's percentage is always of the food, and is refused if it has either of a part's endings.
