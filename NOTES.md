@@ -1,13 +1,7 @@
 # Notes
 
 ## Open questions about the spec
-- Should a compound whose parts' percentages can't all be true be a clash? A listed ingredient may be
-  0%, and any percentage `of the compound` is true of one that weighs nothing. So parts of 70% and 60%
-  hold their compound to 0%, with those lines cited, and clash only if another line needs some of it.
-- Should a claim be able to name one place, as in `hazelnuts in paste`? The ticket gives only bare
-  names, so a full name, or `hazelnuts (total)`, is refused as not listed.
-- Should a name that reads like a full name or a total be refused? `tuna in sauce` is accepted even
-  beside a compound `sauce` with `tuna` in it. They're kept apart, but their rows are named alike.
+None.
 
 ## Rules that must always hold
 1. Each end of a range comes with a recipe. Every recipe shown totals exactly one whole and fits the
@@ -62,3 +56,6 @@
   for a name with one place, is certain. To test that percentage, leave it off the label and give it as
   the claim.
 - A claim's percentage is always of the food, and is refused if it has either of a part's endings.
+- A claim can't name one place, so `hazelnuts in paste`, or `hazelnuts (total)`, is refused as not listed.
+- A name may read like a full name or a total. `tuna in sauce` is accepted even beside a compound
+  `sauce` with `tuna` in it. They're kept apart, but their rows are named alike.

@@ -157,6 +157,9 @@ plain name.
 - A part's percentage ends with `of the food` or `of the compound`, meaning the one directly around
   it. Every form of figure works, as in `40% to the nearest 5 of the food`. Outside compounds, a
   percentage has no such ending.
+- Parts whose percentages can't all be true, such as 70% and 60% of the compound, hold their compound
+  to 0%, since any percentage is true of one that weighs nothing. They clash only if another line
+  needs some of it.
 - A name may appear in several lists, once in each. Only plain ingredients need a row in the table,
   and a compound never takes nutrients from a row of its own.
 
