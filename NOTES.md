@@ -1,13 +1,16 @@
 # Notes
 
 ## Open questions about the spec
-None.
+- Should a tolerance ever make a figure's interval narrower? Read to the letter, 10% would turn
+  `salt: 0.1 g` from 0.05 to 0.15 g into 0.09 to 0.11 g, and `0 g` into exactly nothing. That breaks
+  rules 3 and 7, and could call a true claim impossible. So a figure keeps its rounding interval
+  wherever that's wider than the tolerance.
 
 ## Rules that must always hold
 1. Each end of a range comes with a recipe. Every recipe shown totals exactly one whole and fits the
    whole label, with one weight for each heading and one amount of each nutrient.
 2. No recipe that fits the label lies outside a range, even as it's printed.
-3. A rounded figure always stands for its whole interval.
+3. A rounded figure always stands for its whole interval, with a tolerance or without.
 4. A claim is called impossible only when no fitting recipe satisfies it, certain only when they all
    do, and possible only when one does and another doesn't.
 5. The label lines that are shown as responsible are enough, by themselves, to force the answer.
@@ -16,6 +19,9 @@ None.
    every range, compounds and totals included, and no claim that's true of it is called impossible.
 8. No gram is lost or counted twice: in every range, recipe and claim, a compound is exactly its
    parts, and a total is exactly its places.
+9. The intervals that a report cites are the very ones that its answers were worked out from.
+10. A tolerance changes nothing unless `--tolerance` is given, and then it widens only the nutrition
+    figures that are printed as one number.
 
 ## Other rules
 - A plain number in the table is exact. Only the label's figures are rounded.
@@ -59,3 +65,8 @@ None.
 - A claim can't name one place, so `hazelnuts in paste`, or `hazelnuts (total)`, is refused as not listed.
 - A name may read like a full name or a total. `tuna in sauce` is accepted even beside a compound
   `sauce` with `tuna` in it. They're kept apart, but their rows are named alike.
+- A tolerance is measured from the printed number, and isn't added to the rounding.
+- With a tolerance, an end that comes from the rounding is rounded outward to six places too, so
+  `0.000000 g` is 0 to 0.000001 g.
+- A tolerance may take a nutrition figure past 100% or its serving's weight, as rounding may.
+- A tolerance may have leading zeros, like any number, and `010%` is said back as `10%`.
