@@ -128,7 +128,7 @@ pub fn read_number(text: Str) -> Written {
 }
 
 // The ends of a figure that spells out its interval, or none for a plain number.
-spec fn spelled_ends(text: Str) -> (Int, Int)? {
+pub spec fn spelled_ends(text: Str) -> (Int, Int)? {
   if text.strip_prefix("<") is some(limit) { return (0, spelled(limit.trim())) }
   (first, some(last)) = text.cut_text("..") else return none
   (spelled(first.trim()), spelled(last.trim()))
@@ -141,7 +141,7 @@ spec fn stands_for(figure: Str, step: Int?, amount: Amount) -> Bool {
 }
 
 // Reads the forms that spell out their interval, `<0.5` and `58..64`. Returns none for any other.
-fn read_bounds(text: Str) -> Interval? {
+pub fn read_bounds(text: Str) -> Interval? {
   claim if succeeds {
     match result {
       some(bounds) => spelled_ends(text) == (bounds.low.units, bounds.high.units)

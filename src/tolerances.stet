@@ -1,0 +1,87 @@
+// The tolerance that the buyer may allow a label's nutrition figures.
+import ./figures { Interval, Measure, Number, Written }
+
+pub type Percent = Int where 1 <= it <= 100
+
+pub data Tolerance { percent: Percent }
+
+pub Tolerance is Shown {
+  fn text(self) -> Text { "{@percent}%" }
+}
+
+pub Tolerance is FromText {
+  misfit = "must be a whole number from 1 to 100 and then %, such as 10%"
+
+  fn read(text: Str) -> Tolerance? {
+    digits = try text.strip_suffix("%")
+    Tolerance { percent: try Percent.of(try digits.parse_digits(10)) }
+  }
+}
+
+// The sixth decimal place, in the units of an Amount.
+const millionth = 10
+
+// Whether each end is as far from the printed number as the tolerance or the rounding reaches,
+// whichever is further, and no further than six decimal places then need.
+spec fn is_widened(wide: Interval, rounded: Interval, printed: Int, percent: Int) -> Bool {
+  (low, high) = (wide.low.units, wide.high.units)
+  lowest = min(100 * printed - percent * printed, 100 * rounded.low.units)
+  highest = max(100 * printed + percent * printed, 100 * rounded.high.units)
+  low % 10 == 0
+    and high % 10 == 0
+    and 100 * low <= lowest < 100 * (low + 10)
+    and 100 * (high - 10) < highest <= 100 * high
+}
+
+// 10% of 0.1 g is less than its rounding, and the figure still has to stand for all of that.
+fn Tolerance.widen(self, rounded: Interval, printed: Written) -> Interval {
+  claim is_widened(result, rounded, printed.units, @percent)
+
+  margin = (printed.units * @percent).ceil_div(100)
+  low = min(printed.units - margin, rounded.low.units)
+  high = max(printed.units + margin, rounded.high.units)
+  Interval {
+    low: Number.units(low - low % millionth),
+    high: Number.units(high.round_up(millionth)),
+  }
+}
+
+// Whether `allowed` is what a nutrition figure stands for, if it's `plain` without a tolerance.
+pub spec fn is_allowed(
+  allowed: Interval,
+  plain: Interval,
+  text: Str,
+  tolerance: Tolerance?,
+) -> Bool {
+  number = figures.number_in(text.cut_text(" to the nearest ").0)
+  if tolerance is some(given) and figures.spelled_ends(number) is none {
+    is_widened(allowed, plain, figures.spelled(number), given.percent)
+  } else {
+    allowed == plain
+  }
+}
+
+// Reads a nutrition figure with its unit. One that spells out its interval stays as it's written.
+pub fn read_figure(text: Str, tolerance: Tolerance?) -> Measure {
+  claim succeeds == (figures.read_measure(text) returns _)
+  claim if succeeds {
+    figures.read_measure(text) returns plain
+      and result.unit == plain.unit
+      and is_allowed(result.interval, plain.interval, text, tolerance)
+  }
+
+  // An honest label is never doubted: a tolerance rules out no amount that rounds to the figure.
+  claim if succeeds {
+    every amount: figures.Amount {
+      if figures.measure_stands_for(text, amount) {
+        result.interval.low <= amount <= result.interval.high
+      }
+    }
+  }
+
+  measure = figures.read_measure(text)
+  given = tolerance else return measure
+  (number, _) = figures.split_unit(text.cut_text(" to the nearest ").0)
+  if figures.read_bounds(number) is not none { return measure }
+  Measure { ..measure, interval: given.widen(measure.interval, figures.read_number(number)) }
+}
