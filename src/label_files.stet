@@ -7,6 +7,7 @@ import ./labels { Label, Nutrient }
 import ./nutrient_tables { NutrientTable }
 import ./servings { Serving }
 import ./statements { Share, Statement }
+import ./tolerances { Tolerance }
 
 part label_format
 
@@ -187,17 +188,18 @@ fn Draft.read_nutrient(
   text: Str,
   serving: Serving,
   nutrients: NutrientTable,
+  tolerance: Tolerance?,
 ) -> Statement {
   claim if succeeds {
     result is :figure(_, nutrient)
       and nutrient.serving == serving
-      and states_nutrient(nutrient, text, @ingredients, nutrients)
+      and states_nutrient(nutrient, text, @ingredients, nutrients, tolerance)
   }
 
   (before, some(figure)) = text.cut_last(':')
     else fail mistake_on(number, `expected a nutrient and its figure, such as "fat: 30.9 g"`)
   name = before.trim()
-  measure = figures.read_measure(figure)
+  measure = tolerances.read_figure(figure, tolerance)
   if measure.unit.is_empty() {
     fail mistake_on(number, "the figure needs a unit, such as g")
   }
@@ -220,11 +222,19 @@ fn Draft.read_nutrient(
 }
 
 // Returns what line `at` says.
-fn Draft.add_line(edit self, typed: [Text], at: Size, nutrients: NutrientTable) -> Statement {
+fn Draft.add_line(
+  edit self,
+  typed: [Text],
+  at: Size,
+  nutrients: NutrientTable,
+  tolerance: Tolerance?,
+) -> Statement {
   require at < typed.size
   proved require @is_at(typed, at)
   claim if succeeds { @is_at(typed, at + 1) }
-  claim if succeeds { is_reading(result, typed, at, @ingredients, nutrients) }
+  claim if succeeds {
+    is_reading(result, typed, at, @ingredients, nutrients, tolerance)
+  }
 
   // The ingredients are complete before the first nutrient is looked up.
   claim if succeeds { extends(@ingredients, old @ingredients) }
@@ -249,7 +259,7 @@ fn Draft.add_line(edit self, typed: [Text], at: Size, nutrients: NutrientTable) 
     :start => fail mistake_on(number, `expected "Ingredients:", and then one on each line`)
     :ingredients if text.starts_with(")") => @close_compound(number, text)
     :ingredients => @add_ingredient(number, text, nutrients)
-    :nutrition(serving) => @read_nutrient(number, text, serving, nutrients)
+    :nutrition(serving) => @read_nutrient(number, text, serving, nutrients, tolerance)
   }
 }
 
@@ -276,8 +286,10 @@ fn single_spaced_lines(text: Str) -> List<Text> {
   text.lines().map(line => single_spaced(line))
 }
 
-pub fn read_label(text: Str, nutrients: NutrientTable) -> Label {
-  claim if succeeds { is_label_of(result, single_spaced_lines(text), nutrients) }
+pub fn read_label(text: Str, nutrients: NutrientTable, tolerance: Tolerance? = none) -> Label {
+  claim if succeeds {
+    is_label_of(result, single_spaced_lines(text), nutrients, tolerance)
+  }
 
   refuse_stray_breaks(text)
   typed = single_spaced_lines(text)
@@ -285,14 +297,14 @@ pub fn read_label(text: Str, nutrients: NutrientTable) -> Label {
   for at in 0..typed.size {
     invariant draft.is_at(typed, at) and said.size == at
     invariant every done in 0..at {
-      is_reading(said[done], typed, done, draft.ingredients, nutrients)
+      is_reading(said[done], typed, done, draft.ingredients, nutrients, tolerance)
     }
 
     invariant draft.section is :nutrition(_) or every done in 0..at {
       not is_entry(typed[done]) or is_under_first_heading(typed, done)
     }
 
-    statement = draft.add_line(typed, at, nutrients) catch figures.Problem(problem) {
+    statement = draft.add_line(typed, at, nutrients, tolerance) catch figures.Problem(problem) {
       fail mistake_on(at + 1, problem.message)
     }
 

@@ -53,6 +53,17 @@ test "each line of a label has its rule" {
   })
 }
 
+test "a tolerance widens the nutrition figures under every heading, and nothing else" {
+  label = read_label(full_label, NutrientTable.read(nutrients_csv), Tolerance { percent: 60 })
+  plain = read(full_label)
+  expect label.lines.size == 6 and label.lines[..4] == plain.lines[..4]
+  expect label.lines[4..].map(line => line.meaning)
+    == ["12.36 to 49.44 g of fat per 100 g", "2 to 8 mg of sodium per 14.5 to 15.5 g"]
+  :nutrient(sodium) = plain.lines[5].rule else panic("the last line is a figure")
+  expect label.lines[5].rule
+    == :nutrient(Nutrient { ..sodium, figure: Interval { low: 2, high: 8 } })
+}
+
 fn rules_of(text: Str) -> List<labels.Rule> { read(text).lines.map(line => line.rule) }
 
 test "a unit matches whatever its case, and may follow a no-break space" {

@@ -106,11 +106,12 @@ spec fn states_nutrient(
   text: Str,
   listed: Ingredients,
   nutrients: NutrientTable,
+  tolerance: Tolerance?,
 ) -> Bool {
   opaque
   text.cut_last(':') is (name, some(figure))
     and figures.read_measure(figure) returns measure
-    and nutrient.figure == measure.interval
+    and tolerances.is_allowed(nutrient.figure, measure.interval, figure, tolerance)
     and (measure.unit != "%"
       or (nutrient.serving.grams.low == 100 and nutrient.serving.grams.high == 100))
     and nutrients.is_column(nutrient.column, name.trim(), measure.unit)
@@ -127,6 +128,7 @@ spec fn is_reading(
   at: Int,
   listed: Ingredients,
   nutrients: NutrientTable,
+  tolerance: Tolerance?,
 ) -> Bool {
   if not (0 <= at < typed.size and is_entry(typed[at])) { return said is :nothing }
   if is_under_first_heading(typed, at) {
@@ -156,18 +158,23 @@ spec fn is_reading(
     and said is :figure(_, nutrient)
     and is_weight_in(nutrient.serving.grams, typed[heading])
     and nutrient.serving.heading == headings_above(typed, at) - 2
-    and states_nutrient(nutrient, typed[at], listed, nutrients)
+    and states_nutrient(nutrient, typed[at], listed, nutrients, tolerance)
 }
 
 // No ingredient or rule is lost, made up or given the wrong line's number, and no compound is left
 // open.
-spec fn is_label_of(label: Label, typed: [Text], nutrients: NutrientTable) -> Bool {
+spec fn is_label_of(
+  label: Label,
+  typed: [Text],
+  nutrients: NutrientTable,
+  tolerance: Tolerance?,
+) -> Bool {
   label.ingredients.places.size == listed_above(typed, typed.size)
     and open_above(typed, typed.size).size == 0
     and any said: List<Statement> {
       said.size == typed.size
         and (every at in 0..typed.size {
-          is_reading(said[at], typed, at, label.ingredients, nutrients)
+          is_reading(said[at], typed, at, label.ingredients, nutrients, tolerance)
         })
         and statements.are_lines_of(label.lines, said, label.ingredients)
     }
