@@ -8,16 +8,38 @@ import ./label_files
 import ./nutrient_tables { NutrientTable }
 import ./pages
 import ./reports { Report }
+import ./tolerances { Tolerance }
 
 // Finds the lowest and highest share of each ingredient that a food's label allows.
 data Options {
-  label: cli.File,      // the ingredients, in order, and the nutrition figures
-  nutrients: cli.File,  // a CSV table of what 100 g of each ingredient holds
-  claims: List<Text>,   // judge a claim, such as "hazelnuts at least 13%"
+  label: cli.File,        // the ingredients, in order, and the nutrition figures
+  nutrients: cli.File,    // a CSV table of what 100 g of each ingredient holds
+  claims: List<Text>,     // judge a claim, such as "hazelnuts at least 13%"
+  tolerance: Tolerance?,  // allow each nutrition figure this much either side, from 1% to 100%
 }
 
 Options is cli.Cli {
-  label as "LABEL", nutrients as "TABLE", claims as "-c --claim CLAIM"
+  label as "LABEL",
+  nutrients as "TABLE",
+  claims as "-c --claim CLAIM",
+  tolerance as "--tolerance N%"
+}
+
+// The same command line, with any number of operands.
+data LooseOptions { operands: List<Text>, claims: List<Text>, tolerance: Tolerance? }
+
+LooseOptions is cli.Cli { operands as "OPERAND", claims as "-c --claim" }
+
+// cli counts the operands before it reads a value, so it would blame them for `--tolerance 10 %`.
+fn read_options() -> Options {
+  cli.read<Options>("giveaway", reject_repeats: true) catch e {
+    if e.reason is :too_many | :too_few {
+      words = Env.args().map(arg => arg.text())
+      _ = cli.parse<LooseOptions>("giveaway", words)
+    }
+
+    fail e
+  }
 }
 
 table Exit    | code: u8 {
@@ -32,15 +54,17 @@ spec fn was_read(file: cli.File, text: Str) -> Bool {
 }
 
 fn answer(options: Options) -> Report {
-  // The report is about the files that were named, and about every claim that was given.
+  // The report is about the files that were named, and the claims and tolerance that were given.
   claim before NutrientTable.read(text) { was_read(options.nutrients, text) }
-  claim before label_files.read_label(text, nutrients) {
+  claim before label_files.read_label(text, nutrients, tolerance) {
     was_read(options.label, text)
+      and tolerance == options.tolerance
       and any NutrientTable.read returned read { identical(read, nutrients) }
   }
 
-  claim before reports.report(label, claims) {
+  claim before reports.report(label, claims, tolerance) {
     (any label_files.read_label returned read { read == label })
+      and tolerance == options.tolerance
       and claims.size == options.claims.size
       and every at, text in options.claims { claim_texts.read_claim(text, label) == claims[at] }
   }
@@ -51,8 +75,9 @@ fn answer(options: Options) -> Report {
 
   label_text = io.read_text(options.label.path())
   nutrients = NutrientTable.read(io.read_text(options.nutrients.path()))
-  label = label_files.read_label(label_text, nutrients)
-  reports.report(label, options.claims.map(text => claim_texts.read_claim(text, label)))
+  label = label_files.read_label(label_text, nutrients, options.tolerance)
+  claims = options.claims.map(text => claim_texts.read_claim(text, label))
+  reports.report(label, claims, options.tolerance)
 }
 
 fn describe(mistake: Mistake, options: Options) -> Text {
@@ -81,7 +106,7 @@ fn main() -> u8 {
         and result == if report.label_fits { 0 } else { 1 })
   }
 
-  options = cli.read<Options>("giveaway") catch e { return cli.report(e) }
+  options = read_options() catch e { return cli.report(e) }
   report = answer(options) catch e {
     return match e {
       Mistake(mistake) => complain(:bad_input, describe(mistake, options))

@@ -138,3 +138,10 @@ spec fn shows_findings(sections: [Section], label: Label, found: Findings) -> Bo
       sections is [only] and only.body is :lines(lines) and are_quoted(lines, clash, "")
   }
 }
+
+spec fn shows_tolerance(sections: [Section], tolerance: Tolerance?) -> Bool {
+  given = tolerance else return sections.size == 0
+  sections is [only]
+    and only.heading == "Nutrition figures are allowed a tolerance of {given}."
+    and only.body is :lines([])
+}

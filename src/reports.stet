@@ -8,6 +8,7 @@ import ./pages { Section }
 import ./ranges { End, Range }
 import ./recipes { Recipe, have_same_shares }
 import ./subjects { Subject, subjects_of }
+import ./tolerances { Tolerance }
 import ./verdicts { SupplierClaim, Verdict, meets }
 
 part report_format
@@ -216,11 +217,22 @@ fn sections_of(label: Label, found: Findings) -> List<Section> {
   }
 }
 
+fn preface(tolerance: Tolerance?) -> List<Section> {
+  claim shows_tolerance(result, tolerance)
+
+  given = tolerance else return []
+  [Section { heading: "Nutrition figures are allowed a tolerance of {given}.", body: :lines([]) }]
+}
+
 pub data Report { sections: List<Section>, label_fits: Bool }
 
-pub fn report(label: Label, claims: [SupplierClaim]) -> Report {
+// `tolerance` is the one that the label was read with.
+pub fn report(label: Label, claims: [SupplierClaim], tolerance: Tolerance? = none) -> Report {
+  spec start = if tolerance is none { 0 } else { 1 }
+  claim result.sections.size > start and shows_tolerance(result.sections[..start], tolerance)
   claim any found: Findings {
-    findings.are_right(found, label, claims) and shows_findings(result.sections, label, found)
+    findings.are_right(found, label, claims)
+      and shows_findings(result.sections[start..], label, found)
   }
 
   claim result.label_fits
@@ -229,16 +241,19 @@ pub fn report(label: Label, claims: [SupplierClaim]) -> Report {
   // The buyer never reads IMPOSSIBLE over a claim that's true, or CERTAIN over one that's false.
   claim every real: Recipe {
     if fits(real, label.ingredients.count(), label.lines) {
-      result.sections.size > claims.size and every at, claimed in claims {
+      result.sections.size > start + claims.size and every at, claimed in claims {
         if meets(real, claimed.group, claimed.condition) {
-          not result.sections[at].heading.starts_with("IMPOSSIBLE")
+          not result.sections[start + at].heading.starts_with("IMPOSSIBLE")
         } else {
-          not result.sections[at].heading.starts_with("CERTAIN")
+          not result.sections[start + at].heading.starts_with("CERTAIN")
         }
       }
     }
   }
 
   found = Findings.of(label, claims)
-  Report { sections: sections_of(label, found), label_fits: found is :answer(_) }
+  Report {
+    sections: preface(tolerance) + sections_of(label, found),
+    label_fits: found is :answer(_),
+  }
 }
