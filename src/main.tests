@@ -1102,6 +1102,31 @@ test "a tolerance's ends are rounded outward to six places" with scenarios {
   })
 }
 
+// Read to the letter, 10% would allow only 0.09 to 0.11 g of salt, and no fat at all.
+test "a tolerance never rules out a recipe that rounds to the label" with scenarios {
+  list = "Ingredients:\nsugar\nhazelnuts\nsalt"
+  with_pantry("{list}\nNutrition per 100 g:\nfat: 0 g\nsalt: 0.1 g", () => {
+    command = "label table -c 'salt at least 0.14%' -c 'hazelnuts more than 0.8%'"
+    plain = run_command(command).stdout
+    expect plain.count("POSSIBLE: ") == 2 and not plain.contains("IMPOSSIBLE")
+    expect run_command("{command} --tolerance 10%").stdout
+      == "Nutrition figures are allowed a tolerance of 10%.\n\n{plain}"
+  })
+}
+
+test "the largest figure can take the largest tolerance" with scenarios {
+  weight =
+    each("1000000000 g", "1000000000..1000000000 g", "1000000000 g to the nearest 1000000000")
+  (content, exit_code) = each(("200", 0), ("400.000001", 1))
+  with_tool(() => {
+    write_file("table", "name,x (g)\na,{content}\n")
+    sections =
+      ["0.000001..1000000000 g", weight].map(per => "Nutrition per {per}:\nx: 1000000000 g")
+    write_file("label", "Ingredients:\na\n{sections.join("\n")}")
+    expect run_command("label table --tolerance 100%").exit_code == exit_code
+  })
+}
+
 test "a tolerance that's malformed, missing or given twice is refused" with scenarios {
   with_tool(() => {
     rest = each(

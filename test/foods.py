@@ -97,6 +97,7 @@ class Food:
     """`shares` is the real recipe. A label that isn't honest has some figures wrong, and may clash."""
 
     LAST_LIMIT = 51  # A percentage that the label's last name can't exceed.
+    options, preface = [], ""  # What the command is given besides claims, and what its report starts with.
 
     def __init__(self, rng, ingredient_count, nutrient_count, is_honest=True):
         self.rng, self.count, self.is_honest = rng, ingredient_count, is_honest
@@ -165,6 +166,9 @@ class Food:
         """Columns come in pairs that differ only in their unit."""
         return f"n{n // 2}", ["g", "mg"][n % 2]
 
+    def draw_nutrient(self, amount, unit):
+        return draw_figure(self.rng, self.stated(amount), unit)
+
     def add_section(self, nutrients):
         grams, weight, lightest, heaviest = draw_serving(self.rng)
         self.add_line(f"Nutrition per {weight}:")
@@ -172,7 +176,7 @@ class Food:
         servings = f"servings of line {len(self.text)}"
         for n in nutrients:
             name, unit = self.heading(n)
-            figure, low, high = draw_figure(self.rng, self.stated(self.amounts[n]) * Fraction(grams, 100), f" {unit}")
+            figure, low, high = self.draw_nutrient(self.amounts[n] * Fraction(grams, 100), f" {unit}")
             self.add_line(f"{name}: {figure}")
             amount = f"amount of column {n}"
             least, most = (dict(enumerate(ends)) for ends in zip(*self.columns[n]))

@@ -125,13 +125,15 @@ def check(food, drawn_claims):
     claims = [Claim.comparing(last, "at least", true_percent), Claim.comparing(last, "more than", food.LAST_LIMIT)]
     claims += drawn_claims
     options = [f"--claim={claim.subject.typed}{claim.ending}" for claim in claims]
-    command = [os.environ["PROGRAM"], "label", "table", *options]
+    command = [os.environ["PROGRAM"], "label", "table", *food.options, *options]
     run = subprocess.run(command, capture_output=True, text=True, timeout=300)
     assert (run.returncode, run.stderr) == (0 if food.span([], food.rules) else 1, ""), run
+    assert run.stdout.startswith(food.preface), run
+    report = run.stdout[len(food.preface) :]
     if run.returncode == 1:
-        return check_clash(food, run.stdout)
+        return check_clash(food, report)
 
-    sections = run.stdout.split("\n\n")
+    sections = report.split("\n\n")
     ranges, *recipe_sections = sections[len(claims) :]
     assert sections[0].startswith(("CERTAIN", "POSSIBLE")) or not food.is_honest, sections[0]
     assert sections[1].startswith("IMPOSSIBLE"), sections[1]
