@@ -69,7 +69,7 @@ pub spec fn is_numeral(text: [u8]) -> Bool {
   }
 }
 
-spec fn are_digits(text: [u8]) -> Bool {
+pub spec fn are_digits(text: [u8]) -> Bool {
   text.size > 0 and every byte in text { '0' <= byte <= '9' }
 }
 

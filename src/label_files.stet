@@ -191,9 +191,9 @@ fn Draft.read_nutrient(
   tolerance: Tolerance?,
 ) -> Statement {
   claim if succeeds {
-    result is :figure(_, nutrient)
+    result is :figure(meaning, nutrient)
       and nutrient.serving == serving
-      and states_nutrient(nutrient, text, @ingredients, nutrients, tolerance)
+      and states_nutrient(meaning, nutrient, text, @ingredients, nutrients, tolerance)
   }
 
   (before, some(figure)) = text.cut_last(':')

@@ -100,8 +100,10 @@ spec fn states_ingredient(
 }
 
 // A nutrient's line has its own figure and column, and a content for each plain ingredient.
-// A percentage is only ever taken as so much in a hundred.
+// A percentage is only ever taken as so much in a hundred. `meaning`, which a report cites, has the
+// very figure and weight that the rule does.
 spec fn states_nutrient(
+  meaning: Str,
   nutrient: Nutrient,
   text: Str,
   listed: Ingredients,
@@ -112,6 +114,7 @@ spec fn states_nutrient(
   text.cut_last(':') is (name, some(figure))
     and figures.read_measure(figure) returns measure
     and tolerances.is_allowed(nutrient.figure, measure.interval, figure, tolerance)
+    and meaning == "{nutrient.figure} {measure.unit} of {name.trim()} per {nutrient.serving}"
     and (measure.unit != "%"
       or (nutrient.serving.grams.low == 100 and nutrient.serving.grams.high == 100))
     and nutrients.is_column(nutrient.column, name.trim(), measure.unit)
@@ -155,10 +158,10 @@ spec fn is_reading(
 
   heading = heading_above(typed, at)
   heading >= 0
-    and said is :figure(_, nutrient)
+    and said is :figure(meaning, nutrient)
     and is_weight_in(nutrient.serving.grams, typed[heading])
     and nutrient.serving.heading == headings_above(typed, at) - 2
-    and states_nutrient(nutrient, typed[at], listed, nutrients, tolerance)
+    and states_nutrient(meaning, nutrient, typed[at], listed, nutrients, tolerance)
 }
 
 // No ingredient or rule is lost, made up or given the wrong line's number, and no compound is left

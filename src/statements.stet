@@ -44,8 +44,16 @@ spec fn is_share_rule(rule: Rule, listed: Ingredients, at: Size, share: Share) -
   }
 }
 
+// Whether the words that a report cites start with the percentage that the rule has.
+spec fn cites_its_percent(line: Line) -> Bool {
+  opaque
+  line.rule is :share(_, percent) | :share_of(_, _, percent)
+    and line.meaning.starts_with("{percent}% ")
+}
+
 fn share_line(number: Size, listed: Ingredients, at: Size, share: Share) -> Line {
   claim result.number == number and is_share_rule(result.rule, listed, at, share)
+  claim cites_its_percent(result)
 
   (name, group) = (listed.full_name(at), listed.group_of([at]))
   match share {
@@ -99,7 +107,8 @@ spec fn are_rules_of(
   opaque
   match statement {
     :nothing | :in_varying_proportions(_) => lines.size == 0
-    :figure(_, nutrient) => lines is [only] and only.rule == :nutrient(nutrient)
+    :figure(meaning, nutrient) =>
+      lines is [only] and only.meaning == meaning and only.rule == :nutrient(nutrient)
     :listing(at, share) => {
       previous = heavier_neighbor(at, said, listed)
       orders = if previous is none { 0 } else { 1 }
@@ -111,6 +120,7 @@ spec fn are_rules_of(
         })
         and if share is some(declared) {
           is_share_rule(lines[orders].rule, listed, at, declared)
+            and cites_its_percent(lines[orders])
         } else {
           true
         }

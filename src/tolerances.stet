@@ -9,10 +9,19 @@ pub Tolerance is Shown {
   fn text(self) -> Text { "{@percent}%" }
 }
 
+spec fn spelled_percent(text: [u8]) -> Int? {
+  digits = text.strip_suffix("%") else return none
+  if not figures.are_digits(digits) { return none }
+  number = value_of_digits(digits, 10)
+  if 1 <= number <= 100 { number } else { none }
+}
+
 pub Tolerance is FromText {
   misfit = "must be a whole number from 1 to 100 and then %, such as 10%"
 
   fn read(text: Str) -> Tolerance? {
+    claim result?.percent == spelled_percent(text)
+
     digits = try text.strip_suffix("%")
     Tolerance { percent: try Percent.of(try digits.parse_digits(10)) }
   }
