@@ -861,6 +861,14 @@ test "parts that can't add up leave their compound at nothing" with scenarios {
   })
 }
 
+test "a plain name may read like a part's full name, and is kept apart from it" with scenarios {
+  with_jar("Ingredients:\ntuna in sauce: 70%\nsauce (\ntuna\n)", () => {
+    write_file("table", "name\ntuna in sauce\ntuna")
+    expect verdict_on("tuna in sauce: 70%").starts_with("CERTAIN")
+    expect verdict_on("tuna: 30%").starts_with("CERTAIN")
+  })
+}
+
 const pantry_nutrients = """
   ingredient,energy (kJ),fat (g),protein (g),salt (g)
   sugar,1700,0,0,0
