@@ -65,7 +65,7 @@ Nutrition per 100 g:
 | `33.0 g` | 32.95 to 33.05 g |
 | `2330 kJ to the nearest 10` | 2325 to 2335 kJ |
 | `<0.1 g` | 0 to 0.1 g |
-| `30..36 g` | 30 to 36 g, if you want to allow a wider tolerance |
+| `30..36 g` | 30 to 36 g, if you want to set a figure's interval yourself |
 
 An ingredient's percentage is read in the same way. Figures may be per serving, as in
 `Nutrition per 15 g:`, and a label may have several such sections.
@@ -96,6 +96,39 @@ wherever an ingredient varies: a verdict is only as good as the table.
 A food is taken to be a plain mix, by weight. Water lost in cooking isn't allowed for, and nor are
 minor ingredients that a label lists out of order. Either can make a true claim look impossible, so
 take care with cooked foods.
+
+## A tolerance for nutrition figures
+
+Makers print averages, and your table isn't theirs, so a real food's label may get "No recipe fits".
+With `--tolerance 10%`, each nutrition figure stands for 10% either side of its printed number, under
+every heading and in every unit.
+
+| Figure | With `--tolerance 10%`, stands for |
+|-|-|
+| `24 g` | 21.6 to 26.4 g |
+| `2000 kJ to the nearest 10` | 1800 to 2200 kJ |
+| `0.123457 g` | 0.111111 to 0.135803 g, since ends are rounded outward to six decimal places |
+| `0.1 g` | 0.05 to 0.15 g, since a figure keeps its rounding where that's wider than the tolerance |
+| `<23 g` or `17..30 g` | just what's written |
+
+Ingredients' percentages, serving weights, the table and claims get no tolerance. Ranges, recipes,
+verdicts and clashes all use the new intervals, and cited lines give them.
+
+    out/giveaway examples/spread.txt examples/nutrients.csv --tolerance 5% --claim "hazelnuts at least 20%"
+
+```
+Nutrition figures are allowed a tolerance of 5%.
+
+IMPOSSIBLE: at least 20% hazelnuts
+  The label allows from just over 5.37% to just under 18.16%. See recipes 5 and 6.
+  The claim is ruled out by:
+    line 5: no more hazelnuts than palm oil
+    line 12: 30.4 to 33.6 g of fat per 100 g
+    line 13: 12.73 to 14.07 g of saturates per 100 g
+```
+
+The value is a whole number from 1 to 100, directly followed by `%`. Anything else, or the option
+given twice, is refused with exit code 2.
 
 ## Compound ingredients
 
@@ -188,9 +221,15 @@ name twice is refused.
 ## What's proved, checked and tested
 
 **Proved,** for any input that's accepted:
-- A figure stands for just the amounts in the table above, going by the digits that were typed and the
-  step that they imply or state. So does a heading's weight, except that a plain 100 g is exact. A
-  percentage loses only what's above 100%.
+- Without a tolerance, a figure stands for just the amounts under "What to enter", going by the digits
+  that were typed and the step that they imply or state. So does a heading's weight, except that a
+  plain 100 g is exact. A percentage loses only what's above 100%.
+- With a tolerance, each end of a nutrition figure is as far out as the tolerance or the rounding
+  reaches, whichever is further, rounded outward to six places. So no amount that rounds to the figure
+  is lost. Figures with `<` or `..`, percentages, weights and the table are read as they are without.
+- A value is read as a tolerance just if it's a whole number from 1 to 100 and then `%`. The report
+  starts by giving the tolerance that its label was read with, if there's one.
+- A cited figure, weight or percentage is the very interval that the answers were worked out from.
 - No heading's weight can be zero, and a nutrition figure in `%` is per exactly 100 g.
 - Every ingredient's or nutrient's line becomes its own rules, under its own number, and no rule is
   made up. Each has the right ingredient, compound, figure and serving, and takes its contents from
@@ -229,13 +268,15 @@ It stops in the same way if the report would refer to a recipe that it doesn't p
 
 **Only tested:**
 - That well-formed input is accepted, and what a refusal says.
+- That a second `--tolerance` is refused.
 - That an empty compound is refused, and so is a name's second appearance in one list.
 - Which names count as the same, and that extra or unusual spaces make no difference.
 - That an unusual line break can't hide a line of the label.
 - That when a nutrient's figures overlap two by two, and each suits the recipe, one amount suits all.
 - That reading the CSV file keeps all its rows and headings.
-- The words that say back a label's line or a claim, full names and `(total)`, the report's other
+- The words that say back an ingredient's line or a claim, full names and `(total)`, the report's other
   fixed words, and the rounded percentages in a recipe.
+- That an interval, a weight or a tolerance is written out with the right digits.
 - Laying the report out in columns, and writing a row's line numbers as `6-8, 13`.
 - That no line can be left out of those that are shown for a certain or impossible claim, or a clash.
 - That the solver finishes and passes its check. With 30 ingredients and 8 nutrients it takes about a
@@ -248,4 +289,5 @@ It stops in the same way if the report would refer to a recipe that it doesn't p
 [test/real_size.py](test/real_size.py) runs the built command on labels that are drawn from known
 recipes, some with wrong figures, and aims claims at the ends of their ranges. It reads each report
 back, and checks it with a second solver that shares no code with the command.
-[test/compounds.py](test/compounds.py) does the same for labels with compounds.
+[test/compounds.py](test/compounds.py) does the same for labels with compounds, and
+[test/tolerances.py](test/tolerances.py) with a tolerance.

@@ -38,8 +38,13 @@ expect_exit 0 "$PROGRAM" "$examples/compounds.txt" "$examples/nutrients.csv" -c 
 expect_text out 'IMPOSSIBLE: at least 18% hazelnuts (total)'
 expect_text out 'from just over 7.70% to just under 15.99%'
 
+expect_exit 0 "$PROGRAM" "$examples/spread.txt" "$examples/nutrients.csv" --tolerance 5% -c 'hazelnuts at least 20%'
+expect_text out 'IMPOSSIBLE: at least 20% hazelnuts'
+expect_text out 'from just over 5.37% to just under 18.16%'
+
 expect_exit 2 "$PROGRAM" missing table
 expect_text err 'no such file or folder'
 
 expect_exit 0 "$PROGRAM" --help
 expect_text out usage
+expect_text out '--tolerance N%'
