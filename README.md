@@ -220,47 +220,53 @@ name twice is refused.
 
 ## What's proved, checked and tested
 
-**Proved,** for any input that's accepted:
-- Without a tolerance, a figure stands for just the amounts under "What to enter", going by the digits
-  that were typed and the step that they imply or state. So does a heading's weight, except that a
-  plain 100 g is exact. A percentage loses only what's above 100%.
+**Proved,** for any input that's accepted. A *place* is one appearance of a name on the label.
+
+Figures:
+- Without a tolerance, a figure stands for just the amounts that "What to enter" gives. So does a
+  heading's weight, except that a plain 100 g is exact. An ingredient's percentage stops at 100%.
 - With a tolerance, each end of a nutrition figure is as far out as the tolerance or the rounding
   reaches, whichever is further, rounded outward to six places. So no amount that rounds to the figure
-  is lost. Figures with `<` or `..`, percentages, weights and the table are read as they are without.
-- A value is read as a tolerance just if it's a whole number from 1 to 100 and then `%`. The report
-  starts by giving the tolerance that its label was read with, if there's one.
-- A cited figure, weight or percentage is the very interval that the answers were worked out from.
-- No heading's weight can be zero, and a nutrition figure in `%` is per exactly 100 g.
-- Every ingredient's or nutrient's line becomes its own rules, under its own number, and no rule is
-  made up. Each has the right ingredient, compound, figure and serving, and takes its contents from
-  the one column and the one row of the table that have its names. Figures share a weight just if
-  they're under the same heading.
-- An ingredient is inside just the compounds that are open at its line. It's held to the one before it
-  in its own list, unless that list closes `in varying proportions`.
-- In any recipe, a compound weighs exactly what its direct parts add up to, and a total what its
-  places add up to.
+  is lost. Figures with `<` or `..`, ingredients' percentages, weights and the table aren't widened.
+- A tolerance is accepted just if it's a whole number from 1 to 100 and then `%`.
+- No heading's weight can be zero, and a nutrition figure whose unit is just `%` is per exactly 100 g.
+
+The label:
+- Every ingredient and nutrition figure is used, under its own line's number, and nothing is made up.
+  So is every percentage that's found, but **finding an ingredient's percentage in its line is only
+  tested.** One that's missed becomes part of the name, and in a compound's line nothing warns of
+  that. [REVIEWS.md](REVIEWS.md) has this bug.
+- What an ingredient holds comes from the one row and the one column of the table with the right names.
+- Figures share a serving's weight just if they're under the same heading.
+- An ingredient is inside just the compounds that are open at its line. It weighs no more than the one
+  before it in its own list, unless that list closes `in varying proportions`.
+- The solver is given exactly what the label's order, percentages, weights and figures say.
+- A recipe fits only if any two figures for one nutrient overlap, once they're scaled to the same
+  weight. Figures in different units, such as g and mg, aren't compared.
 - A real recipe fits any label whose intervals hold its real percentages, serving weights and amounts,
   if the order and the table are true of it.
-- A claim is about all the places of the names that it gives, with each gram counted once, and its
-  names can't be read in any other way.
+
+Claims and recipes:
+- A claim covers every place of the names that it gives, and counts each gram once. A claim whose names
+  could be read in two ways is refused.
 - "At least", "at most", "more than" and "less than" mean what they say, even for a share that's
   exactly at the threshold.
-- The inequalities say exactly what the label's order, percentages, weights and nutrition intervals do.
-- Two figures for one nutrient, in the same unit, have to overlap at the weights that go with a
-  recipe, or it doesn't fit. Figures in different units, such as g and mg, aren't compared.
-- Every recipe totals exactly one whole, and has no negative share.
-- Rounding a range's ends for printing never narrows it.
-- Until the report is laid out, each place and then each total has a row with its own range, each
-  recipe number leads to the right recipe's exact fractions, and each claim has its own verdict's
-  word and lines.
-- The report is for the files and claims that were given. With exit code 0 or 1, all of it was printed.
+- Every recipe totals exactly one whole, and has no negative share. A compound weighs exactly what its
+  parts add up to, and a total what its places add up to.
+
+The report, apart from its layout:
+- It's for the files, claims and tolerance that were given, and starts with the tolerance if there's
+  one. With exit code 0 or 1, the output wasn't cut short.
+- Each place and each total has a row with its own range, which rounding never narrows.
+- Each claim has its own verdict and lines, and each recipe number leads to the right exact fractions.
+- A cited figure, weight or percentage is the very interval that the answers were worked out from.
 
 **Checked on every run.** The solver itself isn't proved. Each of its answers has to pass an exact
 check, or else the command stops with exit code 101 and no report. It's proved that passing means:
 - Each end of a range has a recipe that fits the label, with one weight for each heading, and no
   fitting recipe goes beyond it.
 - No fitting recipe satisfies an impossible claim, and every one satisfies a certain claim. A possible
-  claim has a fitting recipe on each side.
+  claim has one fitting recipe that satisfies it, and one that doesn't.
 - The lines that are given for an end, a verdict or a clash are enough by themselves to force it.
 - A clash is reported, with exit code 1, just when no recipe fits.
 
@@ -268,16 +274,16 @@ It stops in the same way if the report would refer to a recipe that it doesn't p
 
 **Only tested:**
 - That well-formed input is accepted, and what a refusal says.
-- That a second `--tolerance` is refused.
-- That an empty compound is refused, and so is a name's second appearance in one list.
+- That these are refused: a second `--tolerance`, an empty compound, and a name's second appearance in
+  one list.
 - Which names count as the same, and that extra or unusual spaces make no difference.
 - That an unusual line break can't hide a line of the label.
-- That when a nutrient's figures overlap two by two, and each suits the recipe, one amount suits all.
+- That one amount of a nutrient suits all its figures at once. The proofs compare them two at a time.
 - That reading the CSV file keeps all its rows and headings.
-- The words that say back an ingredient's line or a claim, full names and `(total)`, the report's other
-  fixed words, and the rounded percentages in a recipe.
-- That an interval, a weight or a tolerance is written out with the right digits.
-- Laying the report out in columns, and writing a row's line numbers as `6-8, 13`.
+- The report's wording, including how it says back a line, a claim, a full name or `(total)`.
+- That an interval, a weight or a tolerance is written out with the right digits, and so are the
+  rounded percentages in a recipe.
+- The report's layout: that it loses nothing, lines up its columns and writes line numbers as `6-8, 13`.
 - That no line can be left out of those that are shown for a certain or impossible claim, or a clash.
 - That the solver finishes and passes its check. With 30 ingredients and 8 nutrients it takes about a
   tenth of a second, and with 100 and 15, from 4 to 25 seconds. Giving every nutrient both per 100 g
