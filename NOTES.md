@@ -1,10 +1,7 @@
 # Notes
 
 ## Open questions about the spec
-- Should a tolerance ever make a figure's interval narrower? Read to the letter, 10% would turn
-  `salt: 0.1 g` from 0.05 to 0.15 g into 0.09 to 0.11 g, and `0 g` into exactly nothing. That breaks
-  rules 3 and 7, and could call a true claim impossible. So a figure keeps its rounding interval
-  wherever that's wider than the tolerance.
+None.
 
 ## Rules that must always hold
 1. Each end of a range comes with a recipe. Every recipe shown totals exactly one whole and fits the
@@ -65,7 +62,8 @@
 - A claim can't name one place, so `hazelnuts in paste`, or `hazelnuts (total)`, is refused as not listed.
 - A name may read like a full name or a total. `tuna in sauce` is accepted even beside a compound
   `sauce` with `tuna` in it. They're kept apart, but their rows are named alike.
-- A tolerance is measured from the printed number, and isn't added to the rounding.
+- A tolerance is measured from the printed number, and isn't added to the rounding. It never narrows
+  a figure, so `0 g` is still 0 to 0.5 g.
 - With a tolerance, an end that comes from the rounding is rounded outward to six places too, so
   `0.000000 g` is 0 to 0.000001 g.
 - A tolerance may take a nutrition figure past 100% or its serving's weight, as rounding may.
