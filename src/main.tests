@@ -1164,3 +1164,67 @@ test "the wrong number of files is blamed on a tolerance only if that's wrong to
       == refused("too few arguments for LABEL TABLE: expected 2 (see --help)")
   })
 }
+
+const chocolate_nutrients = """
+  ingredient,fat (g)
+  sugar,0
+  cocoa,20
+  cocoa butter,100
+  hazelnuts,60
+  """
+
+fn with_chocolate(label: Str, scene: fn()) {
+  with_tool(() => {
+    write_file("table", chocolate_nutrients)
+    write_file("label", label)
+    scene()
+  })
+}
+
+fn refused_for_percent(line: Int) -> CommandResult {
+  advice = `write its share as "name: 30% (", or leave the sign out of the name`
+  refused("label, line {line}: a compound's name can't have a percent sign, so {advice}")
+}
+
+test "a compound's percentage isn't taken for part of its name" with scenarios {
+  label = """
+    Ingredients:
+      sugar
+      chocolate: 30% (
+        cocoa
+      )
+      filling: 10% (
+        chocolate (
+          cocoa
+        )
+      )
+    """
+  opening = each(
+    "chocolate 30% (",
+    "chocolate 30％ (",
+    "chocolate (30%) (",
+    "chocolate: min. 30% (",
+    "chocolate: >30% (",
+    "70% dark chocolate (",
+    "chocolate 70%: 30% (",
+  )
+  with_chocolate(label, () => {
+    expect verdict_on("chocolate at least 25%").starts_with("CERTAIN")
+    write_file("label", label.replace("chocolate: 30% (", opening))
+    expect run_command("label table -c 'chocolate at least 25%'") == refused_for_percent(3)
+  })
+}
+
+test "an inner compound's percentage isn't taken for part of its name" with scenarios {
+  label = """
+    Ingredients:
+      sugar
+      filling (
+        chocolate: min. 60% of the compound (
+          cocoa
+        )
+        hazelnuts
+      )
+    """
+  with_chocolate(label, () => { expect run_command("label table") == refused_for_percent(4) })
+}
