@@ -80,6 +80,13 @@ spec fn is_share_in(share: Share, text: Str, is_part: Bool) -> Bool {
     and read == percent
 }
 
+spec fn has_percent_sign(text: [u8]) -> Bool { text.has('%') or text.contains("％") }
+
+// No row of the table vouches for a compound's name, so a slip in its line could hide there.
+spec fn hides_nothing(opening: Str, name: Str, share: Share?) -> Bool {
+  not has_percent_sign(name) and (not has_percent_sign(opening) or share is not none)
+}
+
 // An ingredient's line names it, gives any percentage, and says whether it's a compound.
 spec fn states_ingredient(
   place: Place,
@@ -92,7 +99,7 @@ spec fn states_ingredient(
   (name, declared) = split_share(split_opening(text).0)
   place.name == name
     and is_plain != opens(text)
-    and (not is_plain or nutrients.has_one_row(name))
+    and (if is_plain { nutrients.has_one_row(name) } else { hides_nothing(text, name, share) })
     and match declared {
       some(figure) => share is some(read) and is_share_in(read, figure, place.around.size > 0)
       none => share is none
