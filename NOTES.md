@@ -19,6 +19,7 @@ None.
 9. The intervals that a report cites are the very ones that its answers were worked out from.
 10. A tolerance changes nothing unless `--tolerance` is given, and then it widens only the nutrition
     figures that are printed as one number.
+11. A percentage on a compound's opening line is either used or refused.
 
 ## Other rules
 - A plain number in the table is exact. Only the label's figures are rounded.

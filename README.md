@@ -217,6 +217,11 @@ name twice is refused.
   of its opening line, the innermost if several are open.
 - A closing line with nothing open, or any other line in the list that starts with `)`.
 - A name's second appearance in one list, or a part named like any compound around it.
+- A compound whose name has `%` or `％`, as in `chocolate 30% (` or `chocolate: min. 30% (`. That
+  includes `70% dark chocolate (` and `chocolate 70%: 30% (`, since the label can't say what's meant.
+  Write the share as `chocolate: 30% (`, or leave the sign out of the name. A share that has neither
+  sign, as in `chocolate 30 percent (`, is taken for part of the name. A plain ingredient with a row
+  in the table may be called `milk 2%`.
 
 ## What's proved, checked and tested
 
@@ -233,9 +238,10 @@ Figures:
 
 The label:
 - Every ingredient and nutrition figure is used, under its own line's number, and nothing is made up.
-  So is every percentage that's found, but **finding an ingredient's percentage in its line is only
-  tested.** One that's missed becomes part of the name, and in a compound's line nothing warns of
-  that. [REVIEWS.md](REVIEWS.md) has this bug.
+  So is every percentage that's found. Finding a plain ingredient's is only tested, but one that's
+  missed becomes part of the name, which needs a row in the table.
+- If a compound's opening line has `%` or `％`, the compound is held to a percentage from that line,
+  and its name has neither sign.
 - What an ingredient holds comes from the one row and the one column of the table with the right names.
 - Figures share a serving's weight just if they're under the same heading.
 - An ingredient is inside just the compounds that are open at its line. It weighs no more than the one

@@ -128,6 +128,16 @@ fn Draft.check_name(self, number: Size, name: Str) {
   }
 }
 
+// A slip in a plain ingredient's name shows, since it then has no row. A compound needs none.
+fn check_compound_name(number: Size, name: Str) {
+  claim succeeds == not has_percent_sign(name)
+
+  if name.has('%') or name.contains("％") {
+    advice = `write its share as "name: 30% (", or leave the sign out of the name`
+    fail mistake_on(number, "a compound's name can't have a percent sign, so {advice}")
+  }
+}
+
 fn Draft.add_ingredient(edit self, number: Size, text: Str, nutrients: NutrientTable) -> Statement {
   proved require @ingredients.has_list(@open)
   spec position = (old @ingredients).places.size
@@ -153,7 +163,7 @@ fn Draft.add_ingredient(edit self, number: Size, text: Str, nutrients: NutrientT
   (listed, kind) = split_opening(text)
   (name, declared) = split_share(listed)
   @check_name(number, name)
-  if kind == :plain { nutrients.check_has(name) }
+  if kind == :plain { nutrients.check_has(name) } else { check_compound_name(number, name) }
   share: Share? = if declared is some(figure) {
     read_share(number, figure, @open.size > 0)
   } else {
