@@ -1228,3 +1228,46 @@ test "an inner compound's percentage isn't taken for part of its name" with scen
     """
   with_chocolate(label, () => { expect run_command("label table") == refused_for_percent(4) })
 }
+
+fn refused_for_marks(line: Int) -> CommandResult {
+  marks = "a comma, a semicolon or an unpaired bracket"
+  advice = "put one ingredient on a line, and leave such marks out of the name"
+  refused("label, line {line}: a compound's name can't have {marks}, so {advice}")
+}
+
+test "an ingredient on a compound's opening line doesn't vanish" with scenarios {
+  label = """
+    Ingredients:
+      sugar
+      palm oil
+      hazelnuts
+      skimmed milk powder{each(",", ";")} chocolate (
+        sugar
+        cocoa powder
+      )
+    Nutrition per 100 g:
+      fat: 31 g
+      protein: 5.1 g
+    """
+  contents = """
+    ingredient,fat (g),protein (g)
+    sugar,0,0
+    palm oil,100,0
+    hazelnuts,58..64,14..16
+    skimmed milk powder,0.5..1,34..36
+    cocoa powder,10..12,21..24
+    """
+  with_tool(() => {
+    write_file("label", label)
+    write_file("table", contents)
+    expect run_command("label table -c 'hazelnuts at least 13%' -c 'hazelnuts at most 10%'")
+      == refused_for_marks(5)
+  })
+}
+
+test "a compound's name that could be two ingredients is refused" with scenarios {
+  opening = each("paste (hazelnuts (", "hazelnuts) paste (", "nuts) (paste (", "oils, vegetable (")
+  with_chocolate("Ingredients:\n  sugar\n  {opening}\n    cocoa\n  )\n", () => {
+    expect run_command("label table") == refused_for_marks(3)
+  })
+}
