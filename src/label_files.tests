@@ -244,3 +244,18 @@ test list_refusal {
   "a (/figs/)"                        => `nutrients: there's no row for "figs"`
   "sugar (/hazelnuts/)/a (/sugar/)"   => "accepted"
 }
+
+const jar_list = "sugar/a (/hazelnuts/b (/c: 9% of the food (/sugar/)/d (/sugar/)/)/)/e (/sugar/)"
+
+// Any run of the lines is left on one line, as a jar prints it, and some closing lines may be lost.
+test "a list that's left as the jar prints it never loses an ingredient" {
+  expect list_refusal(jar_list) == "accepted"
+  lines = jar_list.split('/').list()
+  first = each(0..lines.size - 1)
+  end = each(first + 2..=lines.size)
+  mark = each(", ", "; ")
+  joined = lines[first..end].join(mark).replace("({mark}", "(").replace("{mark})", ")")
+  var rest = lines[end..].join("/")
+  for _ in 0..each(0..3) { rest = rest.replace_first(")", "") }
+  expect list_refusal("{lines[..first].join("/")}/{joined}/{rest}") != "accepted"
+}

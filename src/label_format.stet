@@ -82,9 +82,21 @@ spec fn is_share_in(share: Share, text: Str, is_part: Bool) -> Bool {
 
 spec fn has_percent_sign(text: [u8]) -> Bool { text.has('%') or text.contains("％") }
 
+spec fn open_brackets(text: [u8]) -> Int { text.count_of('(') - text.count_of(')') }
+
+// A jar puts a comma or a semicolon between ingredients, and brackets around a compound's parts.
+spec fn is_one_name(text: [u8]) -> Bool {
+  not text.has(',')
+    and not text.has(';')
+    and open_brackets(text) == 0
+    and every at in 0..=text.size { open_brackets(text[..at]) >= 0 }
+}
+
 // No row of the table vouches for a compound's name, so a slip in its line could hide there.
 spec fn hides_nothing(opening: Str, name: Str, share: Share?) -> Bool {
-  not has_percent_sign(name) and (not has_percent_sign(opening) or share is not none)
+  is_one_name(name)
+    and not has_percent_sign(name)
+    and (not has_percent_sign(opening) or share is not none)
 }
 
 // An ingredient's line names it, gives any percentage, and says whether it's a compound.
