@@ -222,6 +222,11 @@ name twice is refused.
   Write the share as `chocolate: 30% (`, or leave the sign out of the name. A share that has neither
   sign, as in `chocolate 30 percent (`, is taken for part of the name. A plain ingredient with a row
   in the table may be called `milk 2%`.
+- A compound whose name has `,` or `;`, or round brackets that don't pair up, since that's how a missed
+  line break looks: `milk powder, chocolate (` or `paste (hazelnuts (`. That includes
+  `oils, vegetable (`. Put one ingredient on a line, and leave such marks out of the name.
+  `glaze (dark) (` is accepted, and so is a plain `lye, solid` that has a row. **A missed line break that
+  leaves none of those marks goes unnoticed,** so `milk powder chocolate (` loses the milk powder.
 
 ## What's proved, checked and tested
 
@@ -242,6 +247,7 @@ The label:
   missed becomes part of the name, which needs a row in the table.
 - If a compound's opening line has `%` or `％`, the compound is held to a percentage from that line,
   and its name has neither sign.
+- No compound's name has a comma, a semicolon or round brackets that don't pair up.
 - What an ingredient holds comes from the one row and the one column of the table with the right names.
 - Figures share a serving's weight just if they're under the same heading.
 - An ingredient is inside just the compounds that are open at its line. It weighs no more than the one

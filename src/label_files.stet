@@ -128,13 +128,33 @@ fn Draft.check_name(self, number: Size, name: Str) {
   }
 }
 
+fn do_brackets_pair_up(text: [u8]) -> Bool {
+  var depth = 0
+  for at, byte in text {
+    invariant depth == open_brackets(text[..at])
+    invariant every done in 0..=at { open_brackets(text[..done]) >= 0 }
+
+    if byte == '(' { depth += 1 }
+    if byte == ')' { depth -= 1 }
+    if depth < 0 { return false }
+  }
+
+  depth == 0
+}
+
 // A slip in a plain ingredient's name shows, since it then has no row. A compound needs none.
 fn check_compound_name(number: Size, name: Str) {
-  claim succeeds == not has_percent_sign(name)
+  claim succeeds == (is_one_name(name) and not has_percent_sign(name))
 
   if name.has('%') or name.contains("％") {
     advice = `write its share as "name: 30% (", or leave the sign out of the name`
     fail mistake_on(number, "a compound's name can't have a percent sign, so {advice}")
+  }
+
+  if name.has(',') or name.has(';') or not do_brackets_pair_up(name) {
+    marks = "a comma, a semicolon or an unpaired bracket"
+    advice = "put one ingredient on a line, and leave such marks out of the name"
+    fail mistake_on(number, "a compound's name can't have {marks}, so {advice}")
   }
 }
 

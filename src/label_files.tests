@@ -209,6 +209,7 @@ test compound_name {
   "paste("              => "paste"
   "paste : ("           => "paste"
   "paste (sweet) ("     => "paste (sweet)"
+  "a (b (c)) (d) ("     => "a (b (c)) (d)"
   "glaze: dark: 100% (" => "glaze: dark"
   "#2 mix\u{a0}( "      => "#2 mix"
 }

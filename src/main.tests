@@ -1271,3 +1271,49 @@ test "a compound's name that could be two ingredients is refused" with scenarios
     expect run_command("label table") == refused_for_marks(3)
   })
 }
+
+test "a plain name may have those marks, and a compound's may have paired brackets" with scenarios {
+  label = """
+    Ingredients:
+      milk 2%
+      glaze (dark) (
+        lye, solid
+      )
+    Nutrition per 100 g:
+      salt: 3.0 g
+    """
+  contents = """
+    ingredient,fat (g),salt (g)
+    milk 2%,200,0.1
+    "lye, solid",0,144
+    hazelnuts,608,999
+    """
+  with_tool(() => {
+    write_file("label", label)
+    write_file("table", contents)
+    expect run_command("label table -c 'glaze (dark) at most 3%'") == CommandResult {
+      exit_code: 0,
+      stdout: """
+        CERTAIN: at most 3% glaze (dark)
+          The label allows from just over 1.98% to just under 2.06%. See recipes 2 and 1.
+          The claim is guaranteed by:
+            line 7: 2.95 to 3.05 g of salt per 100 g
+
+        Possible shares, rounded outward:
+          Ingredient                  Lowest  Recipe  Set by lines  Highest  Recipe  Set by lines
+          milk 2%                     97.94%       1  7              98.02%       2  7
+          glaze (dark)                 1.98%       2  7               2.06%       1  7
+          lye, solid in glaze (dark)   1.98%       2  7               2.06%       1  7
+
+        Recipe 1:
+          milk 2%                     97.95%  2819/2878
+          lye, solid in glaze (dark)   2.05%    59/2878
+
+        Recipe 2:
+          milk 2%                     98.02%  2821/2878
+          lye, solid in glaze (dark)   1.98%    57/2878
+
+        """,
+    }
+  })
+}
