@@ -1317,3 +1317,11 @@ test "a plain name may have those marks, and a compound's may have paired bracke
     }
   })
 }
+
+test "a table can't have more fat in an ingredient than it weighs" with scenarios {
+  with_chocolate("Ingredients:\n  sugar\n  hazelnuts\nNutrition per 100 g:\n  fat: 12 g\n", () => {
+    write_file("table", "ingredient,fat (g)\nsugar,0\nhazelnuts,{each("608", "90..110", "<150")}\n")
+    expect run_command("label table -c 'hazelnuts at least 15%'")
+      == refused("table, line 3: fat of hazelnuts: there can be at most 100 g in 100 g")
+  })
+}
