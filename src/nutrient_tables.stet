@@ -49,12 +49,21 @@ fn is_heading_of(heading: Str, nutrient: Str, unit: Str) -> Bool {
   name_key(heading) == name_key("{nutrient} ({unit})")
 }
 
-// Whether the ingredient has just one row, whose cell in this column reads as `content`.
+// No ingredient holds more than it weighs, but labels count salt as 2.5 times sodium.
+spec fn could_hold(heading: Str, content: Interval) -> Bool {
+  key = name_key(heading)
+  not key.ends_with("(g)") or content.high <= 100 or (key == "salt (g)" and content.high <= 250)
+}
+
+// Whether the ingredient has just one row, whose cell in this column reads as `content`, and could
+// be true.
 pub spec fn NutrientTable.gives(self, ingredient: Str, column: Int, content: Interval) -> Bool {
   @rows.get(name_key(ingredient)) is some([row])
     and 0 <= column < row.cells.size
     and figures.read_exact(single_spaced(row.cells[column])) returns read
     and read == content
+    and column < @headings.size
+    and could_hold(@headings[column], content)
 }
 
 // Fails unless the nutrient has exactly one column in this unit. Units are never converted.

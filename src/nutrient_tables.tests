@@ -86,3 +86,27 @@ test "what a label doesn't need makes no difference" (extras: List<Extra>, other
   text = (["name,{headings}"] + others + ["oil,{cells}"]).join("\n")
   expect looked_up(text, ["oil"], "fat", "g") == "99 to 100"
 }
+
+test "a cell in grams is accepted just if 100 g could hold all its numbers" {
+  (nutrient, unit, limit) = each(
+    ("fat", "g", 100),
+    ("Fat", "G", 100),
+    ("sodium", "g", 100),
+    ("sea salt", "g", 100),
+    ("salt (added)", "g", 100),
+    ("salt", "g", 250),
+    ("SALT", "G", 250),
+    ("salt", "mg", 1000),
+    ("energy", "kJ", 1000),
+    ("fat", "%", 1000),
+  )
+  whole = each(99, 100, 101, 249, 250, 251, 999)
+  (number, is_over) = each(("{whole}", whole > limit), ("{whole}.000001", whole >= limit))
+  cell = "{each("", "<", "90..")}{number}"
+  found = looked_up("name,{nutrient} ({unit})\nlye,999\noil,{cell}", ["oil"], nutrient, unit)
+  if is_over {
+    expect found == "nutrients_line(3): {nutrient} of oil: there can be at most {limit} g in 100 g"
+  } else {
+    expect found == "{figures.read_exact(cell)}"
+  }
+}
