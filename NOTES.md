@@ -41,6 +41,8 @@ None.
 - Every plain ingredient needs exactly one row in the table, under its bare name.
   Cells that the label doesn't need may be blank or hold notes, and their columns may share a heading.
   Every row needs as many cells as there are headings.
+- Only a column that's headed just `salt (g)`, in any case, may go up to 250. `sea salt (g)` stops at 100,
+  and `fat (%)` and `fat (grams)` have no limit of their own.
 - Ranges in the table are independent: an ingredient may be at its most for fat and its least for
   energy at once. But a food has only one amount of each nutrient, so two figures for the same column,
   such as per 100 g and per serving, clash unless their intervals overlap once they're scaled.

@@ -85,6 +85,12 @@ only illustrations. It has a row for each plain ingredient, with its name first,
 `fat (g)` for what 100 g of it holds. A plain number there is exact, so write a range such as `58..64`
 wherever an ingredient varies: a verdict is only as good as the table.
 
+In a column whose unit is `g`, a cell with any number over 100, such as `608`, `90..110` or `<150`, is
+refused with exit code 2, its line's number, the ingredient and the nutrient. For `salt (g)` the limit
+is 250, since labels count salt as 2.5 times sodium. A number exactly at the limit is accepted. Other
+units, and cells that the label doesn't need, have no such check. A row isn't added up, and a slip
+that stays within the limit, such as `6.08` for `60.8`, goes unnoticed.
+
 **A claim** is given by `--claim` or `-c`, as often as you like.
 
 | Claim | Means |
@@ -249,6 +255,7 @@ The label:
   and its name has neither sign.
 - No compound's name has a comma, a semicolon or round brackets that don't pair up.
 - What an ingredient holds comes from the one row and the one column of the table with the right names.
+  In a column of grams it's at most 100, or 250 for `salt (g)`.
 - Figures share a serving's weight just if they're under the same heading.
 - An ingredient is inside just the compounds that are open at its line. It weighs no more than the one
   before it in its own list, unless that list closes `in varying proportions`.

@@ -169,7 +169,7 @@ test "no claim is judged against a label that nothing fits" with scenarios {
 
 test "the largest and the smallest numbers stay exact" with scenarios {
   with_tool(() => {
-    write_file("table", "name,x (g),y (g)\na,1000000000,0.000001\nb,0.000001,999999999.999999\n")
+    write_file("table", "name,x (mg),y (mg)\na,1000000000,0.000001\nb,0.000001,999999999.999999\n")
     write_file(
       "label",
       """
@@ -177,9 +177,9 @@ test "the largest and the smallest numbers stay exact" with scenarios {
         a
         b
         Nutrition per 1000000000..1000000000 g:
-        y: 1000000000 g to the nearest 1000000000
+        y: 1000000000 mg to the nearest 1000000000
         Nutrition per 0.000001..0.000001 g:
-        x: 10.000000 g
+        x: 10.000000 mg
         """,
     )
 
@@ -198,9 +198,9 @@ test "the largest and the smallest weights can be compared" with scenarios {
   (figure, exit_code) =
     each(("0.000001", 0), ("1000000000", if smallest.ends_with("1000000000 g") { 0 } else { 1 }))
   with_tool(() => {
-    write_file("table", "name,x (g)\na,<1000000000\n")
-    first = "Nutrition per {largest}:\nx: 1000000000 g to the nearest 1000000000"
-    write_file("label", "Ingredients:\na\n{first}\nNutrition per {smallest}:\nx: {figure} g")
+    write_file("table", "name,x (mg)\na,<1000000000\n")
+    first = "Nutrition per {largest}:\nx: 1000000000 mg to the nearest 1000000000"
+    write_file("label", "Ingredients:\na\n{first}\nNutrition per {smallest}:\nx: {figure} mg")
     expect run_command("label table").exit_code == exit_code
   })
 }
@@ -1127,9 +1127,9 @@ test "the largest figure can take the largest tolerance" with scenarios {
     each("1000000000 g", "1000000000..1000000000 g", "1000000000 g to the nearest 1000000000")
   (content, exit_code) = each(("200", 0), ("400.000001", 1))
   with_tool(() => {
-    write_file("table", "name,x (g)\na,{content}\n")
+    write_file("table", "name,x (mg)\na,{content}\n")
     sections =
-      ["0.000001..1000000000 g", weight].map(per => "Nutrition per {per}:\nx: 1000000000 g")
+      ["0.000001..1000000000 g", weight].map(per => "Nutrition per {per}:\nx: 1000000000 mg")
     write_file("label", "Ingredients:\na\n{sections.join("\n")}")
     expect run_command("label table --tolerance 100%").exit_code == exit_code
   })

@@ -1,7 +1,7 @@
 // The buyer's table, as CSV: a row for each ingredient, and a column such as "fat (g)" for what
 // 100 g of it holds. Only the cells that a label needs are read, so the rest may be blank or notes.
 import csv
-import ./figures { Interval }
+import ./figures { Amount, Interval }
 import ./inputs { Mistake, name_key, single_spaced }
 
 data Row { line: Int, cells: List<Text> }
@@ -113,23 +113,41 @@ pub fn NutrientTable.check_has(self, ingredient: Str) {
   _ = @row(ingredient)
 }
 
+fn Row.mistake(self, nutrient: Str, ingredient: Str, reason: Str) -> Mistake {
+  Mistake { place: :nutrients_line(@line), message: "{nutrient} of {ingredient}: {reason}" }
+}
+
+// The most that a cell under this heading may give, if it's in grams.
+fn gram_limit(heading: Str) -> Amount? {
+  claim every content: Interval {
+    could_hold(heading, content) == not (result is some(limit) and content.high > limit)
+  }
+
+  key = name_key(heading)
+  if key == "salt (g)" { 250 } else if key.ends_with("(g)") { 100 } else { none }
+}
+
 fn NutrientTable.content(self, ingredient: Str, column: Size, nutrient: Str) -> Interval {
   claim if succeeds { @gives(ingredient, column, result) }
 
   row = @row(ingredient)
   cell = single_spaced(row.cells[column])
-  figures.read_exact(cell) catch problem {
+  content = figures.read_exact(cell) catch problem {
     reason = if cell.is_empty() {
       "it's blank; if unsure, give a range, as in 58..64"
     } else {
       problem.message
     }
 
-    fail Mistake {
-      place: :nutrients_line(row.line),
-      message: "{nutrient} of {ingredient}: {reason}",
-    }
+    fail row.mistake(nutrient, ingredient, reason)
   }
+
+  if gram_limit(@headings[column]) is some(limit) and content.high > limit {
+    reason = "there can be at most {figures.shortest(limit)} g in 100 g"
+    fail row.mistake(nutrient, ingredient, reason)
+  }
+
+  content
 }
 
 // Returns how much of a column's nutrient 100 g of each ingredient holds.
