@@ -1325,3 +1325,65 @@ test "a table can't have more fat in an ingredient than it weighs" with scenario
       == refused("table, line 3: fat of hazelnuts: there can be at most 100 g in 100 g")
   })
 }
+
+const two_chocolates = """
+  Ingredients:
+    sugar
+    chocolate (
+      cocoa
+    )
+    filling (
+      chocolate (
+        cocoa butter
+      )
+    )
+  Nutrition per 100 g:
+    fat: 24 g
+  """
+
+test "an invisible character doesn't leave a compound out of its total" with scenarios {
+  invisible = each("\u{200b}", "\u{ad}", "\u{200e}", "\u{2060}", "\u{feff}")
+  with_chocolate(two_chocolates.replace_first("chocolate", "{invisible}chocolate"), () => {
+    expect run_command("label table -c 'chocolate at least 35%'") == CommandResult {
+      exit_code: 0,
+      stdout: """
+        CERTAIN: at least 35% chocolate (total)
+          The label allows from just over 39.16% to just under 58.06%. See recipes 2 and 1.
+          The claim is guaranteed by:
+            line 6: no more filling than chocolate
+            line 12: 23.5 to 24.5 g of fat per 100 g
+
+        Possible shares, rounded outward:
+          Ingredient                            Lowest  Recipe  Set by lines  Highest  Recipe  Set by lines
+          sugar                                 41.94%       1  3, 12          60.84%       2  6, 12
+          chocolate                             19.58%       2  6, 12          42.50%       3  3, 12
+          cocoa in chocolate                    19.58%       2  6, 12          42.50%       3  3, 12
+          filling                               15.00%       3  3, 12          20.42%       4  6, 12
+          chocolate in filling                  15.00%       3  3, 12          20.42%       4  6, 12
+          cocoa butter in chocolate in filling  15.00%       3  3, 12          20.42%       4  6, 12
+          chocolate (total)                     39.16%       2  6, 12          58.06%       1  3, 12
+
+        Recipe 1:
+          sugar                                 41.94%  151/360
+          cocoa in chocolate                    41.94%  151/360
+          cocoa butter in chocolate in filling  16.11%   58/360
+
+        Recipe 2:
+          sugar                                 60.83%  146/240
+          cocoa in chocolate                    19.58%   47/240
+          cocoa butter in chocolate in filling  19.58%   47/240
+
+        Recipe 3:
+          sugar                                 42.50%  17/40
+          cocoa in chocolate                    42.50%  17/40
+          cocoa butter in chocolate in filling  15.00%   6/40
+
+        Recipe 4:
+          sugar                                 59.17%  142/240
+          cocoa in chocolate                    20.42%   49/240
+          cocoa butter in chocolate in filling  20.42%   49/240
+
+        """,
+    }
+  })
+}
