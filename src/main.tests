@@ -1,6 +1,6 @@
 // These tests run the real main on a simulated machine.
 import server/scenarios { CommandResult, run_command, start_command, write_file }
-import ./samples { gaps }
+import ./samples { gaps, invisibles }
 
 const nutrients = """
   ingredient,fat (g),protein (g)
@@ -1385,5 +1385,44 @@ test "an invisible character doesn't leave a compound out of its total" with sce
 
         """,
     }
+  })
+}
+
+// A label, a table and a claim, with every kind of mark that an invisible character could be
+// beside.
+const marked_inputs: List<Text> = [
+  "# a\r\nIngredients:\ncafe\u{301} (\na, b: 90% of the food\n)\n\n#2 (\ncafé\n)\nNutrition per 9 g:\nfat: <1.5 g",
+  "name,fat (g)\r\n\n\"a, b\",1..20\ncafé,0\n",
+  "café + #2 at least 90%",
+]
+
+fn run_on(texts: [Text]) -> CommandResult {
+  write_file("label", texts[0])
+  write_file("table", texts[1])
+  run_command("label table -c '{texts[2]}'")
+}
+
+test "an invisible character makes no difference, anywhere in any input" with scenarios {
+  (typed, slip, exit_code) = each(("", "", 0), ("1..20", "20..1", 2), ("#2 at", "#3 at", 2))
+  plain = marked_inputs.map(text => text.replace(typed, slip))
+  input = each(0..plain.size)
+  with_tool(() => {
+    expected = run_on(plain)
+    expect expected.exit_code == exit_code
+    for at in 0..=plain[input].size {
+      if not plain[input].is_boundary(at) { continue }
+      var pasted = copy plain
+      pasted[input].insert(at, "\u{200b}")
+      expect run_on(pasted) == expected
+    }
+  })
+}
+
+test "every invisible character is ignored, in any input" with scenarios {
+  with_tool(() => {
+    var pasted = copy marked_inputs
+    edit text = pasted[each(0..pasted.size)]
+    text.insert(text.size - 2, Text.from_chars(invisibles))
+    expect run_on(pasted) == run_on(marked_inputs)
   })
 }

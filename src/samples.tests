@@ -106,17 +106,20 @@ pub fn small_parts(recipe: Recipe) -> List<Int> {
   recipe.parts.map(part => part.to_int() else panic("a sample's parts are small"))
 }
 
-fn white_space() -> List<Char> {
+fn chars_where(is_wanted: fn(Char) -> Bool) -> List<Char> {
   var found = List<Char>()
-  for code in 0..=0xffff {
-    if Char.of(u32(code)) is some(char) and char.is_space() { found.push(char) }
+  for code in 0..=0x10ffff {
+    if Char.of(u32(code)) is some(char) and is_wanted(char) { found.push(char) }
   }
 
   found
 }
 
+pub const invisibles: List<Char> = chars_where(char => unicode.is_default_ignorable(char))
+const white_space: List<Char> = chars_where(char => char.is_space())
+
 fn is_gap(char: Char) -> Bool { char == '\t' or unicode.category(char) == :space_separator }
 
 // All of Unicode's white space either leaves a gap in a line or starts a new one.
-pub const gaps: List<Char> = white_space().filter(char => is_gap(char))
-pub const line_breaks: List<Char> = white_space().filter(char => not is_gap(char))
+pub const gaps: List<Char> = white_space.filter(char => is_gap(char))
+pub const line_breaks: List<Char> = white_space.filter(char => not is_gap(char))
