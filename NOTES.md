@@ -20,6 +20,7 @@ None.
 10. A tolerance changes nothing unless `--tolerance` is given, and then it widens only the nutrition
     figures that are printed as one number.
 11. A percentage on a compound's opening line is either used or refused.
+12. Invisible characters never change a range or a verdict.
 
 ## Other rules
 - A plain number in the table is exact. Only the label's figures are rounded.
@@ -31,6 +32,7 @@ None.
   clash, nor need more saturates than fat, `Cal` matches `cal`, and `% DV` is scaled to its serving.
 - Neither water that's lost in cooking nor a minor ingredient that's out of order is allowed for.
 - Any run of spaces, tabs or no-break spaces counts as one space, in every input.
+- Invisible characters are dropped from refusals too, but not from a file's name or `--tolerance`.
 - Names of ingredients, nutrients and units match whatever their case. Units are never converted, so
   `salt: 70 mg` needs a column `salt (mg)`.
 - A label's lines end with LF or CR LF. Any other kind of line break inside a line is refused.

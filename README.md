@@ -99,6 +99,11 @@ that stays within the limit, such as `6.08` for `60.8`, goes unnoticed.
 | `hazelnuts: 13%` | a rounded figure, so 12.5% to 13.5% |
 | `sugar + palm oil more than 75%` | the two together |
 
+**Invisible characters** make no difference. The label, the table and the claims are read as if they had
+none of Unicode's default ignorable code points, such as a zero-width space, a soft hyphen or a
+direction mark, and you get the very report that you'd get without them. So a zero-width space doesn't
+separate two words, and names are printed without any joiners.
+
 A food is taken to be a plain mix, by weight. Water lost in cooking isn't allowed for, and nor are
 minor ingredients that a label lists out of order. Either can make a true claim look impossible, so
 take care with cooked foods.
@@ -295,7 +300,8 @@ It stops in the same way if the report would refer to a recipe that it doesn't p
 - That well-formed input is accepted, and what a refusal says.
 - That these are refused: a second `--tolerance`, an empty compound, and a name's second appearance in
   one list.
-- Which names count as the same, and that extra or unusual spaces make no difference.
+- Which names count as the same, and that invisible characters and extra or unusual spaces make no
+  difference.
 - That an unusual line break can't hide a line of the label.
 - That one amount of a nutrient suits all its figures at once. The proofs compare them two at a time.
 - That reading the CSV file keeps all its rows and headings.

@@ -6,6 +6,17 @@ pub type Place = label | label_line(Int) | nutrients | nutrients_line(Int) | cla
 // Something wrong in what the buyer entered.
 pub data Mistake { place: Place, message: Text }
 
+// Pasted text may have these anywhere, even beside a quote or a line's end, so each reader drops
+// them before it looks at anything else.
+pub fn without_invisibles(text: Str) -> Text {
+  var visible = ""
+  for char in text.chars {
+    if not unicode.is_default_ignorable(char) { visible.push_char(char) }
+  }
+
+  visible
+}
+
 // Trims the text, and puts one plain space between its words. Pasted text often has other kinds.
 pub fn single_spaced(text: Str) -> Text { unicode.words(text).join(" ") }
 

@@ -2,7 +2,7 @@
 import unicode
 import ./figures { Amount, Interval }
 import ./ingredients { Ingredients, Kind, Place }
-import ./inputs { Mistake, name_key, single_spaced }
+import ./inputs { Mistake, name_key, single_spaced, without_invisibles }
 import ./labels { Label, Nutrient }
 import ./nutrient_tables { NutrientTable }
 import ./servings { Serving }
@@ -318,11 +318,12 @@ fn single_spaced_lines(text: Str) -> List<Text> {
 
 pub fn read_label(text: Str, nutrients: NutrientTable, tolerance: Tolerance? = none) -> Label {
   claim if succeeds {
-    is_label_of(result, single_spaced_lines(text), nutrients, tolerance)
+    is_label_of(result, single_spaced_lines(without_invisibles(text)), nutrients, tolerance)
   }
 
-  refuse_stray_breaks(text)
-  typed = single_spaced_lines(text)
+  visible = without_invisibles(text)
+  refuse_stray_breaks(visible)
+  typed = single_spaced_lines(visible)
   var draft = Draft { ingredients: Ingredients.new() }, said = List<Statement>()
   for at in 0..typed.size {
     invariant draft.is_at(typed, at) and said.size == at

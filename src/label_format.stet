@@ -1,5 +1,5 @@
 // What the lines of a label file mean, for the claims on its reader. `typed` is the file's lines,
-// trimmed and single-spaced.
+// trimmed, single-spaced and without invisible characters.
 part of label_files
 
 spec fn is_comment(line: [u8]) -> Bool { line is ['#', ..] and line is not ['#', '0'..='9', ..] }

@@ -2,7 +2,7 @@
 // 100 g of it holds. Only the cells that a label needs are read, so the rest may be blank or notes.
 import csv
 import ./figures { Amount, Interval }
-import ./inputs { Mistake, name_key, single_spaced }
+import ./inputs { Mistake, name_key, single_spaced, without_invisibles }
 
 data Row { line: Int, cells: List<Text> }
 
@@ -16,7 +16,7 @@ spec fn are_filed_by_name(rows: Map<Text, List<Row>>) -> Bool {
 }
 
 pub fn NutrientTable.read(text: Str) -> NutrientTable {
-  parse_csv(text) catch e {
+  parse_csv(without_invisibles(text)) catch e {
     fail Mistake { place: :nutrients_line(e.line), message: "{e.kind.message()}" }
   }
 }
