@@ -1426,3 +1426,50 @@ test "every invisible character is ignored, in any input" with scenarios {
     expect run_on(pasted) == run_on(marked_inputs)
   })
 }
+
+test "an apostrophe's shape doesn't leave a compound out of its total" with scenarios {
+  label = two_chocolates.replace("chocolate", "baker’s chocolate").replace_first("’", "'")
+  with_chocolate(label, () => {
+    expect run_command(`label table -c "baker’s chocolate at least 35%"`) == CommandResult {
+      exit_code: 0,
+      stdout: """
+        CERTAIN: at least 35% baker's chocolate (total)
+          The label allows from just over 39.16% to just under 58.06%. See recipes 2 and 1.
+          The claim is guaranteed by:
+            line 6: no more filling than baker's chocolate
+            line 12: 23.5 to 24.5 g of fat per 100 g
+
+        Possible shares, rounded outward:
+          Ingredient                                    Lowest  Recipe  Set by lines  Highest  Recipe  Set by lines
+          sugar                                         41.94%       1  3, 12          60.84%       2  6, 12
+          baker's chocolate                             19.58%       2  6, 12          42.50%       3  3, 12
+          cocoa in baker's chocolate                    19.58%       2  6, 12          42.50%       3  3, 12
+          filling                                       15.00%       3  3, 12          20.42%       4  6, 12
+          baker’s chocolate in filling                  15.00%       3  3, 12          20.42%       4  6, 12
+          cocoa butter in baker’s chocolate in filling  15.00%       3  3, 12          20.42%       4  6, 12
+          baker's chocolate (total)                     39.16%       2  6, 12          58.06%       1  3, 12
+
+        Recipe 1:
+          sugar                                         41.94%  151/360
+          cocoa in baker's chocolate                    41.94%  151/360
+          cocoa butter in baker’s chocolate in filling  16.11%   58/360
+
+        Recipe 2:
+          sugar                                         60.83%  146/240
+          cocoa in baker's chocolate                    19.58%   47/240
+          cocoa butter in baker’s chocolate in filling  19.58%   47/240
+
+        Recipe 3:
+          sugar                                         42.50%  17/40
+          cocoa in baker's chocolate                    42.50%  17/40
+          cocoa butter in baker’s chocolate in filling  15.00%   6/40
+
+        Recipe 4:
+          sugar                                         59.17%  142/240
+          cocoa in baker's chocolate                    20.42%   49/240
+          cocoa butter in baker’s chocolate in filling  20.42%   49/240
+
+        """,
+    }
+  })
+}
