@@ -24,6 +24,7 @@ test read {
   "hazelnuts: 15% to the nearest 5"   => "[1] 12.5 to 17.5"
   "almonds+hazelnuts: 10..20%"        => "[2, 1] 10 to 20"
   "walnuts at least 1%"               => `the label doesn't list "walnuts"`
+  "baker’s mix at least 1%"           => `the label doesn't list "baker’s mix"`
   "almonds + almonds: 9%"             => `it counts "almonds" twice`
   "hazelnuts at least 13"             => "expected a percentage, such as 13%"
   "hazelnuts at least 101%"           => "a share can't be more than 100%"

@@ -1399,7 +1399,7 @@ const marked_inputs: List<Text> = [
 fn run_on(texts: [Text]) -> CommandResult {
   write_file("label", texts[0])
   write_file("table", texts[1])
-  run_command("label table -c '{texts[2]}'")
+  run_command("label table -c \"{texts[2]}\"")
 }
 
 test "an invisible character makes no difference, anywhere in any input" with scenarios {
@@ -1470,6 +1470,38 @@ test "an apostrophe's shape doesn't leave a compound out of its total" with scen
           cocoa butter in baker’s chocolate in filling  20.42%   49/240
 
         """,
+    }
+  })
+}
+
+fn straightened(text: Str) -> Text { text.replace("‘", "'").replace("’", "'") }
+
+test "an apostrophe's shape makes no difference, wherever names are matched" with scenarios {
+  (extra_line, extra_row, exit_code) = each(
+    ("", "", 0),
+    ("cow's milk", "", 2),
+    ("nun's (\nnun's (\nsugar\n)\n)", "", 2),
+    ("", "cow's milk,1", 2),
+  )
+  list = "baker's (\ncow's milk\n)\nmix (\nbaker's (\nsugar\n)\n)\ncow's milk\n{extra_line}"
+  plain: List<Text> = [
+    "Ingredients:\n{list}\nNutrition per 100 g:\n5'-GMP: 4 u's to the nearest 2 u's",
+    "name,5'-GMP (u's)\nsugar,0\ncow's milk,6\n{extra_row}",
+    "baker's + cow's milk at least 70%",
+  ]
+  shape = each("‘", "’")
+  with_tool(() => {
+    expected = run_on(plain)
+    expect expected.exit_code == exit_code
+    for input, text in plain {
+      for at, byte in text.bytes {
+        if byte != '\'' { continue }
+        var pasted = copy plain
+        pasted[input] = "{text[..at]}{shape}{text[at + 1..]}"
+        found = run_on(pasted)
+        expect found.exit_code == exit_code and straightened(found.stdout) == expected.stdout
+        expect straightened(found.stderr) == expected.stderr
+      }
     }
   })
 }
