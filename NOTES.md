@@ -20,7 +20,7 @@ None.
 10. A tolerance changes nothing unless `--tolerance` is given, and then it widens only the nutrition
     figures that are printed as one number.
 11. A percentage on a compound's opening line is either used or refused.
-12. Invisible characters never change a range or a verdict.
+12. Invisible characters, and the shape of an apostrophe, never change a range or a verdict.
 
 ## Other rules
 - A plain number in the table is exact. Only the label's figures are rounded.

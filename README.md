@@ -99,6 +99,10 @@ that stays within the limit, such as `6.08` for `60.8`, goes unnoticed.
 | `hazelnuts: 13%` | a rounded figure, so 12.5% to 13.5% |
 | `sugar + palm oil more than 75%` | the two together |
 
+**Names** match whatever their case and spacing, and `'`, `‘` and `’` are the same in them. They're
+printed as typed. Names that differ in any other way, such as `lecithin` and `emulsifier: lecithin`,
+aren't totalled, and nothing warns of that. The same goes for a look-alike such as `´` or `ʼ`.
+
 **Invisible characters** make no difference. The label, the table and the claims are read as if they had
 none of Unicode's default ignorable code points, such as a zero-width space, a soft hyphen or a
 direction mark, and you get the very report that you'd get without them. So a zero-width space doesn't

@@ -1,6 +1,6 @@
 // Reads a supplier's claim, such as "hazelnuts + almonds at least 20%".
 import ./figures { Interval, Written, number_in, spelled }
-import ./inputs { Mistake, name_key, without_invisibles }
+import ./inputs { Mistake, folded, name_key, without_invisibles }
 import ./labels { Label, hundred, versus }
 import ./recipes { Group, Recipe }
 import ./verdicts { Condition, SupplierClaim, meets }
@@ -211,12 +211,10 @@ fn parse(text: Str, label: Label) -> SupplierClaim {
 }
 
 pub fn read_claim(text: Str, label: Label) -> SupplierClaim {
-  claim if succeeds {
-    is_meant_by(result, name_key(without_invisibles(text)), label)
-  }
+  claim if succeeds { is_meant_by(result, folded(without_invisibles(text)), label) }
 
   visible = without_invisibles(text)
-  parse(name_key(visible), label) catch e {
+  parse(folded(visible), label) catch e {
     message: Text = match e {
       Unreadable(unreadable) => unreadable.message
       figures.Problem(problem) => problem.message

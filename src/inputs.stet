@@ -20,5 +20,8 @@ pub fn without_invisibles(text: Str) -> Text {
 // Trims the text, and puts one plain space between its words. Pasted text often has other kinds.
 pub fn single_spaced(text: Str) -> Text { unicode.words(text).join(" ") }
 
-// Names are the same if they differ only in case or spacing.
-pub fn name_key(name: Str) -> Text { single_spaced(unicode.name_key(name)) }
+// Puts the text in lower case, with single spaces.
+pub fn folded(text: Str) -> Text { single_spaced(unicode.name_key(text)) }
+
+// Names are the same if they differ only in case, spacing or the shape of an apostrophe.
+pub fn name_key(name: Str) -> Text { folded(name).replace("‘", "'").replace("’", "'") }
