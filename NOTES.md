@@ -1,7 +1,9 @@
 # Notes
 
 ## Open questions about the spec
-None.
+- Should a compound's name be refused for other ways of writing its forbidden marks? Only `%`, `％`, `,`,
+  `;`, `(` and `)` are looked for. So `chocolate 30 percent (`, `chocolate 30٪ (` and
+  `milk powder，chocolate (`, with a full-width comma, are each accepted as one name.
 
 ## Rules that must always hold
 1. Each end of a range comes with a recipe. Every recipe shown totals exactly one whole and fits the
@@ -19,7 +21,7 @@ None.
 9. The intervals that a report cites are the very ones that its answers were worked out from.
 10. A tolerance changes nothing unless `--tolerance` is given, and then it widens only the nutrition
     figures that are printed as one number.
-11. A percentage on a compound's opening line is either used or refused.
+11. A percentage on a compound's opening line, with `%` or `％`, is either used or refused.
 12. Invisible characters, and the shape of an apostrophe, never change a range or a verdict.
 
 ## Other rules

@@ -67,6 +67,9 @@ Nutrition per 100 g:
 | `<0.1 g` | 0 to 0.1 g |
 | `30..36 g` | 30 to 36 g, if you want to set a figure's interval yourself |
 
+**A point is always a decimal point,** so `1.200 mg` is 1.2 mg, with no warning. If your label means
+twelve hundred, type `1200 mg`. The same goes for the table.
+
 An ingredient's percentage is read in the same way. Figures may be per serving, as in
 `Nutrition per 15 g:`, and a label may have several such sections.
 
@@ -257,7 +260,7 @@ Figures:
 - No heading's weight can be zero, and a nutrition figure whose unit is just `%` is per exactly 100 g.
 
 The label:
-- Every ingredient and nutrition figure is used, under its own line's number, and nothing is made up.
+- Each line's ingredient or nutrition figure is used, under that line's number, and nothing is made up.
   So is every percentage that's found. Finding a plain ingredient's is only tested, but one that's
   missed becomes part of the name, which needs a row in the table.
 - If a compound's opening line has `%` or `％`, the compound is held to a percentage from that line,

@@ -1,5 +1,9 @@
 # Reviews
 
+Each review is of the commit that it names. Since then, all three bugs have been mended, and so have two
+gaps: a table with more than 100 g in 100 g, and the shape of an apostrophe. The owner has chosen to leave
+the other gaps as they are.
+
 ## 2027-01-08, of ab41bf3
 
 ### Bug: a compound's percentage that can't be read is dropped, with no warning
