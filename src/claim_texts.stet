@@ -98,6 +98,7 @@ fn readings(text: Str, label: Label) -> List<Names> {
     found.append(readings(text[at + 1..], label).map(rest => [first] + rest))
   }
 
+  // A reading with several names was found at the plus sign after its first.
   prove every named: Names {
     if named.size > 1 and is_named_by(named, text, label) { found.has(named) }
   }
