@@ -250,6 +250,9 @@ name twice is refused.
 
 **Proved,** for any input that's accepted. A *place* is one appearance of a name on the label.
 
+Text:
+- Invisible characters, and no others, are dropped from the label and each claim before they're read.
+
 Figures:
 - Without a tolerance, a figure stands for just the amounts that "What to enter" gives. So does a
   heading's weight, except that a plain 100 g is exact. An ingredient's percentage stops at 100%.
@@ -265,7 +268,7 @@ The label:
   missed becomes part of the name, which needs a row in the table.
 - If a compound's opening line has `%` or `％`, the compound is held to a percentage from that line,
   and its name has neither sign.
-- No compound's name has a comma, a semicolon or round brackets that don't pair up.
+- No compound's name has `,` or `;`, or round brackets that don't pair up.
 - What an ingredient holds comes from the one row and the one column of the table with the right names.
   In a column of grams it's at most 100, or 250 for `salt (g)`.
 - Figures share a serving's weight just if they're under the same heading.
@@ -307,8 +310,8 @@ It stops in the same way if the report would refer to a recipe that it doesn't p
 - That well-formed input is accepted, and what a refusal says.
 - That these are refused: a second `--tolerance`, an empty compound, and a name's second appearance in
   one list.
-- Which names count as the same, and that invisible characters and extra or unusual spaces make no
-  difference.
+- Which names count as the same, and that extra or unusual spaces make no difference.
+- That invisible characters make no difference to the table, or to the report as a whole.
 - That an unusual line break can't hide a line of the label.
 - That one amount of a nutrient suits all its figures at once. The proofs compare them two at a time.
 - That reading the CSV file keeps all its rows and headings.

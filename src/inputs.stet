@@ -9,6 +9,9 @@ pub data Mistake { place: Place, message: Text }
 // Pasted text may have these anywhere, even beside a quote or a line's end, so each reader drops
 // them before it looks at anything else.
 pub fn without_invisibles(text: Str) -> Text {
+  claim result.char_list()
+    == text.char_list().filter(char => not unicode.is_default_ignorable(char))
+
   var visible = ""
   for char in text.chars {
     if not unicode.is_default_ignorable(char) { visible.push_char(char) }
