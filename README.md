@@ -67,11 +67,11 @@ Nutrition per 100 g:
 | `<0.1 g` | 0 to 0.1 g |
 | `30..36 g` | 30 to 36 g, if you want to set a figure's interval yourself |
 
-**A point is always a decimal point,** so `1.200 mg` is 1.2 mg, with no warning. If your label means
-twelve hundred, type `1200 mg`. The same goes for the table.
-
 An ingredient's percentage is read in the same way. Figures may be per serving, as in
 `Nutrition per 15 g:`, and a label may have several such sections.
+
+**A point is always a decimal point,** so `1.200 mg` is 1.2 mg, with no warning. If your label means
+twelve hundred, type `1200 mg`. The same goes for the table.
 
 A serving's weight is read like any figure, so `14 g` is 13.5 to 14.5 g, and `13..16 g` and
 `30 g to the nearest 5` work too. For an exact weight, write `14..14 g`. A plain `100 g`, or `100.0 g`,
