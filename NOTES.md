@@ -1,28 +1,21 @@
 # Notes
 
-## Open questions about the spec
-- Should a compound's name be refused for other ways of writing its forbidden marks? Only `%`, `％`, `,`,
-  `;`, `(` and `)` are looked for. So `chocolate 30 percent (`, `chocolate 30٪ (` and
-  `milk powder，chocolate (`, with a full-width comma, are each accepted as one name.
-
 ## Rules that must always hold
 1. Each end of a range comes with a recipe. Every recipe shown totals exactly one whole and fits the
    whole label, with one weight for each heading and one amount of each nutrient.
 2. No recipe that fits the label lies outside a range, even as it's printed.
-3. A rounded figure always stands for its whole interval, with a tolerance or without.
+3. A rounded figure always stands for its whole interval, with a tolerance or without. So a real recipe
+   fits any label that it and its real serving weights round to.
 4. A claim is called impossible only when no fitting recipe satisfies it, certain only when they all
    do, and possible only when one does and another doesn't.
-5. The label lines that are shown as responsible are enough, by themselves, to force the answer.
-6. Input that's missing or can't be read is refused, and never guessed at or taken as zero.
-7. If a real recipe and real serving weights round to what the label prints, that recipe lies within
-   every range, compounds and totals included, and no claim that's true of it is called impossible.
-8. No gram is lost or counted twice: in every range, recipe and claim, a compound is exactly its
+5. The label lines that a report cites are enough, by themselves, to force the answer, and their
+   intervals are the very ones that it was worked out from.
+6. Input that's missing or can't be read is refused, and never guessed at or taken as zero. So a
+   percentage on a compound's opening line, with `%` or `％`, is either used or refused.
+7. No gram is lost or counted twice: in every range, recipe and claim, a compound is exactly its
    parts, and a total is exactly its places.
-9. The intervals that a report cites are the very ones that its answers were worked out from.
-10. A tolerance changes nothing unless `--tolerance` is given, and then it widens only the nutrition
-    figures that are printed as one number.
-11. A percentage on a compound's opening line, with `%` or `％`, is either used or refused.
-12. Invisible characters, and the shape of an apostrophe, never change a range or a verdict.
+8. Only `--tolerance` widens a figure, and only a nutrition figure that's printed as one number.
+9. Invisible characters, and the shape of an apostrophe, never change a range or a verdict.
 
 ## Other rules
 - A plain number in the table is exact. Only the label's figures are rounded.
@@ -55,6 +48,8 @@
 - One name may be a compound in one list and plain in another. Its total has both.
 - Each place of a name may be anywhere in the table's range, whatever its other places are.
 - `of the food` and `of the compound` are in lower case, like `to the nearest`.
+- Only the marks that README.md names are looked for in a compound's name. So `chocolate 30٪ (` and
+  `milk powder，chocolate (`, with a full-width comma, are each accepted as one name.
 - A colon directly before an opening `(` isn't part of the name, so `oils: (` is `oils (`.
 - Where several sets of lines would force an answer, one is shown, and it may not be the shortest.
   A range's end that needs no line, such as 0%, is set by "none".
