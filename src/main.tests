@@ -2,11 +2,18 @@
 import server/scenarios { CommandResult, run_command, start_command, write_file }
 import ./samples { gaps, invisibles }
 
-const nutrients = """
-  ingredient,fat (g),protein (g)
-  sugar,0,0
-  oil,100,0
-  nuts,60,15
+const pantry = """
+  ingredient,fat (g),saturates (g),sugars (g),protein (g),salt (g),energy (kJ)
+  sugar,0,0,100,0,0,1700
+  oil,100,15,0,0,0,3700
+  nuts,60,5,0,15,0,2700
+  hazelnuts,60,5,0,15,0,2700
+  palm oil,100,50,0,0,0,3700
+  rapeseed oil,99,7,0,0,0,3700
+  cocoa,20,12,1,20,0,1500
+  cocoa butter,100,60,0,0,0,3700
+  #2 corn,4,1,1,9,0,1500
+  salt,0,0,0,0,100,0
   """
 
 const spread = """
@@ -19,8 +26,9 @@ const spread = """
   protein: 1.5 g
   """
 
-fn with_tool(scene: fn()) {
-  scenarios.run(main, autostart: false, files: [("table", nutrients), ("label", spread)], scene)
+// Runs the scene on a machine that has the files "label" and "table".
+fn with_label(label: Str, nutrients: Str = pantry, scene: fn()) {
+  scenarios.run(main, autostart: false, files: [("table", nutrients), ("label", label)], scene)
 }
 
 // Worked by hand: 1.45 to 1.55 g of protein is 29/300 to 31/300 nuts, and the oil makes up the rest
@@ -33,7 +41,7 @@ const spread_ranges = """
   """
 
 test "each end of a range is printed with its exact recipe" with scenarios {
-  with_tool(() => {
+  with_label(spread, () => {
     result = run_command("label table")
     expect result.exit_code == 0 and result.stdout.starts_with(spread_ranges)
     expect result.stdout.contains("  nuts         9.66%") and result.stdout.contains("10.34%")
@@ -48,8 +56,7 @@ test "each end of a range is printed with its exact recipe" with scenarios {
 
 // With no more oil than sugar, the fattest recipe is all nuts, at 60 g. The protein plays no part.
 test "a label that no recipe fits shows the lines that clash" with scenarios {
-  with_tool(() => {
-    write_file("label", spread.replace("36 g", "70 g"))
+  with_label(spread.replace("36 g", "70 g"), () => {
     expect run_command("label table") == CommandResult {
       exit_code: 1,
       stdout: """
@@ -64,8 +71,7 @@ test "a label that no recipe fits shows the lines that clash" with scenarios {
 
 // Rich nuts would give one figure and lean nuts the other, but no jar has both.
 test "two figures for one nutrient clash, even if the table's ranges reach each" with scenarios {
-  with_tool(() => {
-    write_file("table", nutrients.replace("nuts,60", "nuts,10..90"))
+  with_label(spread, pantry.replace("nuts,60", "nuts,10..90"), () => {
     (figure, meaning) =
       each(("19", "18.5 to 19.5"), ("17", "16.5 to 17.5"), ("18.250001..19", "18.250001 to 19"))
     write_file("label", "{spread}\nNutrition per 50..50 g:\nFAT: {figure} g")
@@ -82,7 +88,7 @@ test "two figures for one nutrient clash, even if the table's ranges reach each"
 }
 
 test "two figures for one nutrient agree if their intervals so much as touch" with scenarios {
-  with_tool(() => {
+  with_label(spread, () => {
     write_file("label", "{spread}\nNutrition per 50..50 g:\nfat: {each("17.7", "18", "18.3")} g")
     expect run_command("label table").exit_code == 0
   })
@@ -90,8 +96,7 @@ test "two figures for one nutrient agree if their intervals so much as touch" wi
 
 // 35.5% of 49.5 g is 17.5725 g, and 36.5% of 50.5 g is 18.4325 g.
 test "two figures for one nutrient agree just if some weight makes them touch" with scenarios {
-  with_tool(() => {
-    write_file("table", nutrients.replace("nuts,60", "nuts,10..90"))
+  with_label(spread, pantry.replace("nuts,60", "nuts,10..90"), () => {
     (figure, exit_code) =
       each(("<17.572499", 1), ("<17.5725", 0), ("18.4325..19", 0), ("18.432501..19", 1))
     write_file("label", "{spread}\nNutrition per 50 g:\nfat: {figure} g")
@@ -107,7 +112,7 @@ fn verdict_on(claimed: Str) -> Text {
 }
 
 test "an impossible claim shows the lines that rule it out" with scenarios {
-  with_tool(() => {
+  with_label(spread, () => {
     expect verdict_on("nuts: 13%") == """
       IMPOSSIBLE: 12.5 to 13.5% nuts
         The label allows from just over 9.66% to just under 10.34%. See recipes 2 and 1.
@@ -118,7 +123,7 @@ test "an impossible claim shows the lines that rule it out" with scenarios {
 }
 
 test "a certain claim shows the lines that guarantee it" with scenarios {
-  with_tool(() => {
+  with_label(spread, () => {
     expect verdict_on("oil + nuts more than 36%").ends_with("""
         The claim is guaranteed by:
           line 6: 35.5 to 36.5 g of fat per 100 g
@@ -129,7 +134,7 @@ test "a certain claim shows the lines that guarantee it" with scenarios {
 }
 
 test "a possible claim shows a recipe on each side" with scenarios {
-  with_tool(() => {
+  with_label(spread, () => {
     expect verdict_on("nuts at least 10%") == """
       POSSIBLE: at least 10% nuts
         The label allows from just over 9.66% to just under 10.34%. See recipes 2 and 1.
@@ -150,7 +155,7 @@ test "a possible claim shows a recipe on each side" with scenarios {
 }
 
 test "a verdict turns on the exact end of the range, and not the printed one" with scenarios {
-  with_tool(() => {
+  with_label(spread, () => {
     expect verdict_on("nuts at least 10.333333%").starts_with("POSSIBLE")
     expect verdict_on("nuts at least 10.333334%").starts_with("IMPOSSIBLE")
     expect verdict_on("nuts at least 9.666666%").starts_with("CERTAIN")
@@ -161,28 +166,23 @@ test "a verdict turns on the exact end of the range, and not the printed one" wi
 }
 
 test "no claim is judged against a label that nothing fits" with scenarios {
-  with_tool(() => {
-    write_file("label", spread.replace("36 g", "70 g"))
+  with_label(spread.replace("36 g", "70 g"), () => {
     expect run_command("label table -c 'nuts: 13%'") == run_command("label table")
   })
 }
 
 test "the largest and the smallest numbers stay exact" with scenarios {
-  with_tool(() => {
-    write_file("table", "name,x (mg),y (mg)\na,1000000000,0.000001\nb,0.000001,999999999.999999\n")
-    write_file(
-      "label",
-      """
-        Ingredients:
-        a
-        b
-        Nutrition per 1000000000..1000000000 g:
-        y: 1000000000 mg to the nearest 1000000000
-        Nutrition per 0.000001..0.000001 g:
-        x: 10.000000 mg
-        """,
-    )
-
+  label = """
+    Ingredients:
+    a
+    b
+    Nutrition per 1000000000..1000000000 g:
+    y: 1000000000 mg to the nearest 1000000000
+    Nutrition per 0.000001..0.000001 g:
+    x: 10.000000 mg
+    """
+  contents = "name,x (mg),y (mg)\na,1000000000,0.000001\nb,0.000001,999999999.999999\n"
+  with_label(label, contents, () => {
     // y needs a hair under 0.000005% of b, and x allows a hair over that.
     expect verdict_on("b less than 0.000005%").starts_with("POSSIBLE")
     expect verdict_on("b more than 0.000005%").starts_with("POSSIBLE")
@@ -197,16 +197,15 @@ test "the largest and the smallest weights can be compared" with scenarios {
   smallest = each("0.000001 g", "0.000001..0.000001 g", "0.000001..1000000000 g")
   (figure, exit_code) =
     each(("0.000001", 0), ("1000000000", if smallest.ends_with("1000000000 g") { 0 } else { 1 }))
-  with_tool(() => {
-    write_file("table", "name,x (mg)\na,<1000000000\n")
-    first = "Nutrition per {largest}:\nx: 1000000000 mg to the nearest 1000000000"
-    write_file("label", "Ingredients:\na\n{first}\nNutrition per {smallest}:\nx: {figure} mg")
+  first = "Nutrition per {largest}:\nx: 1000000000 mg to the nearest 1000000000"
+  label = "Ingredients:\na\n{first}\nNutrition per {smallest}:\nx: {figure} mg"
+  with_label(label, "name,x (mg)\na,<1000000000\n", () => {
     expect run_command("label table").exit_code == exit_code
   })
 }
 
 test "several claims are judged in the order that they're given" with scenarios {
-  with_tool(() => {
+  with_label(spread, () => {
     report = run_command("label table -c 'nuts: 13%' -c 'oil at most 31%' -c 'sugar: 59%'").stdout
     headings = report.lines().filter(line => line.contains("% ") and not line.starts_with(" "))
     expect headings == [
@@ -222,14 +221,14 @@ fn refused(message: Str) -> CommandResult {
 }
 
 test "a mistake is reported with its file and line" with scenarios {
-  with_tool(() => {
+  with_label(spread, () => {
     expect run_command("x table") == refused("x: no such file or folder")
     write_file("comma", spread.replace("1.5", "1,5"))
     expect run_command("comma table")
       == refused("comma, line 7: expected a number such as 30.9, with no sign or comma")
-    write_file("short", nutrients.replace("nuts", "figs"))
+    write_file("short", pantry.replace("nuts", "figs"))
     expect run_command("label short") == refused(`short: there's no row for "nuts"`)
-    write_file("backward", nutrients.replace("60", "64..58"))
+    write_file("backward", pantry.replace("60", "64..58"))
     expect run_command("label backward")
       == refused("backward, line 4: fat of nuts: a range has to give its lower end first")
     expect run_command("label table -c 'figs: 5%'")
@@ -240,16 +239,15 @@ test "a mistake is reported with its file and line" with scenarios {
 }
 
 test "a second row for an ingredient is noticed, whatever its kind of space" with scenarios {
-  with_tool(() => {
-    write_file("label", spread.replace("oil", "palm oil"))
-    write_file("table", nutrients.replace("oil", "palm oil") + "\npalm\u{a0}oil,90,0")
+  with_label(spread.replace("oil", "palm oil"), () => {
+    write_file("table", "name\nsugar\npalm oil\nnuts\npalm\u{a0}oil")
     expect run_command("label table")
       == refused(`table, line 5: "palm oil" already has a row, on line 3`)
   })
 }
 
 test "a label that's pasted with no-break spaces is read" with scenarios {
-  with_tool(() => {
+  with_label(spread, () => {
     expected = run_command("label table")
     before = each("per", "fat:")
     write_file("label", spread.replace("{before} ", "{before}\u{a0}"))
@@ -268,9 +266,7 @@ test "the kind and number of spaces make no difference, in any input" with scena
     """
   contents = "name,total fat (g),salt (g)\ncane sugar, 0 ,< 0.1\npalm oil,99 .. 100,0"
   claimed = "palm oil + cane sugar at least 30 %"
-  with_tool(() => {
-    write_file("label", label)
-    write_file("table", contents)
+  with_label(label, contents, () => {
     expected = run_command("label table -c '{claimed}'")
     expect expected.exit_code == 0
 
@@ -284,40 +280,25 @@ test "the kind and number of spaces make no difference, in any input" with scena
 }
 
 test "a name can't send escapes to the terminal" with scenarios {
-  with_tool(() => {
+  with_label(spread, () => {
     write_file("label", spread.replace("36 g", each("36 g", "70 g")).replace("oil", "o\u{1b}[2Jil"))
-    write_file("table", nutrients.replace("oil", "o\u{1b}[2Jil"))
+    write_file("table", pantry.replace("oil", "o\u{1b}[2Jil"))
     output = run_command("label table").stdout
     expect output.contains("[2Jil") and not output.contains("\u{1b}")
   })
 }
 
 test "a reader that goes away ends the tool with 141" with scenarios {
-  with_tool(() => {
+  with_label(spread, () => {
     process = start_command("label table")
     process.close_output()
     expect process.wait_for_exit(1m) == 141
   })
 }
 
-const snack_nutrients = """
-  ingredient,fat (g),sugars (g),protein (g)
-  sugar,0,100,0
-  hazelnuts,60,0,15
-  #2 corn,4,1,9
-  """
-
-fn with_snack(label: Str, scene: fn()) {
-  with_tool(() => {
-    write_file("table", snack_nutrients)
-    write_file("label", label)
-    scene()
-  })
-}
-
 test "an ingredient's name may start with # and a digit" with scenarios {
   label = "# a snack\nIngredients:\n#2 corn\n#sugar\nhazelnuts\n"
-  with_snack(label, () => {
+  with_label(label, () => {
     expect run_command("label table -c 'hazelnuts at least 60%'") == CommandResult {
       exit_code: 0,
       stdout: """
@@ -345,8 +326,8 @@ test "an ingredient's name may start with # and a digit" with scenarios {
 }
 
 test "a percentage under a serving is refused" with scenarios {
-  with_snack("Ingredients:\nsugar\nhazelnuts\nNutrition per 50 g:\nfat: 12%\n", () => {
-    write_file("table", each("ingredient,fat (%)\nsugar,0\nhazelnuts,60\n", snack_nutrients))
+  with_label("Ingredients:\nsugar\nhazelnuts\nNutrition per 50 g:\nfat: 12%\n", () => {
+    write_file("table", each("ingredient,fat (%)\nsugar,0\nhazelnuts,60\n", pantry))
     expect run_command("label table -c 'hazelnuts at least 35%'") == refused(
       "label, line 5: this could be a share or a daily value, so give it per 100 g or as a weight"
     )
@@ -355,7 +336,7 @@ test "a percentage under a serving is refused" with scenarios {
 
 test "a serving's weight stands for its whole interval" with scenarios {
   label = "Ingredients:\nsugar\nhazelnuts\nNutrition per 14 g:\nfat: 3.5 g\n"
-  with_snack(label, () => {
+  with_label(label, () => {
     expect run_command("label table -c 'hazelnuts at most 40%'") == CommandResult {
       exit_code: 0,
       stdout: """
@@ -387,7 +368,7 @@ test "a serving's weight stands for its whole interval" with scenarios {
 
 test "figures per 100 g and per serving can each set an end" with scenarios {
   label = "Ingredients:\nsugar\nhazelnuts\nNutrition per 100 g:\nfat: 24 g\nNutrition per 14 g:\nfat: 3.5 g\n"
-  with_snack(label, () => {
+  with_label(label, () => {
     expect run_command("label table") == CommandResult {
       exit_code: 0,
       stdout: """
@@ -411,7 +392,7 @@ test "figures per 100 g and per serving can each set an end" with scenarios {
 
 test "one weight has to suit all of a heading's figures" with scenarios {
   label = "Ingredients:\nsugar\nhazelnuts\nNutrition per 14 g:\nfat: 3.5 g\nsugars: 8.6 g\n"
-  with_snack(label, () => {
+  with_label(label, () => {
     expect run_command("label table -c 'hazelnuts at least 41%'") == CommandResult {
       exit_code: 0,
       stdout: """
@@ -441,7 +422,7 @@ test "one weight has to suit all of a heading's figures" with scenarios {
 
 test "figures that need different weights clash" with scenarios {
   label = "Ingredients:\nsugar\nhazelnuts\nNutrition per 13..16 g:\nfat: 3.5 g\nprotein: 0.85 g\n"
-  with_snack(label, () => {
+  with_label(label, () => {
     expect run_command("label table") == CommandResult {
       exit_code: 1,
       stdout: """
@@ -456,7 +437,7 @@ test "figures that need different weights clash" with scenarios {
 
 test "a serving's weight can be given exactly" with scenarios {
   label = "Ingredients:\nsugar\nhazelnuts\nNutrition per 14..14 g:\nfat: 3.5 g\n"
-  with_snack(label, () => {
+  with_label(label, () => {
     expect run_command("label table -c 'hazelnuts at most 40%'") == CommandResult {
       exit_code: 0,
       stdout: """
@@ -485,7 +466,7 @@ test "a serving's weight can be given exactly" with scenarios {
 
 test "a weight that could be zero is refused" with scenarios {
   weight = each("0..15 g", "<15 g", "0.0 g", "0..0 g", "0 g to the nearest 5")
-  with_snack("Ingredients:\nsugar\nhazelnuts\nNutrition per {weight}:\nfat: 3.5 g\n", () => {
+  with_label("Ingredients:\nsugar\nhazelnuts\nNutrition per {weight}:\nfat: 3.5 g\n", () => {
     expect run_command("label table")
       == refused("label, line 4: this weight could be zero, so give one such as 14 g or 13..16 g")
   })
@@ -497,7 +478,7 @@ fn snack_exit_code(nutrition: Str) -> Int {
 }
 
 test "each heading has its own weight, even if they're written alike" with scenarios {
-  with_snack("", () => {
+  with_label("", () => {
     expect snack_exit_code("fat: 3.5 g\nprotein: 0.85 g") == 1
     expect snack_exit_code("fat: 3.5 g\nNutrition per 13..16 g:\nprotein: 0.85 g") == 0
   })
@@ -505,8 +486,8 @@ test "each heading has its own weight, even if they're written alike" with scena
 
 // The fat needs a serving of about 14 g. So does 5 g of protein per 100 g, but 4.5 g needs 15.5 g.
 test "a food has one amount of each nutrient, whatever its servings weigh" with scenarios {
-  with_snack("", () => {
-    write_file("table", snack_nutrients.replace("60,0,15", "10..90,0,5..40"))
+  with_label("", () => {
+    write_file("table", "name,fat (g),protein (g)\nsugar,0,0\nhazelnuts,10..90,5..40")
     start = "fat: 3.50 g\nprotein: 0.70 g\nNutrition per {each("100", "99..101")} g:\nfat: 25.0 g"
     expect snack_exit_code("{start}\nprotein: 5.0 g") == 0
     expect snack_exit_code("{start}\nprotein: 4.5 g") == 1
@@ -514,26 +495,13 @@ test "a food has one amount of each nutrient, whatever its servings weigh" with 
 }
 
 test "a figure isn't cited just for its heading's weight" with scenarios {
-  with_snack(
+  with_label(
     "Ingredients:\nsugar\nhazelnuts\nNutrition per 14 g:\nprotein: <5 g\nfat: 3.5 g",
     () => {
       expect run_command("label table").stdout.lines()[3]
         == "  hazelnuts   39.65%       2  6              43.83%       1  6"
     },
   )
-}
-
-const jar_nutrients = """
-  name,fat (g),saturates (g),sugars (g)
-  sugar,0,0,100
-  hazelnuts,60,5,4
-  palm oil,100,50,0
-  rapeseed oil,99,7,0
-  cocoa,20,12,1
-  """
-
-fn with_jar(label: Str, scene: fn()) {
-  scenarios.run(main, autostart: false, files: [("table", jar_nutrients), ("label", label)], scene)
 }
 
 test "a part's percentage may be of its compound" with scenarios {
@@ -547,7 +515,7 @@ test "a part's percentage may be of its compound" with scenarios {
     Nutrition per 100 g:
       fat: 20 g
     """
-  with_jar(label, () => {
+  with_label(label, () => {
     expect run_command("label table -c 'hazelnuts at least 25%' -c 'paste at least 25%'")
       == CommandResult {
         exit_code: 0,
@@ -609,8 +577,7 @@ test "a name means its total, and each gram counts once" with scenarios {
     Nutrition per 100 g:
       fat: 48 g
     """
-  with_jar(label, () => {
-    write_file("table", "{jar_nutrients}\npaste,0,0,0")
+  with_label(label, "{pantry}\npaste,0,0,0,0,0,0", () => {
     expect run_command(
       "label table -c 'hazelnuts at least 42%' -c 'paste + hazelnuts at least 94%'"
     )
@@ -696,7 +663,7 @@ test "a compound in a compound may be in varying proportions" with scenarios {
       fat: 34 g
       saturates: 5 g
     """
-  with_jar(label, () => {
+  with_label(label, () => {
     expect run_command("label table -c 'rapeseed oil at least 15%'") == CommandResult {
       exit_code: 0,
       stdout: """
@@ -754,7 +721,7 @@ test "a part's percentage of the food can clash with its order" with scenarios {
         hazelnuts: 13% of the food
       )
     """
-  with_jar(label, () => {
+  with_label(label, () => {
     expect run_command("label table") == CommandResult {
       exit_code: 1,
       stdout: """
@@ -780,8 +747,7 @@ test "a part can't outweigh the compounds around it" with scenarios {
         emulsifier (lecithin)
       )
     """
-  with_jar(label, () => {
-    write_file("table", "{jar_nutrients}\nemulsifier (lecithin),95,14,0")
+  with_label(label, "{pantry}\nemulsifier (lecithin),95,14,0,0,0,3400", () => {
     expect run_command("label table") == CommandResult {
       exit_code: 1,
       stdout: """
@@ -804,7 +770,7 @@ test "a part's percentage has to say what it's of" with scenarios {
         hazelnuts: 8%
       )
     """
-  with_jar(label, () => {
+  with_label(label, () => {
     expect run_command("label table") == refused(
       `label, line 5: a part's percentage has to end with "of the food" or "of the compound"`
     )
@@ -821,7 +787,7 @@ test "a compound has to close before the next heading" with scenarios {
     Nutrition per 100 g:
       fat: 20 g
     """
-  with_jar(label, () => {
+  with_label(label, () => {
     expect run_command("label table")
       == refused(`label, line 3: "paste" needs a line ")" after its parts`)
   })
@@ -837,7 +803,7 @@ test "a name may appear only once in each list" with scenarios {
       )
       Sugar
     """
-  with_jar(label, () => {
+  with_label(label, () => {
     expect run_command("label table") == refused(`label, line 7: "Sugar" is already listed`)
   })
 }
@@ -845,7 +811,7 @@ test "a name may appear only once in each list" with scenarios {
 // Either place may hold none of the nuts, but the fat needs about half the jar to be nuts.
 test "a total can be narrower than its places added up" with scenarios {
   paste = "paste (\nsugar\nhazelnuts\n) in varying proportions"
-  with_jar("Ingredients:\n{paste}\nhazelnuts\nNutrition per 100 g:\nfat: 27..30 g", () => {
+  with_label("Ingredients:\n{paste}\nhazelnuts\nNutrition per 100 g:\nfat: 27..30 g", () => {
     rows = run_command("label table").stdout.lines()[4..7]
     expect rows.map(row => row.words().filter(cell => cell.ends_with("%")).join(" "))
       == ["0.00% 50.00%", "0.00% 50.00%", "45.00% 50.00%"]
@@ -854,7 +820,7 @@ test "a total can be narrower than its places added up" with scenarios {
 
 test "parts that can't add up leave their compound at nothing" with scenarios {
   parts = "sugar: 70% of the compound\nhazelnuts: 60% of the compound"
-  with_jar("Ingredients:\ncocoa\npaste (\n{parts}\n)", () => {
+  with_label("Ingredients:\ncocoa\npaste (\n{parts}\n)", () => {
     expect verdict_on("paste more than 0%").starts_with("IMPOSSIBLE")
     write_file("label", "Ingredients:\ncocoa\npaste: 1% (\n{parts}\n)")
     expect run_command("label table").exit_code == 1
@@ -862,28 +828,11 @@ test "parts that can't add up leave their compound at nothing" with scenarios {
 }
 
 test "a plain name may read like a part's full name, and is kept apart from it" with scenarios {
-  with_jar("Ingredients:\ntuna in sauce: 70%\nsauce (\ntuna\n)", () => {
+  with_label("Ingredients:\ntuna in sauce: 70%\nsauce (\ntuna\n)", () => {
     write_file("table", "name\ntuna in sauce\ntuna")
     expect verdict_on("tuna in sauce: 70%").starts_with("CERTAIN")
     expect verdict_on("tuna: 30%").starts_with("CERTAIN")
   })
-}
-
-const pantry_nutrients = """
-  ingredient,energy (kJ),fat (g),protein (g),salt (g)
-  sugar,1700,0,0,0
-  palm oil,3700,100,0,0
-  hazelnuts,2700,60,15,0
-  salt,0,0,0,100
-  """
-
-fn with_pantry(label: Str, scene: fn()) {
-  scenarios.run(
-    main,
-    autostart: false,
-    files: [("table", pantry_nutrients), ("label", label)],
-    scene,
-  )
 }
 
 test "a tolerance widens a figure from its printed number" with scenarios {
@@ -895,7 +844,7 @@ test "a tolerance widens a figure from its printed number" with scenarios {
     Nutrition per 100 g:
       fat: 24 g
     """
-  with_pantry(label, () => {
+  with_label(label, () => {
     result = run_command(
       "label table --tolerance 10% -c 'hazelnuts at least 45%' -c 'hazelnuts at least 36%'"
     )
@@ -942,7 +891,7 @@ test "each figure with a tolerance can set an end" with scenarios {
       fat: 18.0 g
       protein: 5.0 g
     """
-  with_pantry(label, () => {
+  with_label(label, () => {
     result = run_command("label table --tolerance 10% -c 'hazelnuts at most 33%'")
     expect result == CommandResult {
       exit_code: 0,
@@ -982,7 +931,7 @@ test "a tolerance replaces a figure's step, and leaves a range as it's written" 
       energy: 2000 kJ to the nearest 10
       fat: 17..30 g
     """
-  with_pantry(label, () => {
+  with_label(label, () => {
     result = run_command(
       "label table --tolerance 5% -c 'hazelnuts more than 40%' -c 'hazelnuts less than 28%'"
     )
@@ -1028,7 +977,7 @@ test "a percentage and a serving's weight get no tolerance" with scenarios {
     Nutrition per 14 g:
       fat: 3.5 g
     """
-  with_pantry(label, () => {
+  with_label(label, () => {
     result = run_command("label table --tolerance 20%")
     expect result == CommandResult {
       exit_code: 1,
@@ -1055,7 +1004,7 @@ test "a part's percentage and a figure with < get no tolerance" with scenarios {
     Nutrition per 100 g:
       fat: <23 g
     """
-  with_pantry(label, () => {
+  with_label(label, () => {
     result = run_command("label table --tolerance 20%")
     expect result == CommandResult {
       exit_code: 1,
@@ -1080,7 +1029,7 @@ test "a tolerance's ends are rounded outward to six places" with scenarios {
     Nutrition per 100 g:
       salt: 0.123457 g
     """
-  with_pantry(label, () => {
+  with_label(label, () => {
     result = run_command("label table --tolerance 10% -c 'salt at least 1%'")
     expect result == CommandResult {
       exit_code: 0,
@@ -1113,7 +1062,7 @@ test "a tolerance's ends are rounded outward to six places" with scenarios {
 // Read to the letter, 10% would allow only 0.09 to 0.11 g of salt, and no fat at all.
 test "a tolerance never rules out a recipe that rounds to the label" with scenarios {
   list = "Ingredients:\nsugar\nhazelnuts\nsalt"
-  with_pantry("{list}\nNutrition per 100 g:\nfat: 0 g\nsalt: 0.1 g", () => {
+  with_label("{list}\nNutrition per 100 g:\nfat: 0 g\nsalt: 0.1 g", () => {
     command = "label table -c 'salt at least 0.14%' -c 'hazelnuts more than 0.8%'"
     plain = run_command(command).stdout
     expect plain.count("POSSIBLE: ") == 2 and not plain.contains("IMPOSSIBLE")
@@ -1126,17 +1075,14 @@ test "the largest figure can take the largest tolerance" with scenarios {
   weight =
     each("1000000000 g", "1000000000..1000000000 g", "1000000000 g to the nearest 1000000000")
   (content, exit_code) = each(("200", 0), ("400.000001", 1))
-  with_tool(() => {
-    write_file("table", "name,x (mg)\na,{content}\n")
-    sections =
-      ["0.000001..1000000000 g", weight].map(per => "Nutrition per {per}:\nx: 1000000000 mg")
-    write_file("label", "Ingredients:\na\n{sections.join("\n")}")
+  sections = ["0.000001..1000000000 g", weight].map(per => "Nutrition per {per}:\nx: 1000000000 mg")
+  with_label("Ingredients:\na\n{sections.join("\n")}", "name,x (mg)\na,{content}\n", () => {
     expect run_command("label table --tolerance 100%").exit_code == exit_code
   })
 }
 
 test "a tolerance that's malformed, missing or given twice is refused" with scenarios {
-  with_tool(() => {
+  with_label(spread, () => {
     rest = each(
       " 10",
       " 101%",
@@ -1156,28 +1102,12 @@ test "a tolerance that's malformed, missing or given twice is refused" with scen
 }
 
 test "the wrong number of files is blamed on a tolerance only if that's wrong too" with scenarios {
-  with_tool(() => {
+  with_label(spread, () => {
     expect run_command("--tolerance label table") == refused(
       "--tolerance must be a whole number from 1 to 100 and then %, such as 10% (see --help)"
     )
     expect run_command("label -c x{each("", " --tolerance 5%")}")
       == refused("too few arguments for LABEL TABLE: expected 2 (see --help)")
-  })
-}
-
-const chocolate_nutrients = """
-  ingredient,fat (g)
-  sugar,0
-  cocoa,20
-  cocoa butter,100
-  hazelnuts,60
-  """
-
-fn with_chocolate(label: Str, scene: fn()) {
-  with_tool(() => {
-    write_file("table", chocolate_nutrients)
-    write_file("label", label)
-    scene()
   })
 }
 
@@ -1208,7 +1138,7 @@ test "a compound's percentage isn't taken for part of its name" with scenarios {
     "70% dark chocolate (",
     "chocolate 70%: 30% (",
   )
-  with_chocolate(label, () => {
+  with_label(label, () => {
     expect verdict_on("chocolate at least 25%").starts_with("CERTAIN")
     write_file("label", label.replace("chocolate: 30% (", opening))
     expect run_command("label table -c 'chocolate at least 25%'") == refused_for_percent(3)
@@ -1226,7 +1156,7 @@ test "an inner compound's percentage isn't taken for part of its name" with scen
         hazelnuts
       )
     """
-  with_chocolate(label, () => { expect run_command("label table") == refused_for_percent(4) })
+  with_label(label, () => { expect run_command("label table") == refused_for_percent(4) })
 }
 
 fn refused_for_marks(line: Int) -> CommandResult {
@@ -1257,9 +1187,7 @@ test "an ingredient on a compound's opening line doesn't vanish" with scenarios 
     skimmed milk powder,0.5..1,34..36
     cocoa powder,10..12,21..24
     """
-  with_tool(() => {
-    write_file("label", label)
-    write_file("table", contents)
+  with_label(label, contents, () => {
     expect run_command("label table -c 'hazelnuts at least 13%' -c 'hazelnuts at most 10%'")
       == refused_for_marks(5)
   })
@@ -1267,7 +1195,7 @@ test "an ingredient on a compound's opening line doesn't vanish" with scenarios 
 
 test "a compound's name that could be two ingredients is refused" with scenarios {
   opening = each("paste (hazelnuts (", "hazelnuts) paste (", "nuts) (paste (", "oils, vegetable (")
-  with_chocolate("Ingredients:\n  sugar\n  {opening}\n    cocoa\n  )\n", () => {
+  with_label("Ingredients:\n  sugar\n  {opening}\n    cocoa\n  )\n", () => {
     expect run_command("label table") == refused_for_marks(3)
   })
 }
@@ -1288,9 +1216,7 @@ test "a plain name may have those marks, and a compound's may have paired bracke
     "lye, solid",0,144
     hazelnuts,608,999
     """
-  with_tool(() => {
-    write_file("label", label)
-    write_file("table", contents)
+  with_label(label, contents, () => {
     expect run_command("label table -c 'glaze (dark) at most 3%'") == CommandResult {
       exit_code: 0,
       stdout: """
@@ -1319,7 +1245,7 @@ test "a plain name may have those marks, and a compound's may have paired bracke
 }
 
 test "a table can't have more fat in an ingredient than it weighs" with scenarios {
-  with_chocolate("Ingredients:\n  sugar\n  hazelnuts\nNutrition per 100 g:\n  fat: 12 g\n", () => {
+  with_label("Ingredients:\n  sugar\n  hazelnuts\nNutrition per 100 g:\n  fat: 12 g\n", () => {
     write_file("table", "ingredient,fat (g)\nsugar,0\nhazelnuts,{each("608", "90..110", "<150")}\n")
     expect run_command("label table -c 'hazelnuts at least 15%'")
       == refused("table, line 3: fat of hazelnuts: there can be at most 100 g in 100 g")
@@ -1343,7 +1269,7 @@ const two_chocolates = """
 
 test "an invisible character doesn't leave a compound out of its total" with scenarios {
   invisible = each("\u{200b}", "\u{ad}", "\u{200e}", "\u{2060}", "\u{feff}")
-  with_chocolate(two_chocolates.replace_first("chocolate", "{invisible}chocolate"), () => {
+  with_label(two_chocolates.replace_first("chocolate", "{invisible}chocolate"), () => {
     expect run_command("label table -c 'chocolate at least 35%'") == CommandResult {
       exit_code: 0,
       stdout: """
@@ -1406,7 +1332,7 @@ test "an invisible character makes no difference, anywhere in any input" with sc
   (typed, slip, exit_code) = each(("", "", 0), ("1..20", "20..1", 2), ("#2 at", "#3 at", 2))
   plain = marked_inputs.map(text => text.replace(typed, slip))
   input = each(0..plain.size)
-  with_tool(() => {
+  with_label("", () => {
     expected = run_on(plain)
     expect expected.exit_code == exit_code
     for at in 0..=plain[input].size {
@@ -1419,7 +1345,7 @@ test "an invisible character makes no difference, anywhere in any input" with sc
 }
 
 test "every invisible character is ignored, in any input" with scenarios {
-  with_tool(() => {
+  with_label("", () => {
     var pasted = copy marked_inputs
     edit text = pasted[each(0..pasted.size)]
     text.insert(text.size - 2, Text.from_chars(invisibles))
@@ -1429,7 +1355,7 @@ test "every invisible character is ignored, in any input" with scenarios {
 
 test "an apostrophe's shape doesn't leave a compound out of its total" with scenarios {
   label = two_chocolates.replace("chocolate", "baker’s chocolate").replace_first("’", "'")
-  with_chocolate(label, () => {
+  with_label(label, () => {
     expect run_command(`label table -c "baker’s chocolate at least 35%"`) == CommandResult {
       exit_code: 0,
       stdout: """
@@ -1490,7 +1416,7 @@ test "an apostrophe's shape makes no difference, wherever names are matched" wit
     "baker's + cow's milk at least 70%",
   ]
   shape = each("‘", "’")
-  with_tool(() => {
+  with_label("", () => {
     expected = run_on(plain)
     expect expected.exit_code == exit_code
     for input, text in plain {
