@@ -2,7 +2,7 @@
 import server/scenarios { CommandResult, run_command, start_command, write_file }
 import ./samples { gaps, invisibles }
 
-const pantry = """
+pub const pantry = """
   ingredient,fat (g),saturates (g),sugars (g),protein (g),salt (g),energy (kJ)
   sugar,0,0,100,0,0,1700
   oil,100,15,0,0,0,3700
@@ -16,7 +16,7 @@ const pantry = """
   salt,0,0,0,0,100,0
   """
 
-const spread = """
+pub const spread = """
   Ingredients:
   sugar
   oil
@@ -27,46 +27,8 @@ const spread = """
   """
 
 // Runs the scene on a machine that has the files "label" and "table".
-fn with_label(label: Str, nutrients: Str = pantry, scene: fn()) {
+pub fn with_label(label: Str, nutrients: Str = pantry, scene: fn()) {
   scenarios.run(main, autostart: false, files: [("table", nutrients), ("label", label)], scene)
-}
-
-// Worked by hand: 1.45 to 1.55 g of protein is 29/300 to 31/300 nuts, and the oil makes up the rest
-// of 35.5 to 36.5 g of fat.
-const spread_ranges = """
-  Possible shares, rounded outward:
-    Ingredient  Lowest  Recipe  Set by lines  Highest  Recipe  Set by lines
-    sugar       59.36%       1  6-7            60.64%       2  6-7
-    oil         29.30%       3  6-7            30.70%       4  6-7
-  """
-
-test "each end of a range is printed with its exact recipe" with scenarios {
-  with_label(spread, () => {
-    result = run_command("label table")
-    expect result.exit_code == 0 and result.stdout.starts_with(spread_ranges)
-    expect result.stdout.contains("  nuts         9.66%") and result.stdout.contains("10.34%")
-    expect result.stdout.contains("""
-      Recipe 1:
-        sugar  59.37%  1781/3000
-        oil    30.30%   909/3000
-        nuts   10.33%   310/3000
-      """)
-  })
-}
-
-// With no more oil than sugar, the fattest recipe is all nuts, at 60 g. The protein plays no part.
-test "a label that no recipe fits shows the lines that clash" with scenarios {
-  with_label(spread.replace("36 g", "70 g"), () => {
-    expect run_command("label table") == CommandResult {
-      exit_code: 1,
-      stdout: """
-        No recipe fits this label. With your table, these lines can't all be true:
-          line 3: no more oil than sugar
-          line 6: 69.5 to 70.5 g of fat per 100 g
-
-        """,
-    }
-  })
 }
 
 // Rich nuts would give one figure and lean nuts the other, but no jar has both.
@@ -105,118 +67,13 @@ test "two figures for one nutrient agree just if some weight makes them touch" w
 }
 
 // Returns the first section of the report, which is the verdict.
-fn verdict_on(claimed: Str) -> Text {
+pub fn verdict_on(claimed: Str) -> Text {
   result = run_command("label table --claim '{claimed}'")
   expect result.exit_code == 0
   result.stdout.cut_text("\n\n").0
 }
 
-test "an impossible claim shows the lines that rule it out" with scenarios {
-  with_label(spread, () => {
-    expect verdict_on("nuts: 13%") == """
-      IMPOSSIBLE: 12.5 to 13.5% nuts
-        The label allows from just over 9.66% to just under 10.34%. See recipes 2 and 1.
-        The claim is ruled out by:
-          line 7: 1.45 to 1.55 g of protein per 100 g
-      """
-  })
-}
-
-test "a certain claim shows the lines that guarantee it" with scenarios {
-  with_label(spread, () => {
-    expect verdict_on("oil + nuts more than 36%").ends_with("""
-        The claim is guaranteed by:
-          line 6: 35.5 to 36.5 g of fat per 100 g
-          line 7: 1.45 to 1.55 g of protein per 100 g
-      """)
-    expect verdict_on("oil at most 100%").ends_with("The claim is guaranteed by arithmetic alone.")
-  })
-}
-
-test "a possible claim shows a recipe on each side" with scenarios {
-  with_label(spread, () => {
-    expect verdict_on("nuts at least 10%") == """
-      POSSIBLE: at least 10% nuts
-        The label allows from just over 9.66% to just under 10.34%. See recipes 2 and 1.
-        Recipe 5 satisfies the claim, and recipe 2 doesn't. Both fit the label.
-        The lowest share is set by:
-          line 7: 1.45 to 1.55 g of protein per 100 g
-        The highest share is set by:
-          line 7: 1.45 to 1.55 g of protein per 100 g
-      """
-    expect run_command("label table -c 'nuts at least 10%'").stdout.ends_with("""
-      Recipe 5:
-        sugar  60.50%  121/200
-        oil    29.50%   59/200
-        nuts   10.00%   20/200
-
-      """)
-  })
-}
-
-test "a verdict turns on the exact end of the range, and not the printed one" with scenarios {
-  with_label(spread, () => {
-    expect verdict_on("nuts at least 10.333333%").starts_with("POSSIBLE")
-    expect verdict_on("nuts at least 10.333334%").starts_with("IMPOSSIBLE")
-    expect verdict_on("nuts at least 9.666666%").starts_with("CERTAIN")
-    expect verdict_on("nuts at least 9.666667%").starts_with("POSSIBLE")
-    expect verdict_on("oil at least 30.7%").starts_with("POSSIBLE")
-    expect verdict_on("oil more than 30.7%").starts_with("IMPOSSIBLE")
-  })
-}
-
-test "no claim is judged against a label that nothing fits" with scenarios {
-  with_label(spread.replace("36 g", "70 g"), () => {
-    expect run_command("label table -c 'nuts: 13%'") == run_command("label table")
-  })
-}
-
-test "the largest and the smallest numbers stay exact" with scenarios {
-  label = """
-    Ingredients:
-    a
-    b
-    Nutrition per 1000000000..1000000000 g:
-    y: 1000000000 mg to the nearest 1000000000
-    Nutrition per 0.000001..0.000001 g:
-    x: 10.000000 mg
-    """
-  contents = "name,x (mg),y (mg)\na,1000000000,0.000001\nb,0.000001,999999999.999999\n"
-  with_label(label, contents, () => {
-    // y needs a hair under 0.000005% of b, and x allows a hair over that.
-    expect verdict_on("b less than 0.000005%").starts_with("POSSIBLE")
-    expect verdict_on("b more than 0.000005%").starts_with("POSSIBLE")
-    expect verdict_on("b more than 0.000004%").starts_with("CERTAIN")
-    expect verdict_on("b at least 0.000006%").starts_with("IMPOSSIBLE")
-  })
-}
-
-test "the largest and the smallest weights can be compared" with scenarios {
-  largest =
-    each("1000000000 g", "1000000000..1000000000 g", "1000000000 g to the nearest 1000000000")
-  smallest = each("0.000001 g", "0.000001..0.000001 g", "0.000001..1000000000 g")
-  (figure, exit_code) =
-    each(("0.000001", 0), ("1000000000", if smallest.ends_with("1000000000 g") { 0 } else { 1 }))
-  first = "Nutrition per {largest}:\nx: 1000000000 mg to the nearest 1000000000"
-  label = "Ingredients:\na\n{first}\nNutrition per {smallest}:\nx: {figure} mg"
-  with_label(label, "name,x (mg)\na,<1000000000\n", () => {
-    expect run_command("label table").exit_code == exit_code
-  })
-}
-
-test "several claims are judged in the order that they're given" with scenarios {
-  with_label(spread, () => {
-    report = run_command("label table -c 'nuts: 13%' -c 'oil at most 31%' -c 'sugar: 59%'").stdout
-    headings = report.lines().filter(line => line.contains("% ") and not line.starts_with(" "))
-    expect headings == [
-      "IMPOSSIBLE: 12.5 to 13.5% nuts",
-      "CERTAIN: at most 31% oil",
-      "POSSIBLE: 58.5 to 59.5% sugar",
-    ]
-  })
-}
-
-fn refused(message: Str) -> CommandResult {
+pub fn refused(message: Str) -> CommandResult {
   CommandResult { exit_code: 2, stderr: "giveaway: {message}\n" }
 }
 
@@ -1068,16 +925,6 @@ test "a tolerance never rules out a recipe that rounds to the label" with scenar
     expect plain.count("POSSIBLE: ") == 2 and not plain.contains("IMPOSSIBLE")
     expect run_command("{command} --tolerance 10%").stdout
       == "Nutrition figures are allowed a tolerance of 10%.\n\n{plain}"
-  })
-}
-
-test "the largest figure can take the largest tolerance" with scenarios {
-  weight =
-    each("1000000000 g", "1000000000..1000000000 g", "1000000000 g to the nearest 1000000000")
-  (content, exit_code) = each(("200", 0), ("400.000001", 1))
-  sections = ["0.000001..1000000000 g", weight].map(per => "Nutrition per {per}:\nx: 1000000000 mg")
-  with_label("Ingredients:\na\n{sections.join("\n")}", "name,x (mg)\na,{content}\n", () => {
-    expect run_command("label table --tolerance 100%").exit_code == exit_code
   })
 }
 
