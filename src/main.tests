@@ -1,5 +1,5 @@
 // Runs the real main on a simulated machine. The tests are in end_to_end/, a file for each subject.
-import server/scenarios { CommandResult, run_command, start_command, write_file }
+import server/scenarios { run_command, start_command }
 
 pub const pantry = """
   ingredient,fat (g),saturates (g),sugars (g),protein (g),salt (g),energy (kJ)

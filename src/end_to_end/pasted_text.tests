@@ -39,11 +39,11 @@ test "the kind and number of spaces make no difference, in any input" with scena
 const two_chocolates = """
   Ingredients:
     sugar
-    chocolate (
+    baker's chocolate (
       cocoa
     )
     filling (
-      chocolate (
+      baker's chocolate (
         cocoa butter
       )
     )
@@ -51,97 +51,58 @@ const two_chocolates = """
     fat: 24 g
   """
 
+const two_chocolates_report = """
+  CERTAIN: at least 35% baker's chocolate (total)
+    The label allows from just over 39.16% to just under 58.06%. See recipes 2 and 1.
+    The claim is guaranteed by:
+      line 6: no more filling than baker's chocolate
+      line 12: 23.5 to 24.5 g of fat per 100 g
+
+  Possible shares, rounded outward:
+    Ingredient                                    Lowest  Recipe  Set by lines  Highest  Recipe  Set by lines
+    sugar                                         41.94%       1  3, 12          60.84%       2  6, 12
+    baker's chocolate                             19.58%       2  6, 12          42.50%       3  3, 12
+    cocoa in baker's chocolate                    19.58%       2  6, 12          42.50%       3  3, 12
+    filling                                       15.00%       3  3, 12          20.42%       4  6, 12
+    baker's chocolate in filling                  15.00%       3  3, 12          20.42%       4  6, 12
+    cocoa butter in baker's chocolate in filling  15.00%       3  3, 12          20.42%       4  6, 12
+    baker's chocolate (total)                     39.16%       2  6, 12          58.06%       1  3, 12
+
+  Recipe 1:
+    sugar                                         41.94%  151/360
+    cocoa in baker's chocolate                    41.94%  151/360
+    cocoa butter in baker's chocolate in filling  16.11%   58/360
+
+  Recipe 2:
+    sugar                                         60.83%  146/240
+    cocoa in baker's chocolate                    19.58%   47/240
+    cocoa butter in baker's chocolate in filling  19.58%   47/240
+
+  Recipe 3:
+    sugar                                         42.50%  17/40
+    cocoa in baker's chocolate                    42.50%  17/40
+    cocoa butter in baker's chocolate in filling  15.00%   6/40
+
+  Recipe 4:
+    sugar                                         59.17%  142/240
+    cocoa in baker's chocolate                    20.42%   49/240
+    cocoa butter in baker's chocolate in filling  20.42%   49/240
+
+  """
+
 test "an invisible character doesn't leave a compound out of its total" with scenarios {
   invisible = each("\u{200b}", "\u{ad}", "\u{200e}", "\u{2060}", "\u{feff}")
-  with_label(two_chocolates.replace_first("chocolate", "{invisible}chocolate"), () => {
-    expect run_command("label table -c 'chocolate at least 35%'") == CommandResult {
-      exit_code: 0,
-      stdout: """
-        CERTAIN: at least 35% chocolate (total)
-          The label allows from just over 39.16% to just under 58.06%. See recipes 2 and 1.
-          The claim is guaranteed by:
-            line 6: no more filling than chocolate
-            line 12: 23.5 to 24.5 g of fat per 100 g
-
-        Possible shares, rounded outward:
-          Ingredient                            Lowest  Recipe  Set by lines  Highest  Recipe  Set by lines
-          sugar                                 41.94%       1  3, 12          60.84%       2  6, 12
-          chocolate                             19.58%       2  6, 12          42.50%       3  3, 12
-          cocoa in chocolate                    19.58%       2  6, 12          42.50%       3  3, 12
-          filling                               15.00%       3  3, 12          20.42%       4  6, 12
-          chocolate in filling                  15.00%       3  3, 12          20.42%       4  6, 12
-          cocoa butter in chocolate in filling  15.00%       3  3, 12          20.42%       4  6, 12
-          chocolate (total)                     39.16%       2  6, 12          58.06%       1  3, 12
-
-        Recipe 1:
-          sugar                                 41.94%  151/360
-          cocoa in chocolate                    41.94%  151/360
-          cocoa butter in chocolate in filling  16.11%   58/360
-
-        Recipe 2:
-          sugar                                 60.83%  146/240
-          cocoa in chocolate                    19.58%   47/240
-          cocoa butter in chocolate in filling  19.58%   47/240
-
-        Recipe 3:
-          sugar                                 42.50%  17/40
-          cocoa in chocolate                    42.50%  17/40
-          cocoa butter in chocolate in filling  15.00%   6/40
-
-        Recipe 4:
-          sugar                                 59.17%  142/240
-          cocoa in chocolate                    20.42%   49/240
-          cocoa butter in chocolate in filling  20.42%   49/240
-
-        """,
-    }
+  with_label(two_chocolates.replace_first("baker", "{invisible}baker"), () => {
+    expect run_command(`label table -c "baker's chocolate at least 35%"`)
+      == CommandResult { exit_code: 0, stdout: two_chocolates_report }
   })
 }
 
 test "an apostrophe's shape doesn't leave a compound out of its total" with scenarios {
-  label = two_chocolates.replace("chocolate", "baker’s chocolate").replace_first("’", "'")
-  with_label(label, () => {
-    expect run_command(`label table -c "baker’s chocolate at least 35%"`) == CommandResult {
-      exit_code: 0,
-      stdout: """
-        CERTAIN: at least 35% baker's chocolate (total)
-          The label allows from just over 39.16% to just under 58.06%. See recipes 2 and 1.
-          The claim is guaranteed by:
-            line 6: no more filling than baker's chocolate
-            line 12: 23.5 to 24.5 g of fat per 100 g
-
-        Possible shares, rounded outward:
-          Ingredient                                    Lowest  Recipe  Set by lines  Highest  Recipe  Set by lines
-          sugar                                         41.94%       1  3, 12          60.84%       2  6, 12
-          baker's chocolate                             19.58%       2  6, 12          42.50%       3  3, 12
-          cocoa in baker's chocolate                    19.58%       2  6, 12          42.50%       3  3, 12
-          filling                                       15.00%       3  3, 12          20.42%       4  6, 12
-          baker’s chocolate in filling                  15.00%       3  3, 12          20.42%       4  6, 12
-          cocoa butter in baker’s chocolate in filling  15.00%       3  3, 12          20.42%       4  6, 12
-          baker's chocolate (total)                     39.16%       2  6, 12          58.06%       1  3, 12
-
-        Recipe 1:
-          sugar                                         41.94%  151/360
-          cocoa in baker's chocolate                    41.94%  151/360
-          cocoa butter in baker’s chocolate in filling  16.11%   58/360
-
-        Recipe 2:
-          sugar                                         60.83%  146/240
-          cocoa in baker's chocolate                    19.58%   47/240
-          cocoa butter in baker’s chocolate in filling  19.58%   47/240
-
-        Recipe 3:
-          sugar                                         42.50%  17/40
-          cocoa in baker's chocolate                    42.50%  17/40
-          cocoa butter in baker’s chocolate in filling  15.00%   6/40
-
-        Recipe 4:
-          sugar                                         59.17%  142/240
-          cocoa in baker's chocolate                    20.42%   49/240
-          cocoa butter in baker’s chocolate in filling  20.42%   49/240
-
-        """,
-    }
+  as_typed = two_chocolates_report.replace("'s chocolate in filling", "’s chocolate in filling")
+  with_label(two_chocolates.replace("'", "’").replace_first("’", "'"), () => {
+    expect run_command(`label table -c "baker’s chocolate at least 35%"`)
+      == CommandResult { exit_code: 0, stdout: as_typed }
   })
 }
 
