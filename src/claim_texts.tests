@@ -1,7 +1,13 @@
 import ./samples { label_of, praline_bar }
 
-fn read(text: Str) -> Text {
-  label = label_of(["Sugar", "hazelnuts", "almonds", "vitamins B+C", "emulsifier: lecithin"], [])
+const spread: Label =
+  label_of(["Sugar", "hazelnuts", "almonds", "vitamins B+C", "emulsifier: lecithin"], [])
+
+const bar: Label = Label { ingredients: praline_bar(), lines: [] }
+
+// Returns the places that a claim names, the plain ingredients that it covers and its condition, or
+// else why it's refused.
+fn read(label: Label, text: Str) -> Text {
   claimed = read_claim(text, label) catch mistake { return mistake.message }
   condition = match claimed.condition {
     :within(percent) => "{percent}"
@@ -9,77 +15,59 @@ fn read(text: Str) -> Text {
     :above(limit) => "above {figures.shortest(limit)}"
   }
 
-  expect claimed.group == claimed.named.sorted()
-  "{claimed.named} {condition}"
+  "{claimed.named} covers {claimed.group}, {condition}"
 }
 
 test read {
-  "hazelnuts at least 13%"            => "[1] 13 to 100"
-  "hazelnuts: at least 13%"           => "[1] 13 to 100"
-  " SUGAR  At Most 49.5 % "           => "[0] 0 to 49.5"
-  "hazelnuts + almonds more than 20%" => "[1, 2] above 20"
-  "vitamins B+C less than 1%"         => "[3] below 1"
-  "emulsifier: lecithin at most 1%"   => "[4] 0 to 1"
-  "hazelnuts: 13%"                    => "[1] 12.5 to 13.5"
-  "hazelnuts: 15% to the nearest 5"   => "[1] 12.5 to 17.5"
-  "almonds+hazelnuts: 10..20%"        => "[2, 1] 10 to 20"
-  "walnuts at least 1%"               => `the label doesn't list "walnuts"`
-  "baker’s mix at least 1%"           => `the label doesn't list "baker’s mix"`
-  "almonds + almonds: 9%"             => `it counts "almonds" twice`
-  "hazelnuts at least 13"             => "expected a percentage, such as 13%"
-  "hazelnuts at least 101%"           => "a share can't be more than 100%"
-  "hazelnuts at least -1%"            => "expected a number such as 30.9, with no sign or comma"
-  "hazelnuts 13%"                     => `expected something like "hazelnuts at least 13%" or "hazelnuts: 13%"`
-  "hazelnuts"                         => `expected something like "hazelnuts at least 13%" or "hazelnuts: 13%"`
-}
-
-// Returns the positions of the ingredients that a claim is about, or why it's refused.
-fn subject(text: Str, ingredients: [Str]) -> Text {
-  claimed = read_claim(text, label_of(ingredients, [])) catch mistake { return mistake.message }
-  expect claimed.group == claimed.named.sorted()
-  "{claimed.named}"
+  spread, "hazelnuts at least 13%"            => "[1] covers [1], 13 to 100"
+  spread, "hazelnuts: at least 13%"           => "[1] covers [1], 13 to 100"
+  spread, " SUGAR  At Most 49.5 % "           => "[0] covers [0], 0 to 49.5"
+  spread, "hazelnuts + almonds more than 20%" => "[1, 2] covers [1, 2], above 20"
+  spread, "vitamins B+C less than 1%"         => "[3] covers [3], below 1"
+  spread, "emulsifier: lecithin at most 1%"   => "[4] covers [4], 0 to 1"
+  spread, "hazelnuts: 13%"                    => "[1] covers [1], 12.5 to 13.5"
+  spread, "hazelnuts: 15% to the nearest 5"   => "[1] covers [1], 12.5 to 17.5"
+  spread, "almonds+hazelnuts: 10..20%"        => "[2, 1] covers [1, 2], 10 to 20"
+  spread, "walnuts at least 1%"               => `the label doesn't list "walnuts"`
+  spread, "baker’s mix at least 1%"           => `the label doesn't list "baker’s mix"`
+  spread, "almonds + almonds: 9%"             => `it counts "almonds" twice`
+  spread, "hazelnuts at least 13"             => "expected a percentage, such as 13%"
+  spread, "hazelnuts at least 101%"           => "a share can't be more than 100%"
+  spread, "hazelnuts at least -1%"            => "expected a number such as 30.9, with no sign or comma"
+  spread, "hazelnuts 13%"                     => `expected something like "hazelnuts at least 13%" or "hazelnuts: 13%"`
+  spread, "hazelnuts"                         => `expected something like "hazelnuts at least 13%" or "hazelnuts: 13%"`
 }
 
 test "a plus sign that could be a sum or part of a name isn't guessed at" {
-  ingredients = ["nuts", "seeds", "nuts + seeds", "salt"]
+  label = label_of(["nuts", "seeds", "nuts + seeds", "salt"], [])
   names = each("nuts + seeds", "salt + nuts + seeds")
-  expect subject("{names} at least 60%", ingredients)
+  expect read(label, "{names} at least 60%")
     == "a + here could be a sum or part of a name, so rename the ingredient that has one"
-  expect subject("seeds + nuts at least 60%", ingredients) == "[1, 0]"
+  expect read(label, "seeds + nuts at least 60%") == "[1, 0] covers [0, 1], 60 to 100"
 }
 
 test "a name with a plus sign can be part of a sum" {
-  ingredients = ["sugar", "vitamins B+C"]
-  expect subject("vitamins B+C + sugar: 9%", ingredients) == "[1, 0]"
-  expect subject("vitamins B+C + salt: 9%", ingredients) == `the label doesn't list "salt"`
+  label = label_of(["sugar", "vitamins B+C"], [])
+  expect read(label, "vitamins B+C + sugar: 9%") == "[1, 0] covers [0, 1], 8.5 to 9.5"
+  expect read(label, "vitamins B+C + salt: 9%") == `the label doesn't list "salt"`
 }
 
 test "a claim can be about an ingredient whose name has a comparison in it" {
-  ending = each(": 13%", " at least 13%", " less than 13%")
-  expect subject("paste of at least 90% nuts{ending}", ["sugar", "paste of at least 90% nuts"])
-    == "[1]"
+  label = label_of(["sugar", "paste of at least 90% nuts"], [])
+  (ending, condition) =
+    each((": 13%", "12.5 to 13.5"), (" at least 13%", "13 to 100"), (" less than 13%", "below 13"))
+  expect read(label, "paste of at least 90% nuts{ending}") == "[1] covers [1], {condition}"
 }
 
-fn subject_in_bar(names: Str) -> Text {
-  claimed = read_claim("{names}: 5%", Label {
-    ingredients: praline_bar(),
-    lines: [],
-  }) catch mistake {
-    return mistake.message
-  }
-
-  "{claimed.group}"
-}
-
-test subject_in_bar {
-  "oil"               => "[3]"
-  "nuts"              => "[1, 4]"
-  "filling"           => "[1, 2, 3]"
-  "praline + filling" => "[1, 2, 3]"
-  "praline + nuts"    => "[1, 2, 4]"
-  "NUTS + oil + nuts" => `it counts "nuts" twice`
-  "praline + praline" => `it counts "praline" twice`
-  "oil in filling"    => `the label doesn't list "oil in filling"`
+test "a name covers all its places and their parts, each once" {
+  expect read(bar, "oil: 5%") == "[5] covers [3], 4.5 to 5.5"
+  expect read(bar, "nuts: 5%") == "[3] covers [1, 4], 4.5 to 5.5"
+  expect read(bar, "filling: 5%") == "[1] covers [1, 2, 3], 4.5 to 5.5"
+  expect read(bar, "praline + filling: 5%") == "[2, 1] covers [1, 2, 3], 4.5 to 5.5"
+  expect read(bar, "praline + nuts: 5%") == "[2, 3] covers [1, 2, 4], 4.5 to 5.5"
+  expect read(bar, "NUTS + oil + nuts: 5%") == `it counts "nuts" twice`
+  expect read(bar, "praline + praline: 5%") == `it counts "praline" twice`
+  expect read(bar, "oil in filling: 5%") == `the label doesn't list "oil in filling"`
 }
 
 // Words that mean something in a claim, and can also be in a name.

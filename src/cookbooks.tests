@@ -1,10 +1,8 @@
-import big { Integer }
 import ./ranges { End }
+import ./samples { recipe_of }
 
 fn end_at(parts: [Int], servings: Int) -> End {
-  recipe = Recipe.of(parts.map(part => Integer.from_int(part)), [Integer.from_int(servings)])
-    else panic("that's a recipe")
-  End { recipe, reasons: [] }
+  End { recipe: recipe_of(parts, [servings]), reasons: [] }
 }
 
 test "a recipe is listed once and in lowest terms, however many servings it makes" {

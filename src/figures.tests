@@ -1,3 +1,5 @@
+import ./samples { DecimalPlaces, written }
+
 fn meaning(figure: Str) -> Text { "{read_rounded(figure)}" }
 
 test meaning {
@@ -43,20 +45,17 @@ test "a number that's out of range is refused" {
   expect read_rounded("5..4") fails :backward_range
 }
 
-type Places = Int where 0 <= it <= 6
 type Tie = half_up | half_down | half_even
 
 test "a printed figure's interval has the amount that it was rounded from" (
   units: u32,
-  kept_places: Places,
+  kept_places: DecimalPlaces,
   tie: Tie,
 ) {
   amount = Number.units(units)
   rounding = Round.read(tie.name) else panic("each tie is a way to round")
   rounded = amount.round(kept_places, rounding) else panic("the amount is small")
-  digits = "{rounded}"
-  printed = digits[..digits.size - (7 - kept_places)].trim_suffix(".")
-  interval = read_rounded(printed)
+  interval = read_rounded(written(rounded, kept_places))
   expect interval.low <= amount <= interval.high
 }
 

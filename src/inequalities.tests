@@ -1,6 +1,4 @@
-fn integers(numbers: [Int]) -> List<Integer> { numbers.map(number => Integer.from_int(number)) }
-
-fn recipe_of(parts: [Int]) -> Recipe { Recipe.of(integers(parts)) else panic("that's a recipe") }
+import ./samples { integers, recipe_of }
 
 // The first of two ingredients weighs at least as much as the second.
 fn descending() -> Inequality { Inequality { values: [1, -1], bound: 0 } }

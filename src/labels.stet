@@ -1,5 +1,4 @@
 // What a label says, what it means for a recipe to fit it, and the same as inequalities.
-import big
 import ./figures { Amount, Interval }
 import ./inequalities { Inequality, satisfies }
 import ./ingredients { Ingredients }

@@ -1,8 +1,7 @@
-import big { Integer }
-import ./samples { exactly }
+import ./samples { exactly, recipe_of }
 
 fn allows(rule: Rule, parts: [Int]) -> Bool {
-  recipe = Recipe.of(parts.map(part => Integer.from_int(part))) else panic("that's a recipe")
+  recipe = recipe_of(parts)
   rule.inequalities(parts.size).all(inequality => inequality.allows(recipe))
 }
 

@@ -1,14 +1,12 @@
-import ./samples { Sample, label_of, small_parts }
-
-fn line_numbers(end: End) -> List<Size> { end.reasons.map(line => line.number) }
+import ./samples { Sample, label_of, line_numbers, small_parts }
 
 test "order alone holds the third ingredient to a third, and the first to at least a quarter" {
   label = label_of(["a", "b", "c", "d"], [:order([0], [1]), :order([1], [2]), :order([2], [3])])
   third = range_of(label, [2]) else panic("an order can be met")
   expect small_parts(third.highest.recipe) == [1, 1, 1, 0]
-  expect line_numbers(third.highest) == [0, 1]
+  expect line_numbers(third.highest.reasons) == [0, 1]
   expect small_parts(third.lowest.recipe)[2] == 0
-  expect line_numbers(third.lowest) == []
+  expect line_numbers(third.lowest.reasons) == []
 
   first = range_of(label, [0]) else panic("an order can be met")
   expect small_parts(first.lowest.recipe) == [1, 1, 1, 1]

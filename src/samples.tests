@@ -1,6 +1,8 @@
-// Small labels for the tests, and a slow, plain account of which recipes fit them.
+// What the modules' tests share: small labels, a slow, plain account of which recipes fit them,
+// and helpers for recipes, numbers and characters.
+import big { Integer }
 import unicode
-import ./figures { Amount, Interval }
+import ./figures { Amount, Interval, Number }
 import ./ingredients { Ingredients, Place }
 import ./labels { Label, Line, Nutrient, Rule }
 import ./recipes { Recipe }
@@ -18,7 +20,7 @@ pub data Fact { contents: [Content; 3], figure: Grams }
 // A food of three ingredients, whose second may be declared to the nearest 10%.
 pub data Sample { facts: List<Fact>, declared: Grams? } where facts.size <= 3
 
-pub fn amount(whole: Int) -> Amount { figures.Number.units(whole * 10_000_000) }
+pub fn amount(whole: Int) -> Amount { Number.units(whole * 10_000_000) }
 
 pub fn exactly(grams: Amount) -> Serving {
   Serving { heading: 0, grams: Interval { low: grams, high: grams } }
@@ -102,8 +104,24 @@ pub fn Sample.grid(self, lines: [Line]) -> List<[Int; 3]> {
   fitting
 }
 
+pub fn line_numbers(lines: [Line]) -> List<Size> { lines.map(line => line.number) }
+
+pub fn integers(numbers: [Int]) -> List<Integer> { numbers.map(number => Integer.from_int(number)) }
+
+pub fn recipe_of(parts: [Int], servings: [Int] = []) -> Recipe {
+  Recipe.of(integers(parts), integers(servings)) else panic("that's a recipe")
+}
+
 pub fn small_parts(recipe: Recipe) -> List<Int> {
   recipe.parts.map(part => part.to_int() else panic("a sample's parts are small"))
+}
+
+pub type DecimalPlaces = Int where 0 <= it <= 6
+
+// Writes the number as a label would, with just so many places.
+pub fn written(number: Number, kept_places: DecimalPlaces) -> Text {
+  digits = number.text()
+  digits[..digits.size - (Number.places - kept_places)].trim_suffix(".")
 }
 
 fn chars_where(is_wanted: fn(Char) -> Bool) -> List<Char> {

@@ -1,3 +1,5 @@
+import ./samples { DecimalPlaces, written }
+
 test "a tolerance is a whole number from 1 to 100, and then %" {
   percent = each(1..=100)
   expect Tolerance.read("{each("", "0")}{percent}%") == Tolerance { percent }
@@ -39,16 +41,13 @@ test "a figure keeps its rounding where that's wider than the tolerance" {
   expect meaning("0.000003 g to the nearest 0.000003", 10) == "0.000001 to 0.000005"
 }
 
-type Places = Int where 0 <= it <= 6
-
 test "a larger tolerance never rules out an amount, and nor does giving one" (
   digits: u16,
-  places: Places,
+  places: DecimalPlaces,
   first: Percent,
   second: Percent,
 ) {
-  written = Number.units(digits * 10.pow(7 - places)).text()
-  figure = "{written[..written.size - (7 - places)].trim_suffix(".")} g"
+  figure = "{written(Number.units(digits * 10.pow(Number.places - places)), places)} g"
   plain = read_figure(figure, none).interval
   narrow = read_figure(figure, Tolerance { percent: min(first, second) }).interval
   wide = read_figure(figure, Tolerance { percent: max(first, second) }).interval

@@ -1,14 +1,12 @@
-import ./samples { Sample, amount, label_of, small_parts }
-
-fn numbers(lines: [Line]) -> List<Size> { lines.map(line => line.number) }
+import ./samples { Sample, amount, label_of, line_numbers, small_parts }
 
 // By order alone, the second of three ingredients is from 0% to 50%.
 fn verdict_by_order(group: Group, condition: Condition) -> Text {
   label = label_of(["a", "b", "c"], [:order([0], [1]), :order([1], [2])])
   match judge(label, SupplierClaim { named: group, group, condition }) {
-    :certain(reasons) => "certain {numbers(reasons)}"
+    :certain(reasons) => "certain {line_numbers(reasons)}"
     :possible(_, _) => "possible"
-    :impossible(reasons) => "impossible {numbers(reasons)}"
+    :impossible(reasons) => "impossible {line_numbers(reasons)}"
   }
 }
 
@@ -31,7 +29,7 @@ test verdict_by_order {
 test "a clash leaves out the lines that have no part in it" {
   too_much = labels.Rule.share([1], Interval { low: 60, high: 70 })
   label = label_of(["a", "b", "c"], [:order([0], [1]), :order([1], [2]), too_much])
-  expect clashing_lines(label).map(clash => numbers(clash)) == [0, 2]
+  expect clashing_lines(label).map(clash => line_numbers(clash)) == [0, 2]
   expect clashing_lines(label_of(["a", "b"], [:order([0], [1])])) is none
 }
 
