@@ -185,11 +185,37 @@ test "a second row for an ingredient is noticed, whatever its kind of space" wit
   })
 }
 
+test "a blank cell isn't taken as zero" with scenarios {
+  label = "Ingredients:\n  sugar\n  hazelnuts\nNutrition per 100 g:\n  fat: 12 g\n"
+  with_label(label, "ingredient,fat (g)\nsugar,\nhazelnuts,60\n", () => {
+    expect run_command("label table")
+      == refused("table, line 2: fat of sugar: it's blank; if unsure, give a range, as in 58..64")
+  })
+}
+
 test "a table can't have more fat in an ingredient than it weighs" with scenarios {
   with_label("Ingredients:\n  sugar\n  hazelnuts\nNutrition per 100 g:\n  fat: 12 g\n", () => {
     write_file("table", "ingredient,fat (g)\nsugar,0\nhazelnuts,{each("608", "90..110", "<150")}\n")
     expect run_command("label table -c 'hazelnuts at least 15%'")
       == refused("table, line 3: fat of hazelnuts: there can be at most 100 g in 100 g")
+  })
+}
+
+test "a table can't have more than 250 g of salt in 100 g" with scenarios {
+  label = "Ingredients:\n  flour\n  lye\nNutrition per 100 g:\n  salt: 3.0 g\n"
+  with_label(label, "ingredient,salt (g)\nflour,0\nlye,240..250.1\n", () => {
+    expect run_command("label table")
+      == refused("table, line 3: salt of lye: there can be at most 250 g in 100 g")
+  })
+}
+
+test "a claim that can be read in two ways is refused" with scenarios {
+  label = "Ingredients:\n  nuts\n  seeds\n  nuts + seeds\n"
+  with_label(label, "ingredient\nnuts\nseeds\nnuts + seeds\n", () => {
+    expect run_command("label table -c 'nuts + seeds at least 60%'") == refused(
+      `the claim "nuts + seeds at least 60%": `
+        + "a + here could be a sum or part of a name, so rename the ingredient that has one"
+    )
   })
 }
 

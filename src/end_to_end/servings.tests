@@ -154,6 +154,36 @@ test "a figure isn't cited just for its heading's weight" with scenarios {
   )
 }
 
+test "two figures for one nutrient can clash under exact weights" with scenarios {
+  label = "Ingredients:\n  sugar\n  hazelnuts\nNutrition per 100 g:\n  fat: 24 g\nNutrition per 50..50 g:\n  fat: 13 g\n"
+  with_label(label, "ingredient,fat (g)\nsugar,0\nhazelnuts,58..64\n", () => {
+    expect run_command("label table") == CommandResult {
+      exit_code: 1,
+      stdout: """
+        No recipe fits this label. With your table, these lines can't all be true:
+          line 5: 23.5 to 24.5 g of fat per 100 g
+          line 7: 12.5 to 13.5 g of fat per 50 g
+
+        """,
+    }
+  })
+}
+
+test "two figures for one nutrient can clash under a rounded weight" with scenarios {
+  label = "Ingredients:\n  sugar\n  hazelnuts\nNutrition per 15 g:\n  fat: 3.9 g\nNutrition per 100 g:\n  fat: 24 g\n"
+  with_label(label, "ingredient,fat (g)\nsugar,0\nhazelnuts,58..64\n", () => {
+    expect run_command("label table") == CommandResult {
+      exit_code: 1,
+      stdout: """
+        No recipe fits this label. With your table, these lines can't all be true:
+          line 5: 3.85 to 3.95 g of fat per 14.5 to 15.5 g
+          line 7: 23.5 to 24.5 g of fat per 100 g
+
+        """,
+    }
+  })
+}
+
 // Rich nuts would give one figure and lean nuts the other, but no jar has both.
 test "two figures for one nutrient clash, even if the table's ranges reach each" with scenarios {
   with_label(spread, pantry.replace("nuts,60", "nuts,10..90"), () => {

@@ -226,6 +226,37 @@ test "a tolerance's ends are rounded outward to six places" with scenarios {
   })
 }
 
+test "a figure is cited by its rounding where that's wider than the tolerance" with scenarios {
+  label = "Ingredients:\n  sugar\n  salt\nNutrition per 100 g:\n  salt: 0.1 g\n"
+  with_label(label, "ingredient,salt (g)\nsugar,0\nsalt,100\n", () => {
+    expect run_command("label table --tolerance 10% -c 'salt at most 0.15%'") == CommandResult {
+      exit_code: 0,
+      stdout: """
+        Nutrition figures are allowed a tolerance of 10%.
+
+        CERTAIN: at most 0.15% salt
+          The label allows from 0.05% to 0.15%. See recipes 2 and 1.
+          The claim is guaranteed by:
+            line 5: 0.05 to 0.15 g of salt per 100 g
+
+        Possible shares, rounded outward:
+          Ingredient  Lowest  Recipe  Set by lines  Highest  Recipe  Set by lines
+          sugar       99.85%       1  5              99.95%       2  5
+          salt         0.05%       2  5               0.15%       1  5
+
+        Recipe 1:
+          sugar  99.85%  1997/2000
+          salt    0.15%     3/2000
+
+        Recipe 2:
+          sugar  99.95%  1999/2000
+          salt    0.05%     1/2000
+
+        """,
+    }
+  })
+}
+
 // Read to the letter, 10% would allow only 0.09 to 0.11 g of salt, and no fat at all.
 test "a tolerance never rules out a recipe that rounds to the label" with scenarios {
   list = "Ingredients:\nsugar\nhazelnuts\nsalt"

@@ -1,5 +1,5 @@
 // The verdicts on a supplier's claims.
-import server/scenarios { run_command }
+import server/scenarios { CommandResult, run_command }
 import /src/main { spread, verdict_on, with_label }
 
 test "an impossible claim shows the lines that rule it out" with scenarios {
@@ -42,6 +42,41 @@ test "a possible claim shows a recipe on each side" with scenarios {
         nuts   10.00%   20/200
 
       """)
+  })
+}
+
+test "a claim's rounded figure stands for its whole interval" with scenarios {
+  label = "Ingredients:\n  sugar\n  hazelnuts\nNutrition per 100 g:\n  fat: 12 g\n"
+  with_label(label, "ingredient,fat (g)\nsugar,<0.1\nhazelnuts,58..64\n", () => {
+    result = run_command("label table -c 'hazelnuts: 13%' -c 'hazelnuts: 20% to the nearest 10'")
+    expect result == CommandResult {
+      exit_code: 0,
+      stdout: """
+        IMPOSSIBLE: 12.5 to 13.5% hazelnuts
+          The label allows from just over 17.84% to just under 21.56%. See recipes 2 and 1.
+          The claim is ruled out by:
+            line 5: 11.5 to 12.5 g of fat per 100 g
+
+        CERTAIN: 15 to 25% hazelnuts
+          The label allows from just over 17.84% to just under 21.56%. See recipes 2 and 1.
+          The claim is guaranteed by:
+            line 5: 11.5 to 12.5 g of fat per 100 g
+
+        Possible shares, rounded outward:
+          Ingredient  Lowest  Recipe  Set by lines  Highest  Recipe  Set by lines
+          sugar       78.44%       1  5              82.16%       2  5
+          hazelnuts   17.84%       2  5              21.56%       1  5
+
+        Recipe 1:
+          sugar      78.45%  91/116
+          hazelnuts  21.55%  25/116
+
+        Recipe 2:
+          sugar      82.16%  175/213
+          hazelnuts  17.84%   38/213
+
+        """,
+    }
   })
 }
 
