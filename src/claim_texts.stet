@@ -1,6 +1,6 @@
 // Reads a supplier's claim, such as "hazelnuts + almonds at least 20%".
 import ./figures { Interval, Written, number_in, spelled }
-import ./inputs { Mistake, folded, name_key, without_invisibles }
+import ./inputs { Mistake, Unreadable, folded, name_key, without_invisibles }
 import ./labels { Label, hundred, versus }
 import ./recipes { Group, Recipe }
 import ./verdicts { Condition, SupplierClaim, meets }
@@ -43,8 +43,6 @@ fn read_threshold(text: Str) -> Written {
   if percent > 100 { fail figures.Problem.over_hundred }
   percent
 }
-
-type Unreadable { message: Text }
 
 // Each name is given by the position of its first place on the label.
 type Names = List<Size>

@@ -6,6 +6,10 @@ pub type Place = label | label_line(Int) | nutrients | nutrients_line(Int) | cla
 // Something wrong in what the buyer entered.
 pub data Mistake { place: Place, message: Text }
 
+// Why a label's line, or a claim, can't be read. The reader that catches it knows where that is,
+// and makes it a Mistake.
+pub data Unreadable { message: Text }
+
 // Pasted text may have these anywhere, even beside a quote or a line's end, so each reader drops
 // them before it looks at anything else.
 pub fn without_invisibles(text: Str) -> Text {

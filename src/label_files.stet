@@ -2,7 +2,7 @@
 import unicode
 import ./figures { Amount, Interval }
 import ./ingredients { Ingredients, Kind, Place }
-import ./inputs { Mistake, name_key, single_spaced, without_invisibles }
+import ./inputs { Mistake, Unreadable, name_key, single_spaced, without_invisibles }
 import ./labels { Label, Nutrient }
 import ./nutrient_tables { NutrientTable }
 import ./servings { Serving }
@@ -14,12 +14,7 @@ part label_format
 type Section = start | ingredients | nutrition(Serving)
 
 // `open` has the positions of the compounds that aren't closed yet, outermost first.
-type Draft {
-  section: Section = :start,
-  ingredients: Ingredients,
-  line_numbers: List<Size> = [],  // one for each place
-  open: List<Size> = [],
-}
+type Draft { section: Section = :start, ingredients: Ingredients, open: List<Size> = [] }
 
 // Whether the draft has taken in just the lines above `at`.
 spec fn Draft.is_at(self, typed: [Text], at: Int) -> Bool {
@@ -43,21 +38,23 @@ spec fn extends(later: Ingredients, earlier: Ingredients) -> Bool {
   }
 }
 
-fn mistake_on(number: Size, message: Str) -> Mistake {
-  Mistake { place: :label_line(number), message }
-}
+// A compound that's empty or isn't closed. That shows later, but its opening line is blamed.
+type UnfinishedCompound { position: Size, message: Text }
 
 fn Draft.refuse_open_compound(self) {
   innermost = @open.last() else return
   name = @ingredients.places[innermost].name
-  fail mistake_on(@line_numbers[innermost], "\"{name}\" needs a line \")\" after its parts")
+  fail UnfinishedCompound {
+    position: innermost,
+    message: "\"{name}\" needs a line \")\" after its parts",
+  }
 }
 
-fn Draft.begin_section(edit self, number: Size, heading: Str) {
+fn Draft.begin_section(edit self, heading: Str) {
   if heading == "ingredients" {
     @refuse_open_compound()
     if @section != :start {
-      fail mistake_on(number, "a label has only one list of ingredients")
+      fail Unreadable { message: "a label has only one list of ingredients" }
     }
 
     @section = :ingredients
@@ -65,10 +62,10 @@ fn Draft.begin_section(edit self, number: Size, heading: Str) {
   }
 
   weight = heading.strip_prefix("nutrition per ")
-    else fail mistake_on(number, `expected "Ingredients:" or "Nutrition per 100 g:"`)
+    else fail Unreadable { message: `expected "Ingredients:" or "Nutrition per 100 g:"` }
   @refuse_open_compound()
   if @ingredients.places.is_empty() {
-    fail mistake_on(number, "the ingredients have to come first")
+    fail Unreadable { message: "the ingredients have to come first" }
   }
 
   position = if @section is :nutrition(previous) { previous.heading + 1 } else { 0 }
@@ -102,7 +99,7 @@ fn split_opening(text: Str) -> (Str, Kind) {
   (before.trim().trim_suffix(":").trim(), :compound)
 }
 
-fn read_share(number: Size, text: Str, is_part: Bool) -> Share {
+fn read_share(text: Str, is_part: Bool) -> Share {
   claim if succeeds { is_share_in(result, text, is_part) }
 
   if not is_part { return :outright(figures.read_percent(text)) }
@@ -110,21 +107,21 @@ fn read_share(number: Size, text: Str, is_part: Bool) -> Share {
     return :of_food(figures.read_percent(figure))
   }
 
-  figure = text.strip_suffix("of the compound") else fail mistake_on(
-    number,
-    `a part's percentage has to end with "of the food" or "of the compound"`,
-  )
+  figure = text.strip_suffix("of the compound") else fail Unreadable {
+    message: `a part's percentage has to end with "of the food" or "of the compound"`,
+  }
+
   :of_compound(figures.read_percent(figure))
 }
 
-fn Draft.check_name(self, number: Size, name: Str) {
-  if name.is_blank() { fail mistake_on(number, "the ingredient has no name") }
+fn Draft.check_name(self, name: Str) {
+  if name.is_blank() { fail Unreadable { message: "the ingredient has no name" } }
   if @ingredients.places.any(earlier => earlier.around == @open and earlier.is_called(name)) {
-    fail mistake_on(number, "\"{name}\" is already listed")
+    fail Unreadable { message: "\"{name}\" is already listed" }
   }
 
   if @open.any(outer => @ingredients.places[outer].is_called(name)) {
-    fail mistake_on(number, "\"{name}\" is inside a compound of the same name")
+    fail Unreadable { message: "\"{name}\" is inside a compound of the same name" }
   }
 }
 
@@ -143,22 +140,22 @@ fn do_brackets_pair_up(text: [u8]) -> Bool {
 }
 
 // A slip in a plain ingredient's name shows, since it then has no row. A compound needs none.
-fn check_compound_name(number: Size, name: Str) {
+fn check_compound_name(name: Str) {
   claim succeeds == (is_one_name(name) and not has_percent_sign(name))
 
   if name.has('%') or name.contains("％") {
     advice = `write its share as "name: 30% (", or leave the sign out of the name`
-    fail mistake_on(number, "a compound's name can't have a percent sign, so {advice}")
+    fail Unreadable { message: "a compound's name can't have a percent sign, so {advice}" }
   }
 
   if name.has(',') or name.has(';') or not do_brackets_pair_up(name) {
     marks = "a comma, a semicolon or an unpaired bracket"
     advice = "put one ingredient on a line, and leave such marks out of the name"
-    fail mistake_on(number, "a compound's name can't have {marks}, so {advice}")
+    fail Unreadable { message: "a compound's name can't have {marks}, so {advice}" }
   }
 }
 
-fn Draft.add_ingredient(edit self, number: Size, text: Str, nutrients: NutrientTable) -> Statement {
+fn Draft.add_ingredient(edit self, text: Str, nutrients: NutrientTable) -> Statement {
   proved require @ingredients.has_list(@open)
   spec position = (old @ingredients).places.size
   claim if succeeds {
@@ -182,31 +179,26 @@ fn Draft.add_ingredient(edit self, number: Size, text: Str, nutrients: NutrientT
 
   (listed, kind) = split_opening(text)
   (name, declared) = split_share(listed)
-  @check_name(number, name)
-  if kind == :plain { nutrients.check_has(name) } else { check_compound_name(number, name) }
-  share: Share? = if declared is some(figure) {
-    read_share(number, figure, @open.size > 0)
-  } else {
-    none
-  }
+  @check_name(name)
+  if kind == :plain { nutrients.check_has(name) } else { check_compound_name(name) }
+  share: Share? = if declared is some(figure) { read_share(figure, @open.size > 0) } else { none }
 
   at = @ingredients.places.size
   @ingredients.add(Place { name, around: @open }, kind)
-  @line_numbers.push(number)
   if kind == :compound { @open.push(at) }
   :listing(at, share)
 }
 
-fn Draft.close_compound(edit self, number: Size, text: Str) -> Statement {
+fn Draft.close_compound(edit self, text: Str) -> Statement {
   is_varying = text != ")"
   if is_varying and name_key(text) != ") in varying proportions" {
-    fail mistake_on(number, `expected ")" or ") in varying proportions"`)
+    fail Unreadable { message: `expected ")" or ") in varying proportions"` }
   }
 
-  compound = @open.pop() else fail mistake_on(number, "there's no compound to close")
+  compound = @open.pop() else fail Unreadable { message: "there's no compound to close" }
   if compound == @ingredients.places.size - 1 {
     name = @ingredients.places[compound].name
-    fail mistake_on(@line_numbers[compound], "\"{name}\" has no parts")
+    fail UnfinishedCompound { position: compound, message: "\"{name}\" has no parts" }
   }
 
   if is_varying { :in_varying_proportions(compound) } else { :nothing }
@@ -214,7 +206,6 @@ fn Draft.close_compound(edit self, number: Size, text: Str) -> Statement {
 
 fn Draft.read_nutrient(
   self,
-  number: Size,
   text: Str,
   serving: Serving,
   nutrients: NutrientTable,
@@ -227,18 +218,17 @@ fn Draft.read_nutrient(
   }
 
   (before, some(figure)) = text.cut_last(':')
-    else fail mistake_on(number, `expected a nutrient and its figure, such as "fat: 30.9 g"`)
+    else fail Unreadable { message: `expected a nutrient and its figure, such as "fat: 30.9 g"` }
   name = before.trim()
   measure = tolerances.read_figure(figure, tolerance)
   if measure.unit.is_empty() {
-    fail mistake_on(number, "the figure needs a unit, such as g")
+    fail Unreadable { message: "the figure needs a unit, such as g" }
   }
 
   if measure.unit == "%" and serving.grams != (Interval { low: 100, high: 100 }) {
-    fail mistake_on(
-      number,
-      "this could be a share or a daily value, so give it per 100 g or as a weight",
-    )
+    fail Unreadable {
+      message: "this could be a share or a daily value, so give it per 100 g or as a weight",
+    }
   }
 
   column = nutrients.column(name, measure.unit)
@@ -277,19 +267,18 @@ fn Draft.add_line(
   }
 
   text = typed[at]
-  number = at + 1
   if text.is_empty() { return :nothing }
   if text.starts_with("#") and text.get(1) is not some('0'..='9') { return :nothing }
   if text.strip_suffix(":") is some(heading) {
-    @begin_section(number, name_key(heading))
+    @begin_section(name_key(heading))
     return :nothing
   }
 
   match @section {
-    :start => fail mistake_on(number, `expected "Ingredients:", and then one on each line`)
-    :ingredients if text.starts_with(")") => @close_compound(number, text)
-    :ingredients => @add_ingredient(number, text, nutrients)
-    :nutrition(serving) => @read_nutrient(number, text, serving, nutrients, tolerance)
+    :start => fail Unreadable { message: `expected "Ingredients:", and then one on each line` }
+    :ingredients if text.starts_with(")") => @close_compound(text)
+    :ingredients => @add_ingredient(text, nutrients)
+    :nutrition(serving) => @read_nutrient(text, serving, nutrients, tolerance)
   }
 }
 
@@ -304,7 +293,7 @@ fn refuse_stray_breaks(text: Str) {
         else => continue
       }
 
-      fail mistake_on(at + 1, "there's {stray}")
+      fail Mistake { place: :label_line(at + 1), message: "there's {stray}" }
     }
   }
 }
@@ -316,6 +305,11 @@ fn single_spaced_lines(text: Str) -> List<Text> {
   text.lines().map(line => single_spaced(line))
 }
 
+fn opening_line(said: [Statement], compound: Size) -> Size {
+  said.find_where(statement => statement is :listing(position, _) and position == compound)
+    else panic("a line listed each compound")
+}
+
 pub fn read_label(text: Str, nutrients: NutrientTable, tolerance: Tolerance? = none) -> Label {
   claim if succeeds {
     is_label_of(result, single_spaced_lines(without_invisibles(text)), nutrients, tolerance)
@@ -325,24 +319,33 @@ pub fn read_label(text: Str, nutrients: NutrientTable, tolerance: Tolerance? = n
   refuse_stray_breaks(visible)
   typed = single_spaced_lines(visible)
   var draft = Draft { ingredients: Ingredients.new() }, said = List<Statement>()
-  for at in 0..typed.size {
-    invariant draft.is_at(typed, at) and said.size == at
-    invariant every done in 0..at {
-      is_reading(said[done], typed, done, draft.ingredients, nutrients, tolerance)
+  {
+    for at in 0..typed.size {
+      invariant draft.is_at(typed, at) and said.size == at
+      invariant every done in 0..at {
+        is_reading(said[done], typed, done, draft.ingredients, nutrients, tolerance)
+      }
+
+      invariant draft.section is :nutrition(_) or every done in 0..at {
+        not is_entry(typed[done]) or is_under_first_heading(typed, done)
+      }
+
+      said.push(draft.add_line(typed, at, nutrients, tolerance))
     }
 
-    invariant draft.section is :nutrition(_) or every done in 0..at {
-      not is_entry(typed[done]) or is_under_first_heading(typed, done)
+    draft.refuse_open_compound()
+  } catch refusal {
+    // `said` has a statement for each line before the one that was being read.
+    (at, message): (Size, Text) = match refusal {
+      Unreadable(line) => (said.size, line.message)
+      figures.Problem(problem) => (said.size, problem.message)
+      UnfinishedCompound(compound) => (opening_line(said, compound.position), compound.message)
+      Mistake(in_table) => fail in_table
     }
 
-    statement = draft.add_line(typed, at, nutrients, tolerance) catch figures.Problem(problem) {
-      fail mistake_on(at + 1, problem.message)
-    }
-
-    said.push(statement)
+    fail Mistake { place: :label_line(at + 1), message }
   }
 
-  draft.refuse_open_compound()
   if draft.ingredients.count() == 0 {
     fail Mistake { place: :label, message: "there are no ingredients" }
   }
