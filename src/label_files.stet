@@ -1,12 +1,13 @@
 // Reads a label as the buyer types it in. README.md describes the format.
 import unicode
 import ./figures { Amount, Interval }
-import ./ingredients { Ingredients, Kind, Place }
+import ./ingredient_lines { IngredientLine, opens, states_ingredient }
+import ./ingredients { Ingredients }
 import ./inputs { Mistake, Unreadable, name_key, single_spaced, without_invisibles }
 import ./labels { Label, Nutrient }
 import ./nutrient_tables { NutrientTable }
 import ./servings { Serving }
-import ./statements { Share, Statement }
+import ./statements { Statement }
 import ./tolerances { Tolerance }
 
 part label_format
@@ -72,89 +73,6 @@ fn Draft.begin_section(edit self, heading: Str) {
   @section = :nutrition(Serving { heading: position, grams: figures.read_weight(weight) })
 }
 
-// Splits off a declared percentage. A name may have a colon of its own, as in "emulsifier:
-// lecithin".
-fn split_share(text: Str) -> (Str, Str?) {
-  // No part of the line is dropped.
-  claim match result {
-    (name, none) => name == text
-    (name, some(share)) => text.cut_last(':') is (before, some(after))
-      and name == before.trim()
-      and share == after.trim()
-  }
-
-  (name, some(rest)) = text.cut_last(':') else return (text, none)
-  share = rest.trim()
-  if share.get(0) is some('0'..='9' | '<') { (name.trim(), share) } else { (text, none) }
-}
-
-// Splits off the bracket that opens a compound.
-fn split_opening(text: Str) -> (Str, Kind) {
-  claim match text.strip_suffix("(") {
-    some(before) => result.0 == before.trim().trim_suffix(":").trim() and result.1 == :compound
-    none => result.0 == text and result.1 == :plain
-  }
-
-  before = text.strip_suffix("(") else return (text, :plain)
-  (before.trim().trim_suffix(":").trim(), :compound)
-}
-
-fn read_share(text: Str, is_part: Bool) -> Share {
-  claim if succeeds { is_share_in(result, text, is_part) }
-
-  if not is_part { return :outright(figures.read_percent(text)) }
-  if text.strip_suffix("of the food") is some(figure) {
-    return :of_food(figures.read_percent(figure))
-  }
-
-  figure = text.strip_suffix("of the compound") else fail Unreadable {
-    message: `a part's percentage has to end with "of the food" or "of the compound"`,
-  }
-
-  :of_compound(figures.read_percent(figure))
-}
-
-fn Draft.check_name(self, name: Str) {
-  if name.is_blank() { fail Unreadable { message: "the ingredient has no name" } }
-  if @ingredients.places.any(earlier => earlier.around == @open and earlier.is_called(name)) {
-    fail Unreadable { message: "\"{name}\" is already listed" }
-  }
-
-  if @open.any(outer => @ingredients.places[outer].is_called(name)) {
-    fail Unreadable { message: "\"{name}\" is inside a compound of the same name" }
-  }
-}
-
-fn do_brackets_pair_up(text: [u8]) -> Bool {
-  var depth = 0
-  for at, byte in text {
-    invariant depth == open_brackets(text[..at])
-    invariant every done in 0..=at { open_brackets(text[..done]) >= 0 }
-
-    if byte == '(' { depth += 1 }
-    if byte == ')' { depth -= 1 }
-    if depth < 0 { return false }
-  }
-
-  depth == 0
-}
-
-// A slip in a plain ingredient's name shows, since it then has no row. A compound needs none.
-fn check_compound_name(name: Str) {
-  claim succeeds == (is_one_name(name) and not has_percent_sign(name))
-
-  if name.has('%') or name.contains("％") {
-    advice = `write its share as "name: 30% (", or leave the sign out of the name`
-    fail Unreadable { message: "a compound's name can't have a percent sign, so {advice}" }
-  }
-
-  if name.has(',') or name.has(';') or not do_brackets_pair_up(name) {
-    marks = "a comma, a semicolon or an unpaired bracket"
-    advice = "put one ingredient on a line, and leave such marks out of the name"
-    fail Unreadable { message: "a compound's name can't have {marks}, so {advice}" }
-  }
-}
-
 fn Draft.add_ingredient(edit self, text: Str, nutrients: NutrientTable) -> Statement {
   proved require @ingredients.has_list(@open)
   spec position = (old @ingredients).places.size
@@ -177,16 +95,11 @@ fn Draft.add_ingredient(edit self, text: Str, nutrients: NutrientTable) -> State
       )
   }
 
-  (listed, kind) = split_opening(text)
-  (name, declared) = split_share(listed)
-  @check_name(name)
-  if kind == :plain { nutrients.check_has(name) } else { check_compound_name(name) }
-  share: Share? = if declared is some(figure) { read_share(figure, @open.size > 0) } else { none }
-
+  line = IngredientLine.read(text, @ingredients, @open, nutrients)
   at = @ingredients.places.size
-  @ingredients.add(Place { name, around: @open }, kind)
-  if kind == :compound { @open.push(at) }
-  :listing(at, share)
+  @ingredients.add(line.place, line.kind)
+  if line.kind == :compound { @open.push(at) }
+  :listing(at, line.share)
 }
 
 fn Draft.close_compound(edit self, text: Str) -> Statement {

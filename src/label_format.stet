@@ -33,7 +33,6 @@ spec fn is_in_list(typed: [Text], at: Int) -> Bool {
   0 <= at < typed.size and is_entry(typed[at]) and is_under_first_heading(typed, at)
 }
 
-spec fn opens(line: [u8]) -> Bool { line.size > 0 and line[line.size - 1] == '(' }
 spec fn closes(line: [u8]) -> Bool { line is [')', ..] }
 
 // How many ingredients, plain or compound, are listed above line `at`.
@@ -62,59 +61,6 @@ spec fn is_weight_in(grams: Interval, heading: Str) -> Bool {
     and measure.unit == "g"
     and every weight: Amount {
       (grams.low <= weight <= grams.high) == figures.weight_stands_for(figure, weight)
-    }
-}
-
-// A part's percentage says what it's a share of, and no other does.
-spec fn is_share_in(share: Share, text: Str, is_part: Bool) -> Bool {
-  opaque
-  (percent, figure) = match share {
-    :outright(percent) => (percent, some(text))
-    :of_food(percent) => (percent, text.strip_suffix("of the food"))
-    :of_compound(percent) => (percent, text.strip_suffix("of the compound"))
-  }
-
-  (share is :outright(_)) != is_part
-    and figure is some(typed)
-    and figures.read_percent(typed) returns read
-    and read == percent
-}
-
-spec fn has_percent_sign(text: [u8]) -> Bool { text.has('%') or text.contains("％") }
-
-spec fn open_brackets(text: [u8]) -> Int { text.count_of('(') - text.count_of(')') }
-
-// A jar puts a comma or a semicolon between ingredients, and brackets around a compound's parts.
-spec fn is_one_name(text: [u8]) -> Bool {
-  not text.has(',')
-    and not text.has(';')
-    and open_brackets(text) == 0
-    and every at in 0..=text.size { open_brackets(text[..at]) >= 0 }
-}
-
-// No row of the table vouches for a compound's name, so a slip in its line could hide there.
-spec fn hides_nothing(opening: Str, name: Str, share: Share?) -> Bool {
-  is_one_name(name)
-    and not has_percent_sign(name)
-    and (not has_percent_sign(opening) or share is not none)
-}
-
-// An ingredient's line names it, gives any percentage, and says whether it's a compound.
-spec fn states_ingredient(
-  place: Place,
-  is_plain: Bool,
-  share: Share?,
-  text: Str,
-  nutrients: NutrientTable,
-) -> Bool {
-  opaque
-  (name, declared) = split_share(split_opening(text).0)
-  place.name == name
-    and is_plain != opens(text)
-    and (if is_plain { nutrients.has_one_row(name) } else { hides_nothing(text, name, share) })
-    and match declared {
-      some(figure) => share is some(read) and is_share_in(read, figure, place.around.size > 0)
-      none => share is none
     }
 }
 
