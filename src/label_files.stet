@@ -1,14 +1,16 @@
-// Reads a label as the buyer types it in. README.md describes the format.
-import unicode
+// Reads a label line by line, and keeps track of its headings and open compounds. README.md
+// describes the format. What one line may say is in ingredient_lines and nutrient_lines.
 import ./figures { Amount, Interval }
 import ./ingredient_lines { IngredientLine, opens, states_ingredient }
 import ./ingredients { Ingredients }
-import ./inputs { Mistake, Unreadable, name_key, single_spaced, without_invisibles }
-import ./labels { Label, Nutrient }
+import ./inputs { Mistake, Unreadable, name_key, without_invisibles }
+import ./labels { Label }
+import ./nutrient_lines { states_nutrient }
 import ./nutrient_tables { NutrientTable }
 import ./servings { Serving }
 import ./statements { Statement }
 import ./tolerances { Tolerance }
+import ./typed_lines { single_spaced_lines }
 
 part label_format
 
@@ -117,43 +119,6 @@ fn Draft.close_compound(edit self, text: Str) -> Statement {
   if is_varying { :in_varying_proportions(compound) } else { :nothing }
 }
 
-fn Draft.read_nutrient(
-  self,
-  text: Str,
-  serving: Serving,
-  nutrients: NutrientTable,
-  tolerance: Tolerance?,
-) -> Statement {
-  claim if succeeds {
-    result is :figure(meaning, nutrient)
-      and nutrient.serving == serving
-      and states_nutrient(meaning, nutrient, text, @ingredients, nutrients, tolerance)
-  }
-
-  (before, some(figure)) = text.cut_last(':')
-    else fail Unreadable { message: `expected a nutrient and its figure, such as "fat: 30.9 g"` }
-  name = before.trim()
-  measure = tolerances.read_figure(figure, tolerance)
-  if measure.unit.is_empty() {
-    fail Unreadable { message: "the figure needs a unit, such as g" }
-  }
-
-  if measure.unit == "%" and serving.grams != (Interval { low: 100, high: 100 }) {
-    fail Unreadable {
-      message: "this could be a share or a daily value, so give it per 100 g or as a weight",
-    }
-  }
-
-  column = nutrients.column(name, measure.unit)
-  contents = nutrients.contents(@ingredients.plain_names(), column, name)
-  :figure("{measure.interval} {measure.unit} of {name} per {serving}", Nutrient {
-    column,
-    contents,
-    serving,
-    figure: measure.interval,
-  })
-}
-
 // Returns what line `at` says.
 fn Draft.add_line(
   edit self,
@@ -191,31 +156,8 @@ fn Draft.add_line(
     :start => fail Unreadable { message: `expected "Ingredients:", and then one on each line` }
     :ingredients if text.starts_with(")") => @close_compound(text)
     :ingredients => @add_ingredient(text, nutrients)
-    :nutrition(serving) => @read_nutrient(text, serving, nutrients, tolerance)
+    :nutrition(serving) => nutrient_lines.read(text, serving, @ingredients, nutrients, tolerance)
   }
-}
-
-// An editor may show these as line breaks, and a comment would then hide the line after it.
-fn refuse_stray_breaks(text: Str) {
-  for at, line in text.lines() {
-    for char in unicode.trim(line).chars {
-      stray = match char {
-        '\r' => "a carriage return inside the line"
-        '\u{b}' | '\u{c}' | '\u{85}' | '\u{2028}' | '\u{2029}' =>
-          "an unusual line break inside the line, so type it again"
-        else => continue
-      }
-
-      fail Mistake { place: :label_line(at + 1), message: "there's {stray}" }
-    }
-  }
-}
-
-fn single_spaced_lines(text: Str) -> List<Text> {
-  claim result.size == text.lines().size
-  claim every at, line in text.lines() { result[at] == single_spaced(line) }
-
-  text.lines().map(line => single_spaced(line))
 }
 
 fn opening_line(said: [Statement], compound: Size) -> Size {
@@ -228,9 +170,7 @@ pub fn read_label(text: Str, nutrients: NutrientTable, tolerance: Tolerance? = n
     is_label_of(result, single_spaced_lines(without_invisibles(text)), nutrients, tolerance)
   }
 
-  visible = without_invisibles(text)
-  refuse_stray_breaks(visible)
-  typed = single_spaced_lines(visible)
+  typed = typed_lines.read(text)
   var draft = Draft { ingredients: Ingredients.new() }, said = List<Statement>()
   {
     for at in 0..typed.size {

@@ -45,7 +45,7 @@ test "each line of a label has its rule" {
   sodium = ["1", "2", "3"].map(cell => figures.read_exact(cell))
   expect rules[0] == :order([0], [1]) and rules[2] == :order([1], [2])
   expect rules[1] == :share([1], figures.Interval { low: 12.5, high: 13.5 })
-  expect rules[5] == :nutrient(Nutrient {
+  expect rules[5] == :nutrient(labels.Nutrient {
     column: 2,
     contents: sodium,
     serving: Serving { heading: 1, grams: Interval { low: 14.5, high: 15.5 } },
@@ -61,7 +61,7 @@ test "a tolerance widens the nutrition figures under every heading, and nothing 
     == ["12.36 to 49.44 g of fat per 100 g", "2 to 8 mg of sodium per 14.5 to 15.5 g"]
   :nutrient(sodium) = plain.lines[5].rule else panic("the last line is a figure")
   expect label.lines[5].rule
-    == :nutrient(Nutrient { ..sodium, figure: Interval { low: 2, high: 8 } })
+    == :nutrient(labels.Nutrient { ..sodium, figure: Interval { low: 2, high: 8 } })
 }
 
 fn rules_of(text: Str) -> List<labels.Rule> { read(text).lines.map(line => line.rule) }

@@ -64,31 +64,6 @@ spec fn is_weight_in(grams: Interval, heading: Str) -> Bool {
     }
 }
 
-// A nutrient's line has its own figure and column, and a content for each plain ingredient.
-// A percentage is only ever taken as so much in a hundred. `meaning`, which a report cites, has the
-// very figure and weight that the rule does.
-spec fn states_nutrient(
-  meaning: Str,
-  nutrient: Nutrient,
-  text: Str,
-  listed: Ingredients,
-  nutrients: NutrientTable,
-  tolerance: Tolerance?,
-) -> Bool {
-  opaque
-  text.cut_last(':') is (name, some(figure))
-    and figures.read_measure(figure) returns measure
-    and tolerances.is_allowed(nutrient.figure, measure.interval, figure, tolerance)
-    and meaning == "{nutrient.figure} {measure.unit} of {name.trim()} per {nutrient.serving}"
-    and (measure.unit != "%"
-      or (nutrient.serving.grams.low == 100 and nutrient.serving.grams.high == 100))
-    and nutrients.is_column(nutrient.column, name.trim(), measure.unit)
-    and nutrient.contents.size == listed.count()
-    and every at, ingredient in listed.plain_names() {
-      nutrients.gives(ingredient, nutrient.column, nutrient.contents[at])
-    }
-}
-
 // Whether `said` is all that line `at` says, and no more.
 spec fn is_reading(
   said: Statement,
