@@ -141,7 +141,7 @@ spec fn stands_for(figure: Str, step: Int?, amount: Amount) -> Bool {
 }
 
 // Reads the forms that spell out their interval, `<0.5` and `58..64`. Returns none for any other.
-pub fn read_bounds(text: Str) -> Interval? {
+fn read_bounds(text: Str) -> Interval? {
   claim if succeeds {
     match result {
       some(bounds) => spelled_ends(text) == (bounds.low.units, bounds.high.units)
@@ -175,26 +175,48 @@ pub fn read_exact(text: Str) -> Interval {
   Interval { low: number, high: number }
 }
 
-// Reads a label's figure, where a plain number was rounded to `step`, or else to its last digit.
-pub fn read_rounded(text: Str, step: Written? = none) -> Interval {
+// How a label's figure was written, with the number that it printed.
+pub type Form =
+  | bounds            // <0.5 or 58..64
+  | plain(Written)    // 30.9
+  | stepped(Written)  // 140 to the nearest 5
+
+pub data Measure { interval: Interval, form: Form, unit: Text = "" }
+
+spec fn is_form_of(form: Form, figure: Str, has_step: Bool) -> Bool {
+  if spelled_ends(figure) is not none { return form is :bounds }
+  form is :plain(printed) | :stepped(printed)
+    and (form is :stepped(_)) == has_step
+    and is_numeral(figure)
+    and printed.units == spelled(figure)
+}
+
+// Reads a label's figure without its unit. A number was rounded to `step`, or else to its last
+// digit.
+pub fn read_rounded(text: Str, step: Written? = none) -> Measure {
   claim if succeeds {
     every amount: Amount {
-      (result.low <= amount <= result.high) == stands_for(text, step?.units, amount)
+      (result.interval.low <= amount <= result.interval.high)
+        == stands_for(text, step?.units, amount)
     }
   }
 
+  claim if succeeds { is_form_of(result.form, text, step is not none) }
   claim if spelled_ends(text) is none and step is none { succeeds == is_readable(text) }
 
   if read_bounds(text) is some(bounds) {
     if step is not none { fail Problem.needless_step }
-    return bounds
+    return Measure { interval: bounds, form: :bounds }
   }
 
   figure = read_number(text)
   nearest: Written = step else last_digit_step(text)
   if nearest == 0 { fail Problem.zero_step }
   if figure.units % nearest.units != 0 { fail Problem.off_step }
-  rounding_interval(figure, nearest)
+  Measure {
+    interval: rounding_interval(figure, nearest),
+    form: if step is none { :plain(figure) } else { :stepped(figure) },
+  }
 }
 
 const number_chars = ascii_set("0123456789.,<+- \t")
@@ -211,8 +233,6 @@ pub fn split_unit(text: Str) -> (Str, Str) {
   unit_start = text.skip(0, number_chars)
   (text[..unit_start].trim(), unicode.trim(text[unit_start..]))
 }
-
-pub data Measure { interval: Interval, unit: Text }
 
 // Whether a figure with its unit, and perhaps its step, stands for this amount.
 pub spec fn measure_stands_for(text: Str, amount: Amount) -> Bool {
@@ -238,12 +258,17 @@ pub fn read_measure(text: Str) -> Measure {
       and (other.is_empty() or name_key(other) == name_key(result.unit))
   }
 
+  claim if succeeds {
+    (typed, typed_step) = text.cut_text(" to the nearest ")
+    is_form_of(result.form, number_in(typed), typed_step is not none)
+  }
+
   (figure, rounding) = text.cut_text(" to the nearest ")
   (number, unit) = split_unit(figure)
-  step = rounding else return Measure { interval: read_rounded(number), unit }
+  step = rounding else return Measure { ..read_rounded(number), unit }
   (step_number, step_unit) = split_unit(step)
   if not step_unit.is_empty() and name_key(step_unit) != name_key(unit) { fail Problem.step_unit }
-  Measure { interval: read_rounded(number, read_number(step_number)), unit }
+  Measure { ..read_rounded(number, read_number(step_number)), unit }
 }
 
 // Reads a share that may have been rounded, such as "13%".
@@ -264,10 +289,12 @@ pub fn read_percent(text: Str) -> Interval {
   Interval { low: measure.interval.low, high: min(measure.interval.high, 100) }
 }
 
-// A heading's weight is a figure like any other, except that a plain 100 g is exact.
+// A heading's weight is a figure like any other, except that a plain 100 g is exact. One with a
+// step, as in "100 g to the nearest 1", says itself that it was rounded.
 pub spec fn weight_stands_for(text: Str, grams: Amount) -> Bool {
-  (number, unit) = split_unit(text)
-  is_plain_hundred = is_numeral(number) and spelled(number) == 100 * 10_000_000 and unit == "g"
+  (figure, step) = text.cut_text(" to the nearest ")
+  number = number_in(figure)
+  is_plain_hundred = step is none and is_numeral(number) and spelled(number) == 100 * 10_000_000
   if is_plain_hundred { grams == 100 } else { measure_stands_for(text, grams) }
 }
 
@@ -281,10 +308,8 @@ pub fn read_weight(text: Str) -> Interval {
 
   claim if succeeds { result.low > 0 and read_measure(text).unit == "g" }
 
-  (number, unit) = split_unit(text)
   measure = read_measure(text)
   if measure.unit != "g" { fail Problem.not_grams }
   if measure.interval.low == 0 { fail Problem.zero_weight }
-  hundred = Interval { low: 100, high: 100 }
-  if unit == "g" and read_exact(number) == hundred { hundred } else { measure.interval }
+  if measure.form == :plain(100) { Interval { low: 100, high: 100 } } else { measure.interval }
 }

@@ -1,6 +1,6 @@
 import ./samples { DecimalPlaces, written }
 
-fn meaning(figure: Str) -> Text { "{read_rounded(figure)}" }
+fn meaning(figure: Str) -> Text { "{read_rounded(figure).interval}" }
 
 test meaning {
   "31"                        => "30.5 to 31.5"
@@ -17,9 +17,9 @@ test meaning {
 }
 
 test "a figure may be rounded to a step of its own" {
-  expect read_rounded("140", 5) == Interval { low: 137.5, high: 142.5 }
-  expect read_rounded("2.5", 0.5) == Interval { low: 2.25, high: 2.75 }
-  expect read_rounded("0", 10) == Interval { low: 0, high: 5 }
+  expect read_rounded("140", 5).interval == Interval { low: 137.5, high: 142.5 }
+  expect read_rounded("2.5", 0.5).interval == Interval { low: 2.25, high: 2.75 }
+  expect read_rounded("0", 10).interval == Interval { low: 0, high: 5 }
   expect read_rounded("141", 5) fails :off_step
   expect read_rounded("140", 0) fails :zero_step
   expect read_rounded("<5", 5) fails :needless_step
@@ -55,17 +55,23 @@ test "a printed figure's interval has the amount that it was rounded from" (
   amount = Number.units(units)
   rounding = Round.read(tie.name) else panic("each tie is a way to round")
   rounded = amount.round(kept_places, rounding) else panic("the amount is small")
-  interval = read_rounded(written(rounded, kept_places))
+  interval = read_rounded(written(rounded, kept_places)).interval
   expect interval.low <= amount <= interval.high
 }
 
 test "a measure has a figure, a unit and perhaps a step" {
-  expect read_measure("30.9g") == Measure { interval: read_rounded("30.9"), unit: "g" }
-  expect read_measure(" < 0.5 µg") == Measure { interval: read_rounded("<0.5"), unit: "µg" }
+  expect read_measure("30.9g") == Measure { ..read_rounded("30.9"), unit: "g" }
+  expect read_measure(" < 0.5 µg") == Measure { ..read_rounded("<0.5"), unit: "µg" }
   expect read_measure(each("140 mg to the nearest 5", "140mg to the nearest 5 mg"))
-    == Measure { interval: read_rounded("140", 5), unit: "mg" }
+    == Measure { ..read_rounded("140", 5), unit: "mg" }
   expect read_measure("140 mg to the nearest 5 g") fails :step_unit
   expect read_measure(each("30,9 g", "2 252 kJ", "trace")) fails :not_a_number
+}
+
+test "a measure remembers how it was written" {
+  expect read_measure("100.0 g").form == :plain(100)
+  expect read_measure("100 g to the nearest 1").form == :stepped(100)
+  expect read_measure(each("<100 g", "100..100 g")).form == :bounds
 }
 
 test "a percentage stops at 100" {
@@ -85,6 +91,7 @@ test weight {
   "30 g to the nearest 5"  => "27.5 to 32.5"
   "100 g"                  => "100 to 100"
   "100.0 g"                => "100 to 100"
+  "100 g to the nearest 1" => "99.5 to 100.5"
   "100 g to the nearest 5" => "97.5 to 102.5"
   "0.000001 g"             => "0.0000005 to 0.0000015"
 }

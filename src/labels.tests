@@ -10,7 +10,7 @@ fn nutrient_rule(contents: [Str], grams: Amount, figure: Str) -> Rule {
     column: 1,
     contents: contents.map(cell => figures.read_exact(cell)),
     serving: exactly(grams),
-    figure: figures.read_rounded(figure),
+    figure: figures.read_rounded(figure).interval,
   })
 }
 
@@ -22,7 +22,7 @@ test "an ingredient may tie with the one before it, but not outweigh it" {
 }
 
 test "a percentage allows its whole interval, and nothing more" {
-  rule = Rule.share([1], figures.read_rounded("13"))
+  rule = Rule.share([1], figures.read_rounded("13").interval)
   nuts = each(1240..1360)
   expect allows(rule, [10_000 - nuts, nuts]) == (1250 <= nuts <= 1350)
 }
@@ -33,13 +33,13 @@ test "a compound takes its place in the order as a whole" {
 }
 
 test "a percentage of a compound allows its whole interval, whatever else is in the food" {
-  rule = Rule.share_of([1], [1, 2], figures.read_rounded("40"))
+  rule = Rule.share_of([1], [1, 2], figures.read_rounded("40").interval)
   nuts = each(390..410)
   expect allows(rule, [each(0, 7, 5000), nuts, 1000 - nuts]) == (395 <= nuts <= 405)
 }
 
 test "any percentage is true of a compound that weighs nothing" {
-  expect allows(:share_of([1], [1, 2], figures.read_rounded("40")), [1, 0, 0])
+  expect allows(:share_of([1], [1, 2], figures.read_rounded("40").interval), [1, 0, 0])
 }
 
 test "a nutrient's figure allows its whole interval, and nothing more" {

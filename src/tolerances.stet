@@ -90,7 +90,11 @@ pub fn read_figure(text: Str, tolerance: Tolerance?) -> Measure {
 
   measure = figures.read_measure(text)
   given = tolerance else return measure
-  (number, _) = figures.split_unit(text.cut_text(" to the nearest ").0)
-  if figures.read_bounds(number) is not none { return measure }
-  Measure { ..measure, interval: given.widen(measure.interval, figures.read_number(number)) }
+  match measure.form {
+    :bounds => measure
+    :plain(printed) | :stepped(printed) => Measure {
+      ..measure,
+      interval: given.widen(measure.interval, printed),
+    }
+  }
 }
