@@ -1,7 +1,7 @@
 // Reads a supplier's claim, such as "hazelnuts + almonds at least 20%".
-import ./figures { Interval, Written, number_in, spelled }
+import ./figures { Interval, Written, number_in, scale, spelled }
 import ./inputs { Mistake, Unreadable, folded, name_key, without_invisibles }
-import ./labels { Label, hundred, versus }
+import ./labels { Label, versus }
 import ./recipes { Group, Recipe }
 import ./verdicts { Condition, SupplierClaim, meets }
 
@@ -153,7 +153,7 @@ spec fn compares(
   label: Label,
 ) -> Bool {
   is_about(claimed, names.trim_suffix(":"), label) and every recipe: Recipe {
-    excess = hundred * recipe.parts_in(claimed.group)
+    excess = 100 * scale * recipe.parts_in(claimed.group)
       - spelled(number_in(threshold)) * recipe.whole.value()
     meets(recipe, claimed.group, claimed.condition) == sides.has(excess.sign())
   }

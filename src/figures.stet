@@ -5,11 +5,16 @@ import ./inputs { name_key }
 // One place more than anyone may write, so that half of the last written digit is exact.
 pub type Number = Decimal(7)
 
+const max_places = 6
+
+// Exact arithmetic is done on a Number's `units`. It has `scale` of them in 1, and `finest_step` in
+// the last decimal place that may be written.
+pub const scale: Int = 10.pow(Number.places)
+pub const finest_step: Int = 10.pow(Number.places - max_places)
+
 // The bounds keep every product of two amounts inside an i128.
 pub type Amount = Number where 0 <= it <= 2_000_000_000
-pub type Written = Number where 0 <= it <= 1_000_000_000 and it.units % 10 == 0
-
-const max_places = 6
+pub type Written = Number where 0 <= it <= 1_000_000_000 and it.units % finest_step == 0
 
 // Both ends are included.
 pub data Interval { low: Amount, high: Amount } where low <= high
@@ -75,26 +80,25 @@ pub spec fn are_digits(text: [u8]) -> Bool {
 
 // What a 1 in the numeral's last place is worth, in the units of an Amount.
 spec fn last_place(numeral: [u8]) -> Int {
-  (_, some(decimals)) = numeral.cut('.') else return 10_000_000
+  (_, some(decimals)) = numeral.cut('.') else return scale
   match decimals.size {
-    1 => 1_000_000
-    2 => 100_000
-    3 => 10_000
-    4 => 1000
-    5 => 100
-    else => 10
+    1 => scale / 10
+    2 => scale / 100
+    3 => scale / 1000
+    4 => scale / 10_000
+    5 => scale / 100_000
+    else => scale / 1_000_000
   }
 }
 
 // The number that a numeral spells, in the units of an Amount.
 pub spec fn spelled(numeral: [u8]) -> Int {
   (whole, decimals) = numeral.cut('.')
-  value_of_digits(whole, 10) * 10_000_000
-    + value_of_digits(decimals else [], 10) * last_place(numeral)
+  value_of_digits(whole, 10) * scale + value_of_digits(decimals else [], 10) * last_place(numeral)
 }
 
 spec fn is_readable(text: [u8]) -> Bool {
-  is_numeral(text) and spelled(text) <= 1_000_000_000 * 10_000_000
+  is_numeral(text) and spelled(text) <= 1_000_000_000 * scale
 }
 
 fn is_digits(text: Str) -> Bool {
@@ -123,7 +127,7 @@ pub fn read_number(text: Str) -> Written {
   if places(text) > max_places { fail Problem.too_precise }
   ones = whole.parse_digits_max(10, 1_000_000_000) else fail Problem.too_large
   steps = (decimals else "0").parse_digits(10) else panic("six digits fit in an Int")
-  Written.of(Number.units(ones * 10_000_000 + steps * last_digit_step(text).units))
+  Written.of(Number.units(ones * scale + steps * last_digit_step(text).units))
     else fail Problem.too_large
 }
 
@@ -294,7 +298,7 @@ pub fn read_percent(text: Str) -> Interval {
 pub spec fn weight_stands_for(text: Str, grams: Amount) -> Bool {
   (figure, step) = text.cut_text(" to the nearest ")
   number = number_in(figure)
-  is_plain_hundred = step is none and is_numeral(number) and spelled(number) == 100 * 10_000_000
+  is_plain_hundred = step is none and is_numeral(number) and spelled(number) == 100 * scale
   if is_plain_hundred { grams == 100 } else { measure_stands_for(text, grams) }
 }
 

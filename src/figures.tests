@@ -1,5 +1,7 @@
 import ./samples { DecimalPlaces, written }
 
+expect Number.units(scale) == 1 and Number.units(finest_step) == 0.000001
+
 fn meaning(figure: Str) -> Text { "{read_rounded(figure).interval}" }
 
 test meaning {

@@ -1,8 +1,8 @@
 // A real food always fits its own label. The claims of range_of and judge go on from there, to say
 // that it's within every range, and that no claim that's true of it is called impossible.
+import ./figures { scale }
 import ./labels { Line, Nutrient, Rule, exceeds, fits, has_weight_for, least_in, most_in, obeys }
 import ./recipes { Recipe }
-import ./servings { gram }
 
 // Whether the serving's real weight, and what it really holds, are within what the label prints.
 // The whole recipe holds `amount` of the nutrient, in the units of `least_in`.
@@ -10,7 +10,7 @@ spec fn is_honest_figure(nutrient: Nutrient, real: Recipe, amount: Int) -> Bool 
   (grams, figure) = (nutrient.serving.grams, nutrient.figure)
   count = real.servings_at(nutrient.serving.heading)
   least_in(real, nutrient.contents) <= amount <= most_in(real, nutrient.contents)
-    and grams.low.units * count <= gram * real.whole.value() <= grams.high.units * count
+    and grams.low.units * count <= scale * real.whole.value() <= grams.high.units * count
     and 100 * figure.low.units * count <= amount <= 100 * figure.high.units * count
 }
 

@@ -1,12 +1,9 @@
 // What a label says, what it means for a recipe to fit it, and the same as inequalities.
-import ./figures { Amount, Interval }
+import ./figures { Amount, Interval, scale }
 import ./inequalities { Inequality, satisfies }
 import ./ingredients { Ingredients }
 import ./recipes { Group, Recipe, group_values, value_at }
 import ./servings { Serving }
-
-// 100, as in 100% or 100 g, in the units of an Amount.
-pub const hundred = 1_000_000_000
 
 // `contents` is what 100 g of each ingredient holds, and `figure` what a serving of the food does.
 // Two figures with the same `column` of the table are for the same nutrient.
@@ -25,7 +22,7 @@ pub data Label { ingredients: Ingredients, lines: List<Line> } where ingredients
 
 // Negative, zero or positive, as the group's share is below, at or above `percent`.
 pub spec fn versus(recipe: Recipe, group: [Size], percent: Amount) -> Int {
-  hundred * recipe.parts_in(group) - percent.units * recipe.whole.value()
+  100 * scale * recipe.parts_in(group) - percent.units * recipe.whole.value()
 }
 
 // The nutrient in a recipe's parts, if each ingredient has the least, or the most, that it can.
@@ -51,14 +48,14 @@ pub spec fn obeys(recipe: Recipe, rule: Rule) -> Bool {
     :share(group, percent) =>
       versus(recipe, group, percent.low) >= 0 and versus(recipe, group, percent.high) <= 0
     :share_of(group, compound, percent) => percent.low.units * recipe.parts_in(compound)
-      <= hundred * recipe.parts_in(group)
+      <= 100 * scale * recipe.parts_in(group)
       <= percent.high.units * recipe.parts_in(compound)
     // What the recipe can hold has to overlap what the figure stands for.
     :nutrient(nutrient) => {
-      scale = 100 * nutrient.serving.made_by(recipe)
+      made = nutrient.serving.made_by(recipe)
       divisor = nutrient.serving.divisor()
-      divisor * most_in(recipe, nutrient.contents) >= nutrient.figure.low.units * scale
-        and divisor * least_in(recipe, nutrient.contents) <= nutrient.figure.high.units * scale
+      divisor * most_in(recipe, nutrient.contents) >= 100 * nutrient.figure.low.units * made
+        and divisor * least_in(recipe, nutrient.contents) <= 100 * nutrient.figure.high.units * made
     }
   }
 }
@@ -220,8 +217,8 @@ fn share_inequalities(count: Size, group: [Size], percent: Interval) -> List<Ine
   }
 
   [
-    Inequality { values: group_values(count, group, hundred), bound: percent.low.units },
-    Inequality { values: group_values(count, group, -hundred), bound: -percent.high.units },
+    Inequality { values: group_values(count, group, 100 * scale), bound: percent.low.units },
+    Inequality { values: group_values(count, group, -100 * scale), bound: -percent.high.units },
   ]
 }
 
@@ -275,8 +272,8 @@ pub fn Rule.inequalities(self, count: Size) -> List<Inequality> {
     :order(earlier, later) => [outweighs(count, earlier, 1, later, 1)]
     :share(group, percent) => share_inequalities(count, group, percent)
     :share_of(group, compound, percent) => [
-      outweighs(count, group, hundred, compound, percent.low.units),
-      outweighs(count, compound, percent.high.units, group, hundred),
+      outweighs(count, group, 100 * scale, compound, percent.low.units),
+      outweighs(count, compound, percent.high.units, group, 100 * scale),
     ]
     :nutrient(nutrient) => nutrient_inequalities(nutrient)
   }

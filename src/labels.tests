@@ -14,8 +14,6 @@ fn nutrient_rule(contents: [Str], grams: Amount, figure: Str) -> Rule {
   })
 }
 
-expect Amount.units(hundred) == 100
-
 test "an ingredient may tie with the one before it, but not outweigh it" {
   expect allows(:order([0], [1]), [5, 4, 9]) and allows(:order([0], [1]), [5, 5, 9])
   expect not allows(:order([0], [1]), [5, 6, 0])

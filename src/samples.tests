@@ -20,7 +20,7 @@ pub data Fact { contents: [Content; 3], figure: Grams }
 // A food of three ingredients, whose second may be declared to the nearest 10%.
 pub data Sample { facts: List<Fact>, declared: Grams? } where facts.size <= 3
 
-pub fn amount(whole: Int) -> Amount { Number.units(whole * 10_000_000) }
+pub fn amount(whole: Int) -> Amount { Number.units(whole * figures.scale) }
 
 pub fn exactly(grams: Amount) -> Serving {
   Serving { heading: 0, grams: Interval { low: grams, high: grams } }

@@ -1,12 +1,9 @@
 // The weight that a heading's figures are for. A recipe's whole is in grams, so the number of
 // servings that it makes says what one weighs. Unlike the weight, that number keeps a figure
 // linear.
-import ./figures { Interval }
+import ./figures { Interval, scale }
 import ./inequalities { Inequality, Term, satisfies, slack }
 import ./recipes { Recipe, group_values }
-
-// 1 g, in the units of an Amount.
-pub const gram = 10_000_000
 
 // `heading` counts the label's nutrition headings, from 0.
 pub data Serving { heading: Size, grams: Interval } where grams.low > 0
@@ -21,7 +18,7 @@ pub Serving is Shown {
 
 // A recipe makes `made_by(recipe) / divisor()` servings. An exact weight leaves it no choice.
 pub spec fn Serving.made_by(self, recipe: Recipe) -> Int {
-  if @is_exact() { gram * recipe.whole.value() } else { recipe.servings_at(@heading) }
+  if @is_exact() { scale * recipe.whole.value() } else { recipe.servings_at(@heading) }
 }
 
 pub fn Serving.divisor(self) -> i128 {
@@ -31,7 +28,7 @@ pub fn Serving.divisor(self) -> i128 {
 // Whether one of the recipe's servings has a weight that the heading stands for.
 pub spec fn Serving.suits(self, recipe: Recipe) -> Bool {
   @grams.low.units * @made_by(recipe)
-    <= gram * recipe.whole.value() * @divisor()
+    <= scale * recipe.whole.value() * @divisor()
     <= @grams.high.units * @made_by(recipe)
 }
 
@@ -41,7 +38,7 @@ pub fn Serving.added_to(self, inequality: Inequality, times: i128) -> Inequality
   }
 
   if @is_exact() {
-    return Inequality { ..inequality, bound: inequality.bound - times * gram }
+    return Inequality { ..inequality, bound: inequality.bound - times * scale }
   }
 
   Inequality { ..inequality, terms: inequality.terms + [Term { heading: @heading, value: times }] }
@@ -57,7 +54,7 @@ pub fn Serving.inequalities(self, count: Size) -> List<Inequality> {
   if @is_exact() { return [] }
   values = group_values(count, [], 0)
   [
-    @added_to(Inequality { values, bound: gram }, @grams.high.units),
-    @added_to(Inequality { values, bound: -gram }, -@grams.low.units),
+    @added_to(Inequality { values, bound: scale }, @grams.high.units),
+    @added_to(Inequality { values, bound: -scale }, -@grams.low.units),
   ]
 }

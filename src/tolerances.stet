@@ -1,5 +1,5 @@
 // The tolerance that the buyer may allow a label's nutrition figures.
-import ./figures { Interval, Measure, Number, Written }
+import ./figures { Interval, Measure, Number, Written, finest_step, scale }
 
 pub type Percent = Int where 1 <= it <= 100
 
@@ -27,19 +27,17 @@ pub Tolerance is FromText {
   }
 }
 
-// The sixth decimal place, in the units of an Amount.
-const millionth = 10
-
 // Whether each end is as far from the printed number as the tolerance or the rounding reaches,
 // whichever is further, and no further than six decimal places then need.
 spec fn is_widened(wide: Interval, rounded: Interval, printed: Int, percent: Int) -> Bool {
   (low, high) = (wide.low.units, wide.high.units)
   lowest = min(100 * printed - percent * printed, 100 * rounded.low.units)
   highest = max(100 * printed + percent * printed, 100 * rounded.high.units)
-  low % 10 == 0
-    and high % 10 == 0
-    and 100 * low <= lowest < 100 * (low + 10)
-    and 100 * (high - 10) < highest <= 100 * high
+  sixth_place = scale / 1_000_000
+  low % sixth_place == 0
+    and high % sixth_place == 0
+    and 100 * low <= lowest < 100 * (low + sixth_place)
+    and 100 * (high - sixth_place) < highest <= 100 * high
 }
 
 // 10% of 0.1 g is less than its rounding, and the figure still has to stand for all of that.
@@ -50,8 +48,8 @@ fn Tolerance.widen(self, rounded: Interval, printed: Written) -> Interval {
   low = min(printed.units - margin, rounded.low.units)
   high = max(printed.units + margin, rounded.high.units)
   Interval {
-    low: Number.units(low - low % millionth),
-    high: Number.units(high.round_up(millionth)),
+    low: Number.units(low - low % finest_step),
+    high: Number.units(high.round_up(finest_step)),
   }
 }
 

@@ -1,6 +1,6 @@
 // Judges a supplier's claim against a label, and finds the label lines that are responsible.
-import ./figures { Amount, Interval }
-import ./labels { Label, Line, fits, hundred, versus }
+import ./figures { Amount, Interval, scale }
+import ./labels { Label, Line, fits, versus }
 import ./ranges { are_among, extreme }
 import ./recipes { Group, Recipe }
 
@@ -47,7 +47,7 @@ fn compare_share(recipe: Recipe, group: [Size], percent: Amount) -> Int {
   claim (result < 0) == (versus(recipe, group, percent) < 0)
   claim (result > 0) == (versus(recipe, group, percent) > 0)
 
-  recipe.add_up(group).mul_int(hundred).compare(recipe.whole.mul_int(percent.units))
+  recipe.add_up(group).mul_int(100 * scale).compare(recipe.whole.mul_int(percent.units))
 }
 
 type Finding = example(Recipe) | ruled_out(List<Line>)
@@ -115,7 +115,7 @@ fn search_above(count: Size, lines: [Line], group: [Size], limit: Amount) -> Fin
         end.parts_in(group),
         end.whole.value(),
         limit.units,
-        hundred,
+        100 * scale,
       )
     }
   }
