@@ -1,6 +1,7 @@
 // All that a report says, before it's put into words.
 import ./labels { Label, Line, fits }
-import ./ranges { Range, are_among, is_range }
+import ./line_systems { are_among }
+import ./ranges { Range, is_range }
 import ./recipes { Recipe }
 import ./subjects { subjects_of }
 import ./verdicts { SupplierClaim, Verdict, is_justified }

@@ -1,7 +1,8 @@
 // Judges a supplier's claim against a label, and finds the label lines that are responsible.
 import ./figures { Amount, Interval, scale }
 import ./labels { Label, Line, fits, versus }
-import ./ranges { are_among, extreme }
+import ./line_systems { are_among }
+import ./ranges { extreme }
 import ./recipes { Group, Recipe }
 
 // What's claimed of a share, in percent.
