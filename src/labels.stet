@@ -65,10 +65,6 @@ pub fn Rule.serving(self) -> Serving? {
   nutrient.serving
 }
 
-pub fn Rule.shares_column(self, other: Rule) -> Bool {
-  self is :nutrient(first) and other is :nutrient(second) and first.column == second.column
-}
-
 // A figure brings its heading's weight with it.
 pub spec fn has_weight_for(recipe: Recipe, rule: Rule) -> Bool {
   if rule.serving() is some(serving) { serving.suits(recipe) } else { true }
@@ -96,63 +92,6 @@ pub spec fn fits(recipe: Recipe, count: Int, lines: [Line]) -> Bool {
   recipe.parts.size == count and are_consistent(recipe, lines) and every line in lines {
     obeys(recipe, line.rule) and has_weight_for(recipe, line.rule)
   }
-}
-
-// Between exact weights, whether one figure exceeds another doesn't depend on the recipe.
-pub fn Rule.is_above(self, other: Rule) -> Bool {
-  claim if result {
-    every recipe: Recipe { exceeds(recipe, self, other) }
-  }
-
-  :nutrient(own) = self else return false
-  :nutrient(lower) = other else return false
-  own.column == lower.column
-    and own.serving.is_exact()
-    and lower.serving.is_exact()
-    and own.figure.low.units * lower.serving.divisor()
-      > lower.figure.high.units * own.serving.divisor()
-}
-
-// If either weight is rounded, it takes an inequality to keep one figure from exceeding another.
-pub fn Rule.kept_under(self, other: Rule, count: Size) -> List<Inequality> {
-  claim every recipe: Recipe {
-    if recipe.parts.size == count and not @is_above(other) {
-      exceeds(recipe, self, other) != every inequality in result { satisfies(recipe, inequality) }
-    }
-  }
-
-  :nutrient(own) = self else return []
-  :nutrient(limit) = other else return []
-  if own.column != limit.column or own == limit { return [] }
-  if own.serving.is_exact() and limit.serving.is_exact() { return [] }
-  blank = Inequality { values: group_values(count, [], 0), bound: 0 }
-  allowed = limit.serving.added_to(blank, limit.figure.high.units * own.serving.divisor())
-  [own.serving.added_to(allowed, -own.figure.low.units * limit.serving.divisor())]
-}
-
-pub spec fn has_no_contradiction(lines: [Line]) -> Bool {
-  every first in lines {
-    every second in lines { not first.rule.is_above(second.rule) }
-  }
-}
-
-// Returns two figures for one nutrient, both per exact weights, that can't both be true.
-pub fn contradiction(lines: [Line]) -> List<Line>? {
-  claim (result is none) == has_no_contradiction(lines)
-  claim if result is some(pair) {
-    (every recipe: Recipe { not are_consistent(recipe, pair) })
-      and every line in pair { lines.has(line) }
-  }
-
-  for first in lines {
-    for second in lines {
-      if first.rule.is_above(second.rule) or second.rule.is_above(first.rule) {
-        return [first, second]
-      }
-    }
-  }
-
-  none
 }
 
 proof fn weights_subtract(

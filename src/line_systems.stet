@@ -1,8 +1,9 @@
 // Turns a label's lines into a system of inequalities, has it solved, and traces the inequalities
 // that the answer depends on back to their lines.
 import big { Integer }
+import ./figure_pairs { contradiction, has_no_contradiction, kept_under, shares_column }
 import ./inequalities { Inequality, is_no_better, satisfies, total_at }
-import ./labels { Line, Rule, exceeds, fits, has_no_contradiction, has_weight_for, obeys }
+import ./labels { Line, Rule, exceeds, fits, has_weight_for, obeys }
 import ./optimize
 import ./recipes { Recipe }
 
@@ -51,7 +52,7 @@ fn Source.inequalities(self, count: Size, lines: [Line]) -> List<Inequality> {
 
   match self {
     :rule(at) => lines[at].rule.inequalities(count)
-    :pair(first, second) => lines[first].rule.kept_under(lines[second].rule, count)
+    :pair(first, second) => kept_under(lines[first].rule, lines[second].rule, count)
     :weight(at) => if lines[at].rule.serving() is some(serving) {
       serving.inequalities(count)
     } else {
@@ -80,18 +81,11 @@ fn weight_sources(lines: [Line]) -> List<Source> {
 fn pair_sources(lines: [Line]) -> List<Source> {
   claim every first, line in lines {
     every second, other in lines {
-      if line.rule.shares_column(other.rule) { result.has(:pair(first, second)) }
+      if shares_column(line.rule, other.rule) { result.has(:pair(first, second)) }
     }
   }
 
-  var sources = List<Source>()
-  for first, line in lines {
-    for second, other in lines {
-      if line.rule.shares_column(other.rule) { sources.push(:pair(first, second)) }
-    }
-  }
-
-  sources
+  figure_pairs.positions(lines).map(((first, second)) => Source.pair(first, second))
 }
 
 // The headings' weights come first, so that `weighted_lines` gets to them last.
@@ -204,7 +198,7 @@ pub fn maximize(lines: [Line], goal: [i128]) -> Extreme {
     }
   }
 
-  if labels.contradiction(lines) is some(pair) { return Extreme { recipe: none, reasons: pair } }
+  if contradiction(lines) is some(pair) { return Extreme { recipe: none, reasons: pair } }
   system = system_of(goal.size, lines)
   outcome = optimize.maximize(system.inequalities, goal)
   reasons = weighted_lines(lines, system.sources, outcome.weights)

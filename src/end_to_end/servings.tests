@@ -184,6 +184,15 @@ test "two figures for one nutrient can clash under a rounded weight" with scenar
   })
 }
 
+// Line 3 also clashes with the order. figure_pairs.stet says why this test matters.
+test "two figures that clash under exact weights are cited before another clash" with scenarios {
+  nutrition = "Nutrition per 100 g:\nfat: 24 g\nNutrition per 50..50 g:\nfat: 13 g"
+  with_label("Ingredients:\nsugar\nhazelnuts: 70%\n{nutrition}", () => {
+    expect run_command("label table").stdout.lines()[1..]
+      == ["  line 5: 23.5 to 24.5 g of fat per 100 g", "  line 7: 12.5 to 13.5 g of fat per 50 g"]
+  })
+}
+
 // Rich nuts would give one figure and lean nuts the other, but no jar has both.
 test "two figures for one nutrient clash, even if the table's ranges reach each" with scenarios {
   with_label(spread, pantry.replace("nuts,60", "nuts,10..90"), () => {
