@@ -219,6 +219,6 @@ pub fn read_claim(text: Str, label: Label) -> SupplierClaim {
       figures.Problem(problem) => problem.message
     }
 
-    fail Mistake { place: :claim_text(visible), message }
+    fail Mistake { location: :claim_text(visible), message }
   }
 }

@@ -1,10 +1,10 @@
 // What the readers of the label, the table and the claims have in common.
 import unicode
 
-pub type Place = label | label_line(Int) | nutrients | nutrients_line(Int) | claim_text(Text)
+pub type Location = label | label_line(Int) | nutrients | nutrients_line(Int) | claim_text(Text)
 
 // Something wrong in what the buyer entered.
-pub data Mistake { place: Place, message: Text }
+pub data Mistake { location: Location, message: Text }
 
 // Why a label's line, or a claim, can't be read. The reader that catches it knows where that is,
 // and makes it a Mistake.

@@ -14,17 +14,17 @@ import ./typed_lines { single_spaced_lines }
 
 part label_format
 
-type Section = start | ingredients | nutrition(Serving)
+type Stage = start | ingredients | nutrition(Serving)
 
 // `open` has the positions of the compounds that aren't closed yet, outermost first.
-type Draft { section: Section = :start, ingredients: Ingredients, open: List<Size> = [] }
+type Draft { stage: Stage = :start, ingredients: Ingredients, open: List<Size> = [] }
 
 // Whether the draft has taken in just the lines above `at`.
 spec fn Draft.is_at(self, typed: [Text], at: Int) -> Bool {
   @ingredients.places.size == listed_above(typed, at)
     and @open == open_above(typed, at)
     and @ingredients.has_list(@open)
-    and match @section {
+    and match @stage {
       :start => heading_above(typed, at) < 0 and @ingredients.places.is_empty()
       :ingredients => is_under_first_heading(typed, at)
       :nutrition(serving) => heading_above(typed, at) >= 0
@@ -53,14 +53,14 @@ fn Draft.refuse_open_compound(self) {
   }
 }
 
-fn Draft.begin_section(edit self, heading: Str) {
+fn Draft.add_heading(edit self, heading: Str) {
   if heading == "ingredients" {
     @refuse_open_compound()
-    if @section != :start {
+    if @stage != :start {
       fail Unreadable { message: "a label has only one list of ingredients" }
     }
 
-    @section = :ingredients
+    @stage = :ingredients
     return
   }
 
@@ -71,8 +71,8 @@ fn Draft.begin_section(edit self, heading: Str) {
     fail Unreadable { message: "the ingredients have to come first" }
   }
 
-  position = if @section is :nutrition(previous) { previous.heading + 1 } else { 0 }
-  @section = :nutrition(Serving { heading: position, grams: figures.read_weight(weight) })
+  position = if @stage is :nutrition(previous) { previous.heading + 1 } else { 0 }
+  @stage = :nutrition(Serving { heading: position, grams: figures.read_weight(weight) })
 }
 
 fn Draft.add_ingredient(edit self, text: Str, nutrients: NutrientTable) -> Statement {
@@ -136,23 +136,23 @@ fn Draft.add_line(
 
   // The ingredients are complete before the first nutrient is looked up.
   claim if succeeds { extends(@ingredients, old @ingredients) }
-  claim if succeeds and (old @section) is :nutrition(_) {
-    @section is :nutrition(_) and @ingredients == old @ingredients
+  claim if succeeds and (old @stage) is :nutrition(_) {
+    @stage is :nutrition(_) and @ingredients == old @ingredients
   }
 
   claim if succeeds and is_entry(typed[at]) {
-    @section is :nutrition(_) or is_under_first_heading(typed, at)
+    @stage is :nutrition(_) or is_under_first_heading(typed, at)
   }
 
   text = typed[at]
   if text.is_empty() { return :nothing }
   if text.starts_with("#") and text.get(1) is not some('0'..='9') { return :nothing }
   if text.strip_suffix(":") is some(heading) {
-    @begin_section(name_key(heading))
+    @add_heading(name_key(heading))
     return :nothing
   }
 
-  match @section {
+  match @stage {
     :start => fail Unreadable { message: `expected "Ingredients:", and then one on each line` }
     :ingredients if text.starts_with(")") => @close_compound(text)
     :ingredients => @add_ingredient(text, nutrients)
@@ -179,7 +179,7 @@ pub fn read_label(text: Str, nutrients: NutrientTable, tolerance: Tolerance? = n
         is_reading(said[done], typed, done, draft.ingredients, nutrients, tolerance)
       }
 
-      invariant draft.section is :nutrition(_) or every done in 0..at {
+      invariant draft.stage is :nutrition(_) or every done in 0..at {
         not is_entry(typed[done]) or is_under_first_heading(typed, done)
       }
 
@@ -196,11 +196,11 @@ pub fn read_label(text: Str, nutrients: NutrientTable, tolerance: Tolerance? = n
       Mistake(in_table) => fail in_table
     }
 
-    fail Mistake { place: :label_line(at + 1), message }
+    fail Mistake { location: :label_line(at + 1), message }
   }
 
   if draft.ingredients.count() == 0 {
-    fail Mistake { place: :label, message: "there are no ingredients" }
+    fail Mistake { location: :label, message: "there are no ingredients" }
   }
 
   Label { ingredients: draft.ingredients, lines: statements.lines_of(said, draft.ingredients) }

@@ -1,3 +1,4 @@
+import ./labels { Nutrient, Rule }
 import ./samples { gaps, line_breaks }
 
 const nutrients_csv = """
@@ -10,7 +11,7 @@ const nutrients_csv = """
 fn read(text: Str) -> Label { read_label(text, NutrientTable.read(nutrients_csv)) }
 
 fn refusal(text: Str) -> Text {
-  _ = read(text) catch mistake { return "{mistake.place}: {mistake.message}" }
+  _ = read(text) catch mistake { return "{mistake.location}: {mistake.message}" }
   "accepted"
 }
 
@@ -45,7 +46,7 @@ test "each line of a label has its rule" {
   sodium = ["1", "2", "3"].map(cell => figures.read_exact(cell))
   expect rules[0] == :order([0], [1]) and rules[2] == :order([1], [2])
   expect rules[1] == :share([1], figures.Interval { low: 12.5, high: 13.5 })
-  expect rules[5] == :nutrient(labels.Nutrient {
+  expect rules[5] == :nutrient(Nutrient {
     column: 2,
     contents: sodium,
     serving: Serving { heading: 1, grams: Interval { low: 14.5, high: 15.5 } },
@@ -61,10 +62,10 @@ test "a tolerance widens the nutrition figures under every heading, and nothing 
     == ["12.36 to 49.44 g of fat per 100 g", "2 to 8 mg of sodium per 14.5 to 15.5 g"]
   :nutrient(sodium) = plain.lines[5].rule else panic("the last line is a figure")
   expect label.lines[5].rule
-    == :nutrient(labels.Nutrient { ..sodium, figure: Interval { low: 2, high: 8 } })
+    == :nutrient(Nutrient { ..sodium, figure: Interval { low: 2, high: 8 } })
 }
 
-fn rules_of(text: Str) -> List<labels.Rule> { read(text).lines.map(line => line.rule) }
+fn rules_of(text: Str) -> List<Rule> { read(text).lines.map(line => line.rule) }
 
 test "a unit matches whatever its case, and may follow a no-break space" {
   (plain, changed) =
@@ -84,7 +85,7 @@ test "a percentage has the same rule under every heading that accepts it" {
     each("50..50 g", "99..100 g", "100..101 g", "100 g to the nearest 1"),
   )
   found = read_label(label.replace("100 g", weight), nutrients) catch mistake {
-    expect mistake.place == :label_line(4) and not hundreds.has(weight)
+    expect mistake.location == :label_line(4) and not hundreds.has(weight)
     return
   }
 
@@ -105,7 +106,7 @@ test "what could be shown as two lines is never read as one" {
   (first, second) = each(("# a note", "hazelnuts"), ("emulsifier:", "lecithin"))
   line_break = each(line_breaks.filter(char => char != '\n'))
   expect read("Ingredients:\nsugar\n{first}{line_break}{second}") fails Mistake {
-    place: :label_line(3),
+    location: :label_line(3),
     ..,
   }
 }

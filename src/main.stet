@@ -81,7 +81,7 @@ fn answer(options: Options) -> Report {
 }
 
 fn describe(mistake: Mistake, options: Options) -> Text {
-  place = match mistake.place {
+  location = match mistake.location {
     :label => "{options.label.text()}"
     :label_line(number) => "{options.label.text()}, line {number}"
     :nutrients => "{options.nutrients.text()}"
@@ -89,7 +89,7 @@ fn describe(mistake: Mistake, options: Options) -> Text {
     :claim_text(text) => "the claim \"{text}\""
   }
 
-  "{place}: {mistake.message}"
+  "{location}: {mistake.message}"
 }
 
 fn complain(exit: Exit, message: Str) -> u8 {

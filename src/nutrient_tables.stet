@@ -17,7 +17,7 @@ spec fn are_filed_by_name(rows: Map<Text, List<Row>>) -> Bool {
 
 pub fn NutrientTable.read(text: Str) -> NutrientTable {
   parse_csv(without_invisibles(text)) catch e {
-    fail Mistake { place: :nutrients_line(e.line), message: "{e.kind.message()}" }
+    fail Mistake { location: :nutrients_line(e.line), message: "{e.kind.message()}" }
   }
 }
 
@@ -82,9 +82,9 @@ pub fn NutrientTable.column(self, nutrient: Str, unit: Str) -> Size {
 
   match matches {
     [only] => only
-    [] => fail Mistake { place: :nutrients, message: "there's no column \"{heading}\"" }
+    [] => fail Mistake { location: :nutrients, message: "there's no column \"{heading}\"" }
     else => fail Mistake {
-      place: :nutrients,
+      location: :nutrients,
       message: "there's more than one column \"{heading}\"",
     }
   }
@@ -92,10 +92,10 @@ pub fn NutrientTable.column(self, nutrient: Str, unit: Str) -> Size {
 
 fn NutrientTable.row(self, ingredient: Str) -> Row {
   rows = @rows.get(name_key(ingredient))
-    else fail Mistake { place: :nutrients, message: "there's no row for \"{ingredient}\"" }
+    else fail Mistake { location: :nutrients, message: "there's no row for \"{ingredient}\"" }
   if rows.get(1) is some(second) {
     fail Mistake {
-      place: :nutrients_line(second.line),
+      location: :nutrients_line(second.line),
       message: "\"{ingredient}\" already has a row, on line {rows[0].line}",
     }
   }
@@ -114,7 +114,7 @@ pub fn NutrientTable.check_has(self, ingredient: Str) {
 }
 
 fn Row.mistake(self, nutrient: Str, ingredient: Str, reason: Str) -> Mistake {
-  Mistake { place: :nutrients_line(@line), message: "{nutrient} of {ingredient}: {reason}" }
+  Mistake { location: :nutrients_line(@line), message: "{nutrient} of {ingredient}: {reason}" }
 }
 
 // The most that a cell under this heading may give, if it's in grams.

@@ -13,7 +13,7 @@ fn looked_up(text: Str, ingredients: [Text], nutrient: Str, unit: Str) -> Text {
     nutrients = NutrientTable.read(text)
     nutrients.contents(ingredients, nutrients.column(nutrient, unit), nutrient)
   } catch mistake {
-    return "{mistake.place}: {mistake.message}"
+    return "{mistake.location}: {mistake.message}"
   }
 
   contents.map(content => "{content}").join(", ")
@@ -48,7 +48,7 @@ test "a row or a column that's given twice isn't chosen between" {
 
 test "a decimal comma isn't taken for two cells" {
   expect NutrientTable.read("name,fat (g)\noil,99,9") fails Mistake {
-    place: :nutrients_line(2),
+    location: :nutrients_line(2),
     ..,
   }
 }

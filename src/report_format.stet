@@ -74,7 +74,7 @@ spec fn sums_up(line: Str, range: Range, group: [Size], cookbook: Cookbook) -> B
   line == "The label allows from {over}{low}% to {under}{high}%. See recipes {first} and {second}."
 }
 
-spec fn is_exactly(share: Percent, recipe: Recipe, group: [Size]) -> Bool {
+spec fn is_exactly(share: PrintedShare, recipe: Recipe, group: [Size]) -> Bool {
   share.units * recipe.whole.value() == 10_000 * recipe.parts_in(group)
 }
 

@@ -13,10 +13,10 @@ import ./verdicts { SupplierClaim, Verdict, meets }
 
 part report_format
 
-type Percent = Decimal(2)
+type PrintedShare = Decimal(2)
 
 // A group's share of a recipe. Rounded down it's never too high, and rounded up never too low.
-fn percent(recipe: Recipe, group: [Size], rounding: Round) -> Percent {
+fn percent(recipe: Recipe, group: [Size], rounding: Round) -> PrintedShare {
   claim big.is_rounded_quotient(
     result.units,
     10_000 * recipe.parts_in(group),
@@ -26,11 +26,11 @@ fn percent(recipe: Recipe, group: [Size], rounding: Round) -> Percent {
 
   rounded = recipe.add_up(group).mul_int(10_000).div_rounded(recipe.whole, rounding)
     else panic("a recipe's whole is positive")
-  Percent.units(rounded.to_int() else panic("a share is at most 100%"))
+  PrintedShare.units(rounded.to_int() else panic("a share is at most 100%"))
 }
 
 // Rounds outward, so that the printed range has every share that the exact one has.
-fn printed_range(range: Range, group: [Size]) -> (Percent, Percent) {
+fn printed_range(range: Range, group: [Size]) -> (PrintedShare, PrintedShare) {
   claim result.0.units * range.lowest.recipe.whole.value()
     <= 10_000 * range.lowest.recipe.parts_in(group)
   claim result.1.units * range.highest.recipe.whole.value()
@@ -81,7 +81,7 @@ fn quoted_lines(lines: [Line], indent: Str) -> List<Text> {
   lines.map(line => "{indent}line {line.number}: {line.meaning}")
 }
 
-fn end_cells(share: Percent, end: End, cookbook: Cookbook) -> List<Text> {
+fn end_cells(share: PrintedShare, end: End, cookbook: Cookbook) -> List<Text> {
   ["{share}%", "{cookbook.number_of(end.recipe)}", line_numbers(end.reasons)]
 }
 

@@ -1,9 +1,9 @@
 // The tolerance that the buyer may allow a label's nutrition figures.
 import ./figures { Interval, Measure, Number, Written, finest_step, scale }
 
-pub type Percent = Int where 1 <= it <= 100
+pub type WholePercent = Int where 1 <= it <= 100
 
-pub data Tolerance { percent: Percent }
+pub data Tolerance { percent: WholePercent }
 
 pub Tolerance is Shown {
   fn text(self) -> Text { "{@percent}%" }
@@ -23,7 +23,7 @@ pub Tolerance is FromText {
     claim result?.percent == spelled_percent(text)
 
     digits = try text.strip_suffix("%")
-    Tolerance { percent: try Percent.of(try digits.parse_digits(10)) }
+    Tolerance { percent: try WholePercent.of(try digits.parse_digits(10)) }
   }
 }
 

@@ -14,7 +14,7 @@ test "nothing else is a tolerance" {
   expect Tolerance.read(text) is none
 }
 
-fn meaning(figure: Str, percent: Percent) -> Text {
+fn meaning(figure: Str, percent: WholePercent) -> Text {
   "{read_figure(figure, Tolerance { percent }).interval}"
 }
 
@@ -44,8 +44,8 @@ test "a figure keeps its rounding where that's wider than the tolerance" {
 test "a larger tolerance never rules out an amount, and nor does giving one" (
   digits: u16,
   places: DecimalPlaces,
-  first: Percent,
-  second: Percent,
+  first: WholePercent,
+  second: WholePercent,
 ) {
   figure = "{written(Number.units(digits * 10.pow(Number.places - places)), places)} g"
   plain = read_figure(figure, none).interval

@@ -13,7 +13,7 @@ fn refuse_stray_breaks(text: Str) {
         else => continue
       }
 
-      fail Mistake { place: :label_line(at + 1), message: "there's {stray}" }
+      fail Mistake { location: :label_line(at + 1), message: "there's {stray}" }
     }
   }
 }

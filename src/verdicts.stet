@@ -51,7 +51,7 @@ fn compare_share(recipe: Recipe, group: [Size], percent: Amount) -> Int {
   recipe.add_up(group).mul_int(100 * scale).compare(recipe.whole.mul_int(percent.units))
 }
 
-type Finding = example(Recipe) | ruled_out(List<Line>)
+type SearchResult = example(Recipe) | ruled_out(List<Line>)
 
 // No recipe that fits `reasons` meets any of the conditions.
 spec fn rule_out(reasons: [Line], count: Int, group: [Size], conditions: [Condition]) -> Bool {
@@ -61,20 +61,20 @@ spec fn rule_out(reasons: [Line], count: Int, group: [Size], conditions: [Condit
 }
 
 spec fn is_sound(
-  finding: Finding,
+  found: SearchResult,
   count: Int,
   lines: [Line],
   group: [Size],
   conditions: [Condition],
 ) -> Bool {
-  match finding {
+  match found {
     :example(recipe) => fits(recipe, count, lines) and meets_any(recipe, group, conditions)
     :ruled_out(reasons) => are_among(reasons, lines) and rule_out(reasons, count, group, conditions)
   }
 }
 
 // Tries the condition as one more line of the label.
-fn search_within(count: Size, lines: [Line], group: [Size], percent: Interval) -> Finding {
+fn search_within(count: Size, lines: [Line], group: [Size], percent: Interval) -> SearchResult {
   require count > 0
   claim is_sound(result, count, lines, group, [:within(percent)])
 
@@ -91,7 +91,7 @@ proof fn shares_are_ordered(a: Int, a_whole: Int, b: Int, b_whole: Int, c: Int, 
   claim a * c_whole <= c * a_whole
 }
 
-fn search_below(count: Size, lines: [Line], group: [Size], limit: Amount) -> Finding {
+fn search_below(count: Size, lines: [Line], group: [Size], limit: Amount) -> SearchResult {
   require count > 0
   claim is_sound(result, count, lines, group, [:below(limit)])
 
@@ -100,7 +100,7 @@ fn search_below(count: Size, lines: [Line], group: [Size], limit: Amount) -> Fin
   :ruled_out(found.reasons)
 }
 
-fn search_above(count: Size, lines: [Line], group: [Size], limit: Amount) -> Finding {
+fn search_above(count: Size, lines: [Line], group: [Size], limit: Amount) -> SearchResult {
   require count > 0
   claim is_sound(result, count, lines, group, [:above(limit)])
 
@@ -125,7 +125,7 @@ fn search_above(count: Size, lines: [Line], group: [Size], limit: Amount) -> Fin
 }
 
 // Looks for a recipe that fits `lines` and meets any of the conditions.
-fn search(count: Size, lines: [Line], group: [Size], conditions: [Condition]) -> Finding {
+fn search(count: Size, lines: [Line], group: [Size], conditions: [Condition]) -> SearchResult {
   require count > 0
   claim is_sound(result, count, lines, group, conditions)
 
@@ -138,13 +138,13 @@ fn search(count: Size, lines: [Line], group: [Size], conditions: [Condition]) ->
       }
     }
 
-    finding = match condition {
+    found = match condition {
       :within(percent) => search_within(count, lines, group, percent)
       :below(limit) => search_below(count, lines, group, limit)
       :above(limit) => search_above(count, lines, group, limit)
     }
 
-    :ruled_out(more) = finding else return finding
+    :ruled_out(more) = found else return found
     reasons = lines.filter(line => reasons.has(line) or more.has(line))
   }
 
@@ -152,12 +152,12 @@ fn search(count: Size, lines: [Line], group: [Size], conditions: [Condition]) ->
 }
 
 // Like `search`, but drops each reason that the others can do without.
-fn explain(label: Label, group: [Size], conditions: [Condition]) -> Finding {
+fn explain(label: Label, group: [Size], conditions: [Condition]) -> SearchResult {
   claim is_sound(result, label.ingredients.count(), label.lines, group, conditions)
 
   count = label.ingredients.count()
-  finding = search(count, label.lines, group, conditions)
-  :ruled_out(candidates) = finding else return finding
+  found = search(count, label.lines, group, conditions)
+  :ruled_out(candidates) = found else return found
   var reasons = copy candidates
   for candidate in candidates {
     // A line is only dropped when the rest have been shown to be enough.

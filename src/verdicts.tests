@@ -33,10 +33,10 @@ test "a clash leaves out the lines that have no part in it" {
   expect clashing_lines(label_of(["a", "b"], [:order([0], [1])])) is none
 }
 
-type Percent = Int where 0 <= it <= 100
+type Threshold = Int where 0 <= it <= 100
 type Wording = at_least | at_most | more_than | less_than
 
-fn condition_of(wording: Wording, percent: Percent) -> Condition {
+fn condition_of(wording: Wording, percent: Threshold) -> Condition {
   match wording {
     :at_least => :within(Interval { low: amount(percent), high: 100 })
     :at_most => :within(Interval { low: 0, high: amount(percent) })
@@ -45,7 +45,7 @@ fn condition_of(wording: Wording, percent: Percent) -> Condition {
   }
 }
 
-fn is_true_of_second(parts: [Int], wording: Wording, percent: Percent) -> Bool {
+fn is_true_of_second(parts: [Int], wording: Wording, percent: Threshold) -> Bool {
   match wording {
     :at_least => 100 * parts[1] >= percent * parts.sum()
     :at_most => 100 * parts[1] <= percent * parts.sum()
@@ -61,7 +61,7 @@ fn label_without(lines: [Line], dropped: Line) -> Label {
 test "a verdict agrees with trying every recipe on a grid, and needs each of its lines" (
   sample: Sample,
   wording: Wording,
-  percent: Percent,
+  percent: Threshold,
 ) {
   label = sample.label()
   claimed = SupplierClaim { named: [1], group: [1], condition: condition_of(wording, percent) }
