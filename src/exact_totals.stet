@@ -18,12 +18,12 @@ spec fn weight_of(listed: Ingredients, recipe: Recipe, at: Int) -> Int {
 
 // The group that a place's row and rules are about has that place's weight.
 pub proof fn group_is_its_place(listed: Ingredients, recipe: Recipe, group: [Size], at: Size) {
-  require recipe.parts.size == listed.count(), listed.is_group(group, at)
+  require recipe.parts.size == listed.plain_count(), listed.is_group(group, at)
   claim recipe.parts_in(group) == weight_of(listed, recipe, at)
 }
 
 pub proof fn plain_place_is_its_own_part(listed: Ingredients, recipe: Recipe, ingredient: Size) {
-  require ingredient < recipe.parts.size, recipe.parts.size == listed.count()
+  require ingredient < recipe.parts.size, recipe.parts.size == listed.plain_count()
   claim weight_of(listed, recipe, listed.plain[ingredient]) == recipe.parts_in([ingredient])
 
   group_is_its_place(listed, recipe, [ingredient], listed.plain[ingredient])
@@ -31,7 +31,7 @@ pub proof fn plain_place_is_its_own_part(listed: Ingredients, recipe: Recipe, in
 
 // Whether each of the group's ingredients is in just one of these places, and no other is in any.
 spec fn is_split_into(group: [Size], pieces: [Size], listed: Ingredients) -> Bool {
-  every i in 0..listed.count() {
+  every i in 0..listed.plain_count() {
     pieces.count(at => listed.is_in(i, at)) == if group.has(i) { 1 } else { 0 }
   }
 }
@@ -55,7 +55,7 @@ proof fn pieces_add_up(
   group: [Size],
   pieces: [Size],
 ) {
-  require 0 <= count <= recipe.parts.size, recipe.parts.size == listed.count()
+  require 0 <= count <= recipe.parts.size, recipe.parts.size == listed.plain_count()
   require is_split_into(group, pieces, listed)
   claim range_list(0, count).sum(i => if group.has(i) { recipe.parts[i].value() } else { 0 })
     == pieces.sum(at => weight_up_to(count, listed, recipe, at))
@@ -109,7 +109,7 @@ pub proof fn compound_is_its_parts(
   compound: Size,
   parts: [Size],
 ) {
-  require recipe.parts.size == listed.count()
+  require recipe.parts.size == listed.plain_count()
   require not listed.plain.has(compound), listed.is_group(group, compound), are_distinct(parts)
   require every at: Size {
     parts.has(at) == (at < listed.places.size and listed.places[at].around.last() == compound)
@@ -117,7 +117,7 @@ pub proof fn compound_is_its_parts(
 
   claim recipe.parts_in(group) == parts.sum(at => weight_of(listed, recipe, at))
 
-  prove every i in 0..listed.count() {
+  prove every i in 0..listed.plain_count() {
     parts.count(at => listed.is_in(i, at)) == if group.has(i) { 1 } else { 0 }
   } by {
     is_in_a_part(i, listed, compound)
@@ -134,12 +134,12 @@ pub proof fn total_is_its_places(
   first: Size,
   places: [Size],
 ) {
-  require recipe.parts.size == listed.count()
+  require recipe.parts.size == listed.plain_count()
   require listed.is_total(group, [first]), are_distinct(places)
   require every at: Size { places.has(at) == listed.is_named_like(at, [first]) }
   claim recipe.parts_in(group) == places.sum(at => weight_of(listed, recipe, at))
 
-  prove every i in 0..listed.count() {
+  prove every i in 0..listed.plain_count() {
     places.count(at => listed.is_in(i, at)) == if group.has(i) { 1 } else { 0 }
   } by {
     is_in_one_at_most(i, listed, places)

@@ -23,7 +23,7 @@ pub spec fn are_right(found: Findings, label: Label, claims: [SupplierClaim]) ->
       })
       and every at, judgment in answer.judgments { is_judgment_of(judgment, label, claims[at]) }
     :clash(lines) => are_among(lines, label.lines)
-      and every recipe: Recipe { not fits(recipe, label.ingredients.count(), lines) }
+      and every recipe: Recipe { not fits(recipe, label.ingredients.plain_count(), lines) }
   }
 }
 
@@ -43,8 +43,9 @@ fn judgment_of(label: Label, claimed: SupplierClaim) -> Judgment {
 // No claim is judged against a label that nothing fits, since the fault may be in the table.
 pub fn Findings.of(label: Label, claims: [SupplierClaim]) -> Findings {
   claim are_right(result, label, claims)
-  claim (result is :clash(_))
-    == every recipe: Recipe { not fits(recipe, label.ingredients.count(), label.lines) }
+  claim (result is :clash(_)) == every recipe: Recipe {
+    not fits(recipe, label.ingredients.plain_count(), label.lines)
+  }
 
   var found = List<Range>()
   for subject in subjects_of(label.ingredients) {

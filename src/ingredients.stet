@@ -38,7 +38,7 @@ pub spec fn is_named_apart(place: Place, places: [Place]) -> Bool {
 pub fn Ingredients.new() -> Ingredients { Ingredients { places: [], plain: [] } }
 
 // How many parts a recipe has.
-pub fn Ingredients.count(self) -> Size { @plain.size }
+pub fn Ingredients.plain_count(self) -> Size { @plain.size }
 
 pub type Kind = plain | compound
 

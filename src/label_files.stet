@@ -199,7 +199,7 @@ pub fn read_label(text: Str, nutrients: NutrientTable, tolerance: Tolerance? = n
     fail Mistake { location: :label_line(at + 1), message }
   }
 
-  if draft.ingredients.count() == 0 {
+  if draft.ingredients.plain_count() == 0 {
     fail Mistake { location: :label, message: "there are no ingredients" }
   }
 

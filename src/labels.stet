@@ -18,7 +18,7 @@ pub type Rule =
 // One thing that the label says. An ingredient with a percentage has two, with the same `number`.
 pub data Line { number: Size, meaning: Text, rule: Rule }
 
-pub data Label { ingredients: Ingredients, lines: List<Line> } where ingredients.count() > 0
+pub data Label { ingredients: Ingredients, lines: List<Line> } where ingredients.plain_count() > 0
 
 // Negative, zero or positive, as the group's share is below, at or above `percent`.
 pub spec fn versus(recipe: Recipe, group: [Size], percent: Amount) -> Int {

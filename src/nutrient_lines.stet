@@ -27,7 +27,7 @@ pub spec fn states_nutrient(
     and (measure.unit != "%"
       or (nutrient.serving.grams.low == 100 and nutrient.serving.grams.high == 100))
     and nutrients.is_column(nutrient.column, name.trim(), measure.unit)
-    and nutrient.contents.size == listed.count()
+    and nutrient.contents.size == listed.plain_count()
     and every at, ingredient in listed.plain_names() {
       nutrients.gives(ingredient, nutrient.column, nutrient.contents[at])
     }

@@ -34,7 +34,7 @@ pub fn extreme(count: Size, lines: [Line], group: [Size], side: Side) -> Extreme
 
 // The end's recipe fits the label, and none that fits even just its reasons goes further.
 pub spec fn is_end(end: End, label: Label, group: [Size], side: Side) -> Bool {
-  count = label.ingredients.count()
+  count = label.ingredients.plain_count()
   fits(end.recipe, count, label.lines)
     and are_among(end.reasons, label.lines)
     and every recipe: Recipe {
@@ -49,22 +49,25 @@ pub spec fn is_range(range: Range, label: Label, group: [Size]) -> Bool {
 fn end_of(label: Label, group: [Size], side: Side) -> End? {
   claim if result is some(end) { is_end(end, label, group, side) }
   claim if result is none {
-    every recipe: Recipe { not fits(recipe, label.ingredients.count(), label.lines) }
+    every recipe: Recipe {
+      not fits(recipe, label.ingredients.plain_count(), label.lines)
+    }
   }
 
-  Extreme { recipe, reasons } = extreme(label.ingredients.count(), label.lines, group, side)
+  Extreme { recipe, reasons } = extreme(label.ingredients.plain_count(), label.lines, group, side)
   End { recipe: try recipe, reasons }
 }
 
 // Returns none if no recipe fits the label.
 pub fn range_of(label: Label, group: [Size]) -> Range? {
   claim if result is some(range) { is_range(range, label, group) }
-  claim (result is none)
-    == every recipe: Recipe { not fits(recipe, label.ingredients.count(), label.lines) }
+  claim (result is none) == every recipe: Recipe {
+    not fits(recipe, label.ingredients.plain_count(), label.lines)
+  }
 
   // No recipe that fits the label is outside the range.
   claim every recipe: Recipe {
-    if fits(recipe, label.ingredients.count(), label.lines) {
+    if fits(recipe, label.ingredients.plain_count(), label.lines) {
       result is some(range)
         and not goes_beyond(recipe, range.lowest.recipe, group, :lowest)
         and not goes_beyond(recipe, range.highest.recipe, group, :highest)

@@ -104,7 +104,7 @@ spec fn shows_recipe(section: Section, label: Label, number: Int, recipe: Recipe
   opaque
   section.heading == "Recipe {number}:"
     and section.body is :grid(rows, _)
-    and rows.size == label.ingredients.count()
+    and rows.size == label.ingredients.plain_count()
     and rows.size <= recipe.parts.size
     and every at, row in rows {
       row is [name, _, share]

@@ -182,7 +182,7 @@ fn claim_section(label: Label, judgment: Judgment, cookbook: Cookbook) -> Sectio
 fn recipe_section(label: Label, number: Int, recipe: Recipe) -> Section {
   claim shows_recipe(result, label, number, recipe)
 
-  rows: List<List<Text>> = List.filled_by(label.ingredients.count(), at => [
+  rows: List<List<Text>> = List.filled_by(label.ingredients.plain_count(), at => [
     label.ingredients.full_name(label.ingredients.plain[at]),
     "{percent(recipe, [at], :half_up)}%",
     "{recipe.parts[at]}/{recipe.whole}",
@@ -236,11 +236,11 @@ pub fn report(label: Label, claims: [SupplierClaim], tolerance: Tolerance? = non
   }
 
   claim result.label_fits
-    == any recipe: Recipe { fits(recipe, label.ingredients.count(), label.lines) }
+    == any recipe: Recipe { fits(recipe, label.ingredients.plain_count(), label.lines) }
 
   // The buyer never reads IMPOSSIBLE over a claim that's true, or CERTAIN over one that's false.
   claim every real: Recipe {
-    if fits(real, label.ingredients.count(), label.lines) {
+    if fits(real, label.ingredients.plain_count(), label.lines) {
       result.sections.size > start + claims.size and every at, claimed in claims {
         if meets(real, claimed.group, claimed.condition) {
           not result.sections[start + at].heading.starts_with("IMPOSSIBLE")

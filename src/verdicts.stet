@@ -153,9 +153,9 @@ fn search(count: Size, lines: [Line], group: [Size], conditions: [Condition]) ->
 
 // Like `search`, but drops each reason that the others can do without.
 fn explain(label: Label, group: [Size], conditions: [Condition]) -> SearchResult {
-  claim is_sound(result, label.ingredients.count(), label.lines, group, conditions)
+  claim is_sound(result, label.ingredients.plain_count(), label.lines, group, conditions)
 
-  count = label.ingredients.count()
+  count = label.ingredients.plain_count()
   found = search(count, label.lines, group, conditions)
   :ruled_out(candidates) = found else return found
   var reasons = copy candidates
@@ -173,7 +173,7 @@ fn explain(label: Label, group: [Size], conditions: [Condition]) -> SearchResult
 
 // The verdict is right, and its lines or its recipes show why.
 pub spec fn is_justified(verdict: Verdict, label: Label, claimed: SupplierClaim) -> Bool {
-  count = label.ingredients.count()
+  count = label.ingredients.plain_count()
   match verdict {
     :certain(reasons) => are_among(reasons, label.lines) and every recipe: Recipe {
       if fits(recipe, count, reasons) { meets(recipe, claimed.group, claimed.condition) }
@@ -194,7 +194,7 @@ pub fn judge(label: Label, claimed: SupplierClaim) -> Verdict {
   // An honest supplier is never accused: if the real recipe fits the label and the claim is true of
   // it, the claim isn't called impossible. Nor is a claim that's false of it ever called certain.
   claim every real: Recipe {
-    if fits(real, label.ingredients.count(), label.lines) {
+    if fits(real, label.ingredients.plain_count(), label.lines) {
       if meets(real, claimed.group, claimed.condition) {
         result is not :impossible(_)
       } else {
@@ -218,11 +218,11 @@ pub fn judge(label: Label, claimed: SupplierClaim) -> Verdict {
 pub fn clashing_lines(label: Label) -> List<Line>? {
   claim if result is some(clash) {
     are_among(clash, label.lines)
-      and every recipe: Recipe { not fits(recipe, label.ingredients.count(), clash) }
+      and every recipe: Recipe { not fits(recipe, label.ingredients.plain_count(), clash) }
   }
 
   claim if result is none {
-    any recipe: Recipe { fits(recipe, label.ingredients.count(), label.lines) }
+    any recipe: Recipe { fits(recipe, label.ingredients.plain_count(), label.lines) }
   }
 
   // Every recipe has less than 1% of nothing.
