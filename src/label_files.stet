@@ -12,7 +12,7 @@ import ./statements { Statement }
 import ./tolerances { Tolerance }
 import ./typed_lines { single_spaced_lines }
 
-part label_format
+part label_spec
 
 type Stage = start | ingredients | nutrition(Serving)
 

@@ -11,7 +11,7 @@ import ./subjects { Subject, subjects_of }
 import ./tolerances { Tolerance }
 import ./verdicts { SupplierClaim, Verdict, meets }
 
-part report_format
+part report_spec
 
 type PrintedShare = Decimal(2)
 
