@@ -1,10 +1,10 @@
 #!/usr/bin/env python3
-"""Makes the checks of real_size.py on labels with compounds, whose names repeat and vary in case."""
+"""Checks the reports on labels with compounds, whose names repeat and vary in case."""
 from dataclasses import dataclass, field
 from fractions import Fraction
 
-import real_size
 from foods import Food, Subject, at_least, at_most, draw_percent, shortest
+from report_checker import check_drawn_foods
 
 
 @dataclass
@@ -102,4 +102,4 @@ class CompoundFood(Food):
 
 
 if __name__ == "__main__":
-    real_size.main(CompoundFood, honest_count=200, wrong_count=80, largest=(30, 8))
+    check_drawn_foods(CompoundFood, honest_count=200, wrong_count=80, largest=(30, 8))

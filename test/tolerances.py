@@ -1,11 +1,11 @@
 #!/usr/bin/env python3
-"""Makes the checks of real_size.py with --tolerance, on labels with compounds and without."""
+"""Checks the reports with --tolerance, on labels with compounds and without."""
 import math
 from fractions import Fraction
 
-import real_size
 from compounds import CompoundFood
 from foods import Food, draw_figure
+from report_checker import check_drawn_foods
 
 
 class Tolerant:
@@ -40,5 +40,5 @@ class TolerantCompoundFood(Tolerant, CompoundFood):
 
 
 if __name__ == "__main__":
-    real_size.main(TolerantFood, honest_count=80, wrong_count=80, largest=(60, 15))
-    real_size.main(TolerantCompoundFood, honest_count=40, wrong_count=20, largest=(30, 8))
+    check_drawn_foods(TolerantFood, honest_count=80, wrong_count=80, largest=(60, 15))
+    check_drawn_foods(TolerantCompoundFood, honest_count=40, wrong_count=20, largest=(30, 8))
