@@ -6,7 +6,7 @@ import functools
 import math
 import operator
 import re
-from dataclasses import dataclass
+from dataclasses import dataclass, field
 from fractions import Fraction
 
 import plain_simplex
@@ -93,10 +93,29 @@ class Subject:
         return Subject(f"{self.typed} + {other.typed}", f"{self.said_back} + {other.said_back}", group)
 
 
+@dataclass
+class Place:
+    """One appearance of a name. It's a compound if it has parts."""
+
+    name: str
+    full_name: str
+    grams: int = 0
+    parts: list = field(default_factory=list)
+    is_varying: bool = False
+    group: list = None
+
+
+def walk(places):
+    for place in places:
+        yield place
+        yield from walk(place.parts)
+
+
 class Food:
     """`shares` is the real recipe. A label that isn't honest has some figures wrong, and may clash."""
 
     LAST_LIMIT = 51  # A percentage that the label's last name can't exceed.
+    PERCENTAGES = 1  # About how many ingredients declare one.
     options, preface = [], ""  # What the command is given besides claims, and what its report starts with.
 
     def __init__(self, rng, ingredient_count, nutrient_count, is_honest=True):
@@ -105,7 +124,7 @@ class Food:
         self.columns = [self.draw_column() for _ in range(nutrient_count)]
         self.amounts = [total(map(rng.choice, column), self.shares) for column in self.columns]
         self.text, self.rules = ["Ingredients:"], []
-        self.add_ingredients()
+        self.add_list(self.top, None)
         nutrients = rng.sample(range(nutrient_count), nutrient_count)
         cut = rng.randint(0, nutrient_count)
         self.add_section(nutrients[:cut])
@@ -113,17 +132,32 @@ class Food:
         if nutrients and rng.random() < 0.3:
             self.add_section(rng.choices(nutrients, k=3))
 
+    def draw_places(self):
+        weights = sorted((int(self.rng.paretovariate(0.9) * 20) for _ in range(self.count)), reverse=True)
+        return [Place(f"i{i}", f"i{i}", grams) for i, grams in enumerate(weights)]
+
     def draw_recipe(self):
-        parts = sorted((int(self.rng.paretovariate(0.9) * 20) for _ in range(self.count)), reverse=True)
-        self.shares = [Fraction(part, sum(parts)) for part in parts]
-        self.names = self.full_names = [f"i{i}" for i in range(self.count)]
+        self.top = self.draw_places()
+        self.grams = sum(place.grams for place in self.top)
+        plain = [place for place in walk(self.top) if not place.parts]
+        self.shares = [Fraction(place.grams, self.grams) for place in plain]
+        self.names = [place.name.lower() for place in plain]
+        self.full_names = [place.full_name for place in plain]
+        for place in walk(self.top):
+            place.group = [self.full_names.index(inner.full_name) for inner in walk([place]) if not inner.parts]
 
     def rows(self):
-        """The name and the group of each row of the report."""
-        return [(name, [i]) for i, name in enumerate(self.names)]
+        totals = [(each.said_back, each.group) for each in self.subjects() if each.said_back.endswith("(total)")]
+        return [(place.full_name, place.group) for place in walk(self.top)] + totals
 
     def subjects(self):
-        return [Subject(name, name, group) for name, group in self.rows()]
+        by_name = {}
+        for place in walk(self.top):
+            by_name.setdefault(place.name.lower(), []).append(place)
+        return [
+            Subject(name, places[0].name + " (total)" * (len(places) > 1), [i for each in places for i in each.group])
+            for name, places in by_name.items()
+        ]
 
     def draw_column(self):
         contents = {name: self.draw_content() for name in dict.fromkeys(self.names)}
@@ -147,19 +181,36 @@ class Food:
     def add_rule(self, *details):
         self.rules.append(Rule(len(self.text), *details))
 
-    def add_ingredients(self):
-        for i in range(self.count):
-            self.add_ingredient(i)
+    def draw_indent(self):
+        return ""
 
-    def add_ingredient(self, i):
-        self.add_line(f"i{i}")
-        if i > 0:
-            self.add_rule(f"no more i{i} than i{i - 1}", [at_least({i - 1: 1, i: -1}, 0)])
-        if self.rng.random() < 1 / self.count:
-            figure, low, high = draw_percent(self.rng, min(self.stated(self.shares[i]), 1))
-            self.text[-1] += f": {figure}"
-            limits = [at_least({i: 100}, low), at_most({i: 100}, high)]
-            self.add_rule(f"{shortest(low)} to {shortest(high)}% i{i}", limits)
+    def add_list(self, places, compound):
+        for previous, place in zip([None] + places, places):
+            self.add_line(self.draw_indent() + place.name)
+            if previous and not (compound and compound.is_varying):
+                values = {**dict.fromkeys(previous.group, 1), **dict.fromkeys(place.group, -1)}
+                self.add_rule(f"no more {place.full_name} than {previous.full_name}", [at_least(values, 0)])
+            if self.rng.random() < self.PERCENTAGES / self.count:
+                self.add_percentage(place, compound)
+            if place.parts:
+                self.text[-1] += " ("
+                self.add_list(place.parts, place)
+                self.add_line(") in varying proportions" if place.is_varying else ")")
+
+    def add_percentage(self, place, compound):
+        base, grams, ending, words = range(self.count), self.grams, "", place.name
+        if compound and compound.grams > 0 and self.rng.random() < 0.6:
+            base, grams = compound.group, compound.grams
+            ending, words = " of the compound", f"of {compound.full_name} is {place.name}"
+        elif compound:
+            ending, words = " of the food", f"of the food is {place.full_name}"
+        figure, low, high = draw_percent(self.rng, min(self.stated(Fraction(place.grams, grams)), 1))
+        self.text[-1] += f": {figure}{ending}"
+        limits = [
+            limit({i: 100 * (i in place.group) - percent for i in base}, 0)
+            for limit, percent in [(at_least, low), (at_most, high)]
+        ]
+        self.add_rule(f"{shortest(low)} to {shortest(high)}% {words}", limits)
 
     @staticmethod
     def heading(n):
