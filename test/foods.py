@@ -269,6 +269,11 @@ class Food:
         is_recipe = len(shares) == self.count and sum(shares) == 1 and min(shares) >= 0
         return is_recipe and plain_simplex.span([1], limits) is not None
 
+    def end(self, group, rules, direction):
+        """Just one end of the span, for rules that don't clash."""
+        limits = [limit for rule in rules for limit in rule.limits]
+        return plain_simplex.span(self.values(group, 100), limits, [direction])[0]
+
     def span(self, group, rules):
         """The group's lowest and highest percentage under these rules, or None if they clash."""
         return self.cached_span(tuple(group), tuple(rules))

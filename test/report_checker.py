@@ -13,6 +13,7 @@ import sys
 from fractions import Fraction
 
 from foods import Claim, Food, draw_claims
+from plain_simplex import LEAST, MOST
 
 seen = collections.Counter()
 
@@ -66,8 +67,8 @@ def check_row(food, i, row, recipes):
     assert lowest <= 100 * sum(food.shares[j] for j in group) <= highest or not food.is_honest, row
     # The plain solver is too slow for every row of a long label.
     if i < 10 or i == len(food.rows()) - 1 or food.count <= 10:
-        assert food.span(group, numbered_rules(food, low_lines))[0] == lowest, row
-        assert food.span(group, numbered_rules(food, high_lines))[1] == highest, row
+        assert food.end(group, numbered_rules(food, low_lines), LEAST) == lowest, row
+        assert food.end(group, numbered_rules(food, high_lines), MOST) == highest, row
 
 
 def check_wording(claim, wording):
