@@ -123,7 +123,7 @@ class Food:
         self.draw_recipe()
         self.columns = [self.draw_column() for _ in range(nutrient_count)]
         self.amounts = [total(map(rng.choice, column), self.shares) for column in self.columns]
-        self.text, self.rules = ["Ingredients:"], []
+        self.text, self.rules, self.spans = ["Ingredients:"], [], {}
         self.add_list(self.top, None)
         nutrients = rng.sample(range(nutrient_count), nutrient_count)
         cut = rng.randint(0, nutrient_count)
@@ -247,16 +247,14 @@ class Food:
             return shortest(least)
         return f"<{shortest(most)}" if least == 0 else f"{decimal(least, 2)}..{decimal(most, 2)}"
 
-    def write(self):
-        """The table's rows and columns aren't in the label's order."""
-        with open("label", "w") as label:
-            print(*self.text, sep="\n", file=label)
+    def draw_files(self):
+        """Returns the label and the table, whose rows and columns aren't in the label's order."""
         nutrients = self.rng.sample(range(len(self.columns)), len(self.columns))
-        with open("table", "w") as table:
-            print("name", *("{} ({})".format(*self.heading(n)) for n in nutrients), sep=",", file=table)
-            for i in self.rng.sample(range(self.count), self.count):
-                if self.names.index(self.names[i]) == i:
-                    print(self.names[i], *(self.cell(*self.columns[n][i]) for n in nutrients), sep=",", file=table)
+        rows = [["name", *("{} ({})".format(*self.heading(n)) for n in nutrients)]]
+        for i in self.rng.sample(range(self.count), self.count):
+            if self.names.index(self.names[i]) == i:
+                rows.append([self.names[i], *(self.cell(*self.columns[n][i]) for n in nutrients)])
+        return {"label": "\n".join(self.text) + "\n", "table": "".join(",".join(row) + "\n" for row in rows)}
 
     def fits(self, shares):
         """Takes the recipe as a single ingredient, and looks for amounts and servings that suit it."""
@@ -276,11 +274,11 @@ class Food:
 
     def span(self, group, rules):
         """The group's lowest and highest percentage under these rules, or None if they clash."""
-        return self.cached_span(tuple(group), tuple(rules))
-
-    @functools.cache
-    def cached_span(self, group, rules):
-        return plain_simplex.span(self.values(group, 100), [limit for rule in rules for limit in rule.limits])
+        key = tuple(group), tuple(rules)
+        if key not in self.spans:
+            limits = [limit for rule in rules for limit in rule.limits]
+            self.spans[key] = plain_simplex.span(self.values(group, 100), limits)
+        return self.spans[key]
 
 
 COMPARISONS = {"at least": operator.ge, "at most": operator.le, "more than": operator.gt, "less than": operator.lt}

@@ -10,12 +10,15 @@ import random
 import re
 import subprocess
 import sys
+import tempfile
+from concurrent.futures import ProcessPoolExecutor
 from fractions import Fraction
+from pathlib import Path
 
 from foods import Claim, Food, draw_claims
 from plain_simplex import LEAST, MOST
 
-seen = collections.Counter()
+KINDS = ["CERTAIN", "POSSIBLE", "IMPOSSIBLE", "exactly at an end", "clash"]
 
 
 def rounded_outward(lowest, highest):
@@ -82,9 +85,9 @@ def check_wording(claim, wording):
 
 
 def check_claim(food, claim, section, recipes):
+    """Returns the kinds of case that this one is."""
     heading, summary, *_ = section.splitlines()
     verdict, wording = heading.split(": ")
-    seen[verdict] += 1
     assert verdict == claim.verdict(food, food.rules), section
     check_wording(claim, wording)
 
@@ -94,7 +97,6 @@ def check_claim(food, claim, section, recipes):
     assert (Fraction(low), Fraction(high)) == rounded_outward(*ends), section
     assert (bool(over), bool(under)) == (Fraction(low) != lowest, Fraction(high) != highest), section
     assert tuple(100 * sum(recipes[int(n)][i] for i in claim.group) for n in numbers) == ends, section
-    seen["exactly at an end"] += any(0 < at < 100 and at in ends for _, at in claim.tests)
 
     if verdict == "POSSIBLE":
         numbers = re.search(r"Recipe (\d+) satisfies the claim, and recipe (\d+) doesn't", section).groups()
@@ -108,9 +110,11 @@ def check_claim(food, claim, section, recipes):
         assert claim.verdict(food, rules) == verdict, section
         assert all(claim.verdict(food, fewer) == "POSSIBLE" for fewer in each_without_one(rules)), section
 
+    is_at_end = any(0 < at < 100 and at in ends for _, at in claim.tests)
+    return [verdict, "exactly at an end"] if is_at_end else [verdict]
+
 
 def check_clash(food, report):
-    seen["clash"] += 1
     heading, quoted = report.split("\n", 1)
     assert heading.startswith("No recipe fits this label.") and not food.is_honest, report
     rules = quoted_rules(food, quoted)
@@ -118,41 +122,65 @@ def check_clash(food, report):
     assert all(food.span([], fewer) for fewer in each_without_one(rules)), report
 
 
-def check(food, drawn_claims):
-    food.write()
+def run_program(food, claims, files):
+    options = [f"--claim={claim.subject.typed}{claim.ending}" for claim in claims]
+    command = [os.path.abspath(os.environ["PROGRAM"]), "label", "table", *food.options, *options]
+    with tempfile.TemporaryDirectory() as folder:
+        for name, text in files.items():
+            Path(folder, name).write_text(text)
+        return subprocess.run(command, cwd=folder, capture_output=True, text=True, timeout=300)
+
+
+def check_report(food, drawn_claims, files):
+    """Returns the kinds of case that the report had."""
     last = food.subjects()[-1]
     true_percent = math.floor(sum(food.shares[i] for i in last.group) * 100_000) / Fraction(1000)
     claims = [Claim.comparing(last, "at least", true_percent), Claim.comparing(last, "more than", food.LAST_LIMIT)]
     claims += drawn_claims
-    options = [f"--claim={claim.subject.typed}{claim.ending}" for claim in claims]
-    command = [os.environ["PROGRAM"], "label", "table", *food.options, *options]
-    run = subprocess.run(command, capture_output=True, text=True, timeout=300)
+    run = run_program(food, claims, files)
     assert (run.returncode, run.stderr) == (0 if food.span([], food.rules) else 1, ""), run
     assert run.stdout.startswith(food.preface), run
     report = run.stdout[len(food.preface) :]
     if run.returncode == 1:
-        return check_clash(food, report)
+        check_clash(food, report)
+        return ["clash"]
 
     sections = report.split("\n\n")
     ranges, *recipe_sections = sections[len(claims) :]
     assert sections[0].startswith(("CERTAIN", "POSSIBLE")) or not food.is_honest, sections[0]
     assert sections[1].startswith("IMPOSSIBLE"), sections[1]
     recipes = {number: read_recipe(food, number, text) for number, text in enumerate(recipe_sections, 1)}
+    kinds = []
     for claim, section in zip(claims, sections):
-        check_claim(food, claim, section, recipes)
+        kinds += check_claim(food, claim, section, recipes)
     rows = ranges.splitlines()[2:]
     assert len(rows) == len(food.rows())
     for i, row in enumerate(rows):
         check_row(food, i, row, recipes)
+    return kinds
 
 
-def check_drawn_foods(food_type, honest_count, wrong_count, largest):
-    rng = random.Random(1)
+def check(case):
+    food, claims, files = case
+    try:
+        return check_report(food, claims, files)
+    except Exception as failure:
+        raise AssertionError("with this label and table:\n" + "\n".join(files.values())) from failure
+
+
+def check_drawn_foods(food_type, honest_count, wrong_count, largest, least_of_each=20):
+    """The reports have to show `least_of_each` of each kind of case."""
+    rng, cases = random.Random(1), []
     if len(sys.argv) == 3:  # One food, with this many ingredients and nutrients.
-        return check(food_type(rng, int(sys.argv[1]), int(sys.argv[2])), [])
+        food = food_type(rng, int(sys.argv[1]), int(sys.argv[2]))
+        return check((food, [], food.draw_files()))
     for is_honest in [True] * honest_count + [False] * wrong_count:
         food = food_type(rng, rng.randint(2, 10), rng.randint(0, 8), is_honest)
-        check(food, draw_claims(rng, food))
-    kinds = ["CERTAIN", "POSSIBLE", "IMPOSSIBLE", "exactly at an end", "clash"]
-    assert all(seen[kind] >= 20 for kind in kinds), seen
-    check(food_type(rng, *largest), [])
+        cases.append((food, draw_claims(rng, food), food.draw_files()))
+    food = food_type(rng, *largest)
+    cases.append((food, [], food.draw_files()))
+
+    # The largest takes about as long as all the rest, so it starts first.
+    with ProcessPoolExecutor(max_workers=2) as pool:
+        seen = collections.Counter(kind for kinds in pool.map(check, reversed(cases)) for kind in kinds)
+    assert all(seen[kind] >= least_of_each for kind in KINDS), seen

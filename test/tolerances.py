@@ -41,4 +41,4 @@ class TolerantCompoundFood(Tolerant, CompoundFood):
 
 if __name__ == "__main__":
     check_drawn_foods(TolerantFood, honest_count=80, wrong_count=80, largest=(60, 15))
-    check_drawn_foods(TolerantCompoundFood, honest_count=40, wrong_count=20, largest=(30, 8))
+    check_drawn_foods(TolerantCompoundFood, honest_count=40, wrong_count=20, largest=(30, 8), least_of_each=10)
