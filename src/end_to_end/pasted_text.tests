@@ -5,35 +5,32 @@ import /src/samples { gaps, invisibles }
 
 test "capitals, CR LF and a byte-order mark are accepted in both files" with scenarios {
   label = "\u{feff}INGREDIENTS:\r\n  Cane\u{a0} sugar\r\n  hazelnuts: 15% to the nearest 5\r\n\r\nnutrition per 100.0 g:\r\n  Fat: 7..12 g\r\n"
-  with_label(
-    label,
-    "\u{feff}name,source,FAT (g)\r\nHAZELNUTS,the supplier,50\r\ncane sugar,,0\r\n",
-    () => {
-      expect run_command("label table -c 'CANE SUGAR more than 80%'") == CommandResult {
-        exit_code: 0,
-        stdout: """
-          CERTAIN: more than 80% Cane sugar
-            The label allows from 82.50% to 86.00%. See recipes 1 and 2.
-            The claim is guaranteed by:
-              line 3: 12.5 to 17.5% hazelnuts
+  contents = "\u{feff}name,source,FAT (g)\r\nHAZELNUTS,the supplier,50\r\ncane sugar,,0\r\n"
+  with_label(label, contents, () => {
+    expect run_command("label table -c 'CANE SUGAR more than 80%'") == CommandResult {
+      exit_code: 0,
+      stdout: """
+        CERTAIN: more than 80% Cane sugar
+          The label allows from 82.50% to 86.00%. See recipes 1 and 2.
+          The claim is guaranteed by:
+            line 3: 12.5 to 17.5% hazelnuts
 
-          Possible shares, rounded outward:
-            Ingredient  Lowest  Recipe  Set by lines  Highest  Recipe  Set by lines
-            Cane sugar  82.50%       1  3              86.00%       2  6
-            hazelnuts   14.00%       2  6              17.50%       1  3
+        Possible shares, rounded outward:
+          Ingredient  Lowest  Recipe  Set by lines  Highest  Recipe  Set by lines
+          Cane sugar  82.50%       1  3              86.00%       2  6
+          hazelnuts   14.00%       2  6              17.50%       1  3
 
-          Recipe 1:
-            Cane sugar  82.50%  33/40
-            hazelnuts   17.50%   7/40
+        Recipe 1:
+          Cane sugar  82.50%  33/40
+          hazelnuts   17.50%   7/40
 
-          Recipe 2:
-            Cane sugar  86.00%  43/50
-            hazelnuts   14.00%   7/50
+        Recipe 2:
+          Cane sugar  86.00%  43/50
+          hazelnuts   14.00%   7/50
 
-          """,
-      }
-    },
-  )
+        """,
+    }
+  })
 }
 
 test "a label that's pasted with no-break spaces is read" with scenarios {

@@ -1,4 +1,4 @@
-// Figures per serving, and the weight in a heading.
+// Figures per serving, the weight in a heading, and a nutrient that's under several headings.
 import server/scenarios { CommandResult, run_command, write_file }
 import /src/main { pantry, spread, with_label }
 
