@@ -1,11 +1,54 @@
 # What the Label Gives Away
 
-`giveaway` works out the lowest and highest share of each ingredient that a food's label allows. It
-judges a supplier's claim as certain, possible or impossible, and shows the label lines responsible.
-All its arithmetic is exact.
+Could a cheap hazelnut spread really hold as many nuts as its supplier says? You give `giveaway` the
+food's label and your own table of what each ingredient holds. It works out, exactly, the lowest and
+highest share of each ingredient that the label allows. It judges the supplier's claim as certain,
+possible or impossible, and shows the lines of the label that are responsible.
+
+## An example
+
+This is the label, [examples/spread.txt](examples/spread.txt):
+
+```
+# The cheaper hazelnut spread
+Ingredients:
+  sugar
+  palm oil
+  hazelnuts
+  skimmed milk powder
+  cocoa powder
+  lecithin
+
+Nutrition per 100 g:
+  energy: 2290 kJ to the nearest 10
+  fat: 32 g
+  saturates: 13.4 g
+  sugars: 58 g
+  protein: 4.3 g
+  salt: 0.07 g
+```
+
+This is the table, [examples/nutrients.csv](examples/nutrients.csv). Its numbers are only illustrations.
+
+```
+ingredient,energy (kJ),fat (g),saturates (g),sugars (g),protein (g),salt (g)
+sugar,1700,0,0,100,0,0
+palm oil,3700,100,47..51,0,0,0
+rapeseed oil,3700,100,6..8,0,0,0
+hazelnuts,2600..2800,58..64,4..5,4..5,14..16,0
+skimmed milk powder,1480..1540,0.5..1,0.3..0.6,50..53,34..36,1..1.4
+cocoa powder,1250..1350,10..12,6..7,<1,21..24,<0.1
+lecithin,3100..3400,90..100,12..16,<4,0,0
+```
+
+Build the command, and give it both files and a claim:
 
     stet release -o out/giveaway
     out/giveaway examples/spread.txt examples/nutrients.csv --claim "hazelnuts at least 15%"
+
+**The verdict** comes first. A claim is CERTAIN if every recipe that fits the label satisfies it,
+IMPOSSIBLE if none does, and POSSIBLE if some do and some don't. Here, four lines are enough to rule the
+claim out. Comments and blank lines are counted, so line 12 is `fat: 32 g`.
 
 ```
 IMPOSSIBLE: at least 15% hazelnuts
@@ -15,7 +58,12 @@ IMPOSSIBLE: at least 15% hazelnuts
     line 7: no more cocoa powder than skimmed milk powder
     line 12: 31.5 to 32.5 g of fat per 100 g
     line 13: 13.35 to 13.45 g of saturates per 100 g
+```
 
+**The ranges** come next. Each end gives the number of a recipe that reaches it, and the lines that stop
+it from going further. Hazelnuts can't go above 13.45%, because of lines 12 to 14 and 16.
+
+```
 Possible shares, rounded outward:
   Ingredient           Lowest  Recipe  Set by lines     Highest  Recipe  Set by lines
   sugar                53.09%       1  6, 8, 12, 14-15   55.93%       2  7, 14-16
@@ -24,137 +72,53 @@ Possible shares, rounded outward:
   skimmed milk powder   4.33%       7  7, 16              7.50%       8  16
   cocoa powder          0.60%       9  11-15              6.26%      10  6-7, 11, 13-14
   lecithin              0.00%      11  none               5.82%       3  6-8, 13-14
-
-Recipe 1:
-  sugar                53.09%  397337/748400
-  palm oil             24.10%  180383/748400
-  hazelnuts             7.24%   54200/748400
-  skimmed milk powder   7.24%   54200/748400
-  cocoa powder          4.16%   31140/748400
-  lecithin              4.16%   31140/748400
 ```
 
-The other recipes follow. In each, the fractions are exact and total one, and the percentages beside
-them are rounded for reading. Ranges are rounded outward.
+**The recipes** come last. Of the eleven, this is the one with the most hazelnuts. It fits the whole
+label, though it needn't be the maker's. Its fractions are exact and total one, and the percentages are
+rounded for reading.
 
-The exit code is 0 for an answer, whatever the verdicts, 1 if no recipe fits the label (the lines that
-clash are shown), 2 for a mistake in the input, and 3 if the output couldn't be written.
+```
+Recipe 6:
+  sugar                54.46%  331720381/609102900
+  palm oil             24.35%  148301249/609102900
+  hazelnuts            13.44%   81869365/609102900
+  skimmed milk powder   4.40%   26823460/609102900
+  cocoa powder          3.35%   20388445/609102900
+  lecithin              0.00%          0/609102900
+```
+
+The exit code is 0 for an answer, whatever the verdict. It's 1 if no recipe fits the label, and you're
+then shown the lines that clash, with no verdict. It's 2 if the input is refused, with a message that
+says where and why, and 3 if the output couldn't be written.
 
 ## What to enter
 
-**The label** lists the ingredients, heaviest first and one on a line, and then the nutrition figures.
-A line that starts with `#` is a comment, unless a digit from 0 to 9 comes directly after it, as in
-`#2 corn`. Such a line is read, or refused, like any other.
+### The label
 
-```
-Ingredients:
-  sugar
-  palm oil
-  hazelnuts: 13%
-  skimmed milk powder
-
-Nutrition per 100 g:
-  energy: 2330 kJ to the nearest 10
-  fat: 33 g
-  salt: <0.1 g
-```
+List the ingredients, heaviest first and one on a line. One may have a percentage, as in
+`hazelnuts: 13%`. Then give the nutrition figures, under as many headings as you need, such as
+`Nutrition per 100 g:` and `Nutrition per 15 g:`. A line that starts with `#` is a comment, unless a digit
+from 0 to 9 comes directly after it, as in `#2 corn`.
 
 | Figure | Stands for |
 |-|-|
-| `33 g` | 32.5 to 33.5 g, since a figure is rounded to its last written digit |
+| `33 g` | 32.5 to 33.5 g, since it was rounded to its last digit |
 | `33.0 g` | 32.95 to 33.05 g |
 | `2330 kJ to the nearest 10` | 2325 to 2335 kJ |
 | `<0.1 g` | 0 to 0.1 g |
-| `30..36 g` | 30 to 36 g, if you want to set a figure's interval yourself |
+| `30..36 g` | 30 to 36 g |
 
-An ingredient's percentage is read in the same way. Figures may be per serving, as in
-`Nutrition per 15 g:`, and a label may have several such sections.
+Percentages and a heading's weight are read in the same way, except that a plain `100 g` or `100.0 g` in
+a heading is exact. For another exact weight, write `15..15 g`. A nutrition figure in `%` is refused under
+any weight but exactly 100 g, since it could be a daily value.
 
-**A point is always a decimal point,** so `1.200 mg` is 1.2 mg, with no warning. If your label means
-twelve hundred, type `1200 mg`. The same goes for the table.
+### Compound ingredients
 
-A serving's weight is read like any figure, so `14 g` is 13.5 to 14.5 g, and `13..16 g` and
-`30 g to the nearest 5` work too. For an exact weight, write `14..14 g`. A plain `100 g`, or `100.0 g`,
-is exact. A weight that could be zero, such as `<15 g`, is refused. A recipe fits only if each heading
-has one weight of its own that suits all its figures at once, and the food has one amount of each
-nutrient across all the headings. A figure that a report cites brings its weight's interval with it, as
-in `3.45 to 3.55 g of fat per 13.5 to 14.5 g`.
-
-A nutrition figure in `%` is refused under any weight but exactly 100 g, since it could be a share or
-a daily value. Give it per 100 g, or as a weight.
-
-**The table** is a CSV file like [examples/nutrients.csv](examples/nutrients.csv), whose numbers are
-only illustrations. It has a row for each plain ingredient, with its name first, and a column such as
-`fat (g)` for what 100 g of it holds. A plain number there is exact, so write a range such as `58..64`
-wherever an ingredient varies: a verdict is only as good as the table.
-
-In a column whose unit is `g`, a cell with any number over 100, such as `608`, `90..110` or `<150`, is
-refused with exit code 2, its line's number, the ingredient and the nutrient. For `salt (g)` the limit
-is 250, since labels count salt as 2.5 times sodium. A number exactly at the limit is accepted. Other
-units, and cells that the label doesn't need, have no such check. A row isn't added up, and a slip
-that stays within the limit, such as `6.08` for `60.8`, goes unnoticed.
-
-**A claim** is given by `--claim` or `-c`, as often as you like.
-
-| Claim | Means |
-|-|-|
-| `hazelnuts at least 13%` | 13% or more. There's also `at most`, `more than` and `less than` |
-| `hazelnuts: 13%` | a rounded figure, so 12.5% to 13.5% |
-| `sugar + palm oil more than 75%` | the two together |
-
-**Names** match whatever their case and spacing, and `'`, `‘` and `’` are the same in them. They're
-printed as typed. Names that differ in any other way, such as `lecithin` and `emulsifier: lecithin`,
-aren't totalled, and nothing warns of that. The same goes for a look-alike such as `´` or `ʼ`.
-
-**Invisible characters** make no difference. The label, the table and the claims are read as if they had
-none of Unicode's default ignorable code points, such as a zero-width space, a soft hyphen or a
-direction mark, and you get the very report that you'd get without them. So a zero-width space doesn't
-separate two words, and names are printed without any joiners.
-
-A food is taken to be a plain mix, by weight. Water lost in cooking isn't allowed for, and nor are
-minor ingredients that a label lists out of order. Either can make a true claim look impossible, so
-take care with cooked foods.
-
-## A tolerance for nutrition figures
-
-Makers print averages, and your table isn't theirs, so a real food's label may get "No recipe fits".
-With `--tolerance 10%`, each nutrition figure stands for 10% either side of its printed number, under
-every heading and in every unit.
-
-| Figure | With `--tolerance 10%`, stands for |
-|-|-|
-| `24 g` | 21.6 to 26.4 g |
-| `2000 kJ to the nearest 10` | 1800 to 2200 kJ |
-| `0.123457 g` | 0.111111 to 0.135803 g, since ends are rounded outward to six decimal places |
-| `0.1 g` | 0.05 to 0.15 g, since a figure keeps its rounding where that's wider than the tolerance |
-| `<23 g` or `17..30 g` | just what's written |
-
-Ingredients' percentages, serving weights, the table and claims get no tolerance. Ranges, recipes,
-verdicts and clashes all use the new intervals, and cited lines give them.
-
-    out/giveaway examples/spread.txt examples/nutrients.csv --tolerance 5% --claim "hazelnuts at least 20%"
+A line that ends with `(` opens a compound. Its parts follow, heaviest first, until a line `)`, and may be
+compounds themselves. These lines are from [examples/compounds.txt](examples/compounds.txt):
 
 ```
-Nutrition figures are allowed a tolerance of 5%.
-
-IMPOSSIBLE: at least 20% hazelnuts
-  The label allows from just over 5.37% to just under 18.16%. See recipes 5 and 6.
-  The claim is ruled out by:
-    line 5: no more hazelnuts than palm oil
-    line 12: 30.4 to 33.6 g of fat per 100 g
-    line 13: 12.73 to 14.07 g of saturates per 100 g
-```
-
-The value is a whole number from 1 to 100, directly followed by `%`. Anything else, or the option
-given twice, is refused with exit code 2.
-
-## Compound ingredients
-
-This is [examples/compounds.txt](examples/compounds.txt):
-
-```
-Ingredients:
-  sugar
   vegetable oils (
     palm oil
     rapeseed oil
@@ -163,172 +127,124 @@ Ingredients:
     sugar
     hazelnuts: 40% of the compound
   )
-  skimmed milk powder
-  hazelnuts
-
-Nutrition per 100 g:
-  fat: 33 g
-  saturates: 6.6 g
-  sugars: 59 g
-  protein: 4.8 g
 ```
 
-    out/giveaway examples/compounds.txt examples/nutrients.csv --claim "hazelnuts at least 18%"
+- A compound takes its place in the order as a whole. `) in varying proportions` lifts the order among
+  its direct parts.
+- A part's percentage has to end with `of the food` or `of the compound`.
+- A name may appear once in each list. The report has a row for each place, such as
+  `sugar in hazelnut paste`, and one such as `sugar (total)`. All are shares of the whole food.
+- A compound's name can't have `%`, `％`, `,`, `;` or round brackets that don't pair up, since that's
+  how a missed colon or line break looks.
 
-```
-IMPOSSIBLE: at least 18% hazelnuts (total)
-  The label allows from just over 7.70% to just under 15.99%. See recipes 14 and 15.
-  The claim is ruled out by:
-    line 7: 19.5 to 20.5% hazelnut paste
-    line 9: no more hazelnuts in hazelnut paste than sugar in hazelnut paste
-    line 12: no more hazelnuts than skimmed milk powder
-    line 18: 4.75 to 4.85 g of protein per 100 g
+### The table
 
-Possible shares, rounded outward:
-  Ingredient                      Lowest  Recipe  Set by lines         Highest  Recipe  Set by lines
-  sugar                           39.89%       1  7, 9, 17-18           43.97%       2  7, 9, 12, 17-18
-  vegetable oils                  22.19%       3  7, 9, 12, 15, 18      28.99%       4  7, 9, 15, 18
-  palm oil in vegetable oils       8.79%       5  7, 9, 15-17           11.37%       6  15-18
-  rapeseed oil in vegetable oils  10.83%       3  7, 9, 12, 15-16, 18   20.19%       5  7, 9, 15-17
-  hazelnut paste                  19.50%       7  7                     20.50%       8  7
-  sugar in hazelnut paste         11.60%       7  7, 9                  12.41%       8  7, 9
-  hazelnuts in hazelnut paste      7.70%       9  7, 9                   8.31%      10  7, 9
-  skimmed milk powder              6.58%      11  7, 9, 12, 18          11.10%      12  7, 9, 18
-  hazelnuts                        0.00%      13  none                   7.86%       9  7, 9, 12, 18
-  sugar (total)                   52.23%      12  7, 9, 17-18           55.62%      11  7, 9, 12, 17-18
-  hazelnuts (total)                7.70%      14  7, 9                  15.99%      15  7, 9, 12, 18
-```
+The table is a CSV file. It has one row for each ingredient that isn't a compound, with its name first.
+For each nutrient on the label, it has a column in the same unit, such as `fat (g)`, which says what 100 g
+of the ingredient holds. A cell is an exact number, or a range such as `58..64` or `<1`. In a column of
+grams it can be at most 100, or 250 for `salt (g)`, since labels count salt as 2.5 times sodium. Cells that
+the label doesn't need may be blank or hold notes.
 
-**On the label,** an ingredient's line that ends with `(` opens a compound. Its parts follow, until a
-line `)`, and may be compounds themselves. Indentation means nothing, and `emulsifier (lecithin)` is a
-plain name.
-- A compound weighs exactly what its parts do, and takes its place in the order as a whole. Its parts
-  are in descending order among themselves only. Closing with `) in varying proportions`, in capitals
-  or not, lifts the order among that compound's direct parts.
-- A part's percentage ends with `of the food` or `of the compound`, meaning the one directly around
-  it. Every form of figure works, as in `40% to the nearest 5 of the food`. Outside compounds, a
-  percentage has no such ending.
-- Parts whose percentages can't all be true, such as 70% and 60% of the compound, hold their compound
-  to 0%, since any percentage is true of one that weighs nothing. They clash only if another line
-  needs some of it.
-- A name may appear in several lists, once in each. Only plain ingredients need a row in the table,
-  and a compound never takes nutrients from a row of its own.
+Names and units match whatever their case and spacing, and `'`, `‘` and `’` count as the same. Invisible
+characters, such as a zero-width space, are dropped from the label, the table and the claims.
 
-**In a claim,** a name, plain or compound, means its total over all its places, as a share of the whole
-food. Where names overlap, as in `hazelnut paste + hazelnuts`, each gram counts once. Giving the same
-name twice is refused.
+### Claims
 
-**In the report,** rows, recipes and cited order lines use full names, such as
-`sugar in praline in filling`.
-- Every compound and plain ingredient has a row, in the label's order, with its share of the whole
-  food. Then each name with several places has a row such as `hazelnuts (total)`, in order of first
-  appearance and spelled as it first appears. A total has its own exact ends, recipes and lines, which
-  may be narrower than its places' ranges added up.
-- A claim's names are said back bare, or as `hazelnuts (total)` for a name with several places.
-- Recipes list only plain ingredients, with a line for each place, so their fractions total one.
-- A part's percentage is cited as `7.5 to 8.5% of the food is hazelnuts in paste`, or as
-  `39.5 to 40.5% of paste is hazelnuts`. What's inside what is taken as given, and never cited.
+Give `--claim` or `-c` as often as you like. A name means its total over the whole label, as a share of
+the food.
 
-**These are refused,** with exit code 2 and the line's number:
-- A part's percentage with neither ending, since labels use both meanings.
-- A compound that's empty, or is still open at the next heading or the label's end. The number is that
-  of its opening line, the innermost if several are open.
-- A closing line with nothing open, or any other line in the list that starts with `)`.
-- A name's second appearance in one list, or a part named like any compound around it.
-- A compound whose name has `%` or `％`, as in `chocolate 30% (` or `chocolate: min. 30% (`. That
-  includes `70% dark chocolate (` and `chocolate 70%: 30% (`, since the label can't say what's meant.
-  Write the share as `chocolate: 30% (`, or leave the sign out of the name. A share that has neither
-  sign, as in `chocolate 30 percent (`, is taken for part of the name. A plain ingredient with a row
-  in the table may be called `milk 2%`.
-- A compound whose name has `,` or `;`, or round brackets that don't pair up, since that's how a missed
-  line break looks: `milk powder, chocolate (` or `paste (hazelnuts (`. That includes
-  `oils, vegetable (`. Put one ingredient on a line, and leave such marks out of the name.
-  `glaze (dark) (` is accepted, and so is a plain `lye, solid` that has a row. **A missed line break that
-  leaves none of those marks goes unnoticed,** so `milk powder chocolate (` loses the milk powder.
+| Claim | Means |
+|-|-|
+| `hazelnuts at least 13%` | 13% or more, with no rounding. There's also `at most`, `more than` and `less than` |
+| `hazelnuts: 13%` | a rounded figure, so 12.5% to 13.5% |
+| `sugar + palm oil more than 75%` | the two together |
+
+### A tolerance
+
+Makers print averages, and your table isn't theirs, so an honest label may get "No recipe fits". With
+`--tolerance 10%`, each nutrition figure stands for 10% either side of its printed number, so `24 g` is
+21.6 to 26.4 g. You can give a whole number from `1%` to `100%`. A figure keeps its rounding where that's
+wider, and one with `<` or `..` stays as it's written. Nothing else is widened.
+
+## When not to trust a verdict
+
+The command warns of none of these.
+
+**The food may not be what the command assumes.**
+- It's taken to be a plain mix, by weight. Water that's lost in cooking, or a minor ingredient that's
+  listed out of order, can make a true claim look impossible.
+- A verdict is only as good as the table. A plain `60` there is exact, so write a range if the ingredient
+  varies or your source was rounded.
+- The table's ranges are independent. A recipe may need nuts with the most fat and the least energy at
+  once, or different nuts in two places, so a possible claim may still be far-fetched.
+- Units and nutrients are only names. `fat: 3 g` needn't clash with `fat: 25000 mg` or `saturates: 9 g`,
+  and `Cal` matches `cal`.
+- Only a bare `%` is refused per serving. `% DV` or `% w/w` is scaled like any unit, so `12% w/w` per
+  50 g is taken as 24 per 100 g.
+
+**The verdict may say less than it seems to.**
+- A claim that repeats the label's percentage for an ingredient that's listed once is certain, on the
+  strength of that line alone. To test the percentage, leave it off the label and give it as the claim.
+- An interval includes its ends. `hazelnuts: <5%` leaves `hazelnuts at least 5%` possible, neighbors in
+  the list may tie, and a listed ingredient may be 0%.
+- Parts that can't all be true, such as 70% and 60% of the compound, or 60% for its second part, hold
+  the compound and all that must weigh less to 0%. They clash only if another line needs some of those.
+
+**A slip in typing may go unnoticed.**
+- A point is always a decimal point, so `1.200 mg` is 1.2 mg. For twelve hundred, type `1200 mg`.
+- The table's rows aren't added up, so `6.08` passes for `60.8`.
+- `# 2 corn`, with a space, is a comment. So is `## Nutrition per 15 g:`, and its figures then fall under
+  the heading before it.
+- Only the marks named above are looked for in a compound's name. `chocolate 30 percent (` loses its
+  percentage, and `milk powder chocolate (` loses the milk powder. So would `٪` or a full-width comma.
+- Names that are only alike aren't totalled, such as `lecithin` and `emulsifier: lecithin`, `baker's` and
+  `baker´s`, or the Turkish `FINDIK` and `fındık`.
+- A plain name may read like a full name. Beside a compound `sauce` with `tuna` in it, a plain
+  `tuna in sauce` gives a second row of that name, and a claim on it means only the plain one.
+
+**A long label prints nothing until it's done.** 30 ingredients with 8 nutrients take a tenth of a second,
+and 100 with 15 take up to 25 seconds, or 3 minutes with 50 compounds. Giving the figures per serving too
+doubles the time, and each further rounded heading costs more.
 
 ## What's proved, checked and tested
 
-**Proved,** for any input that's accepted. A *place* is one appearance of a name on the label.
+**These are proved,** for any input that's accepted:
+- Invisible characters, and no others, are dropped from the label and the claims.
+- Each figure, weight and tolerance means what this page says. A widened end is rounded outward to six
+  places. No weight can be zero, and a nutrition figure in `%` is per exactly 100 g.
+- Every ingredient and figure, and every percentage that's found, is used under its own line's number,
+  heading and compounds. Nothing is made up, and the solver is given exactly what they and the order say.
+- A compound's name has none of the forbidden marks, and a percent sign on its line gives it a percentage.
+- Each content comes from the table's one matching row and column, and keeps to the limit on grams.
+- A real recipe fits any label and table that are true of it. In one that fits, any two figures for the
+  same nutrient and unit overlap, once they're scaled to one weight.
+- A recipe totals exactly one, with no negative share. A compound is exactly its parts, and a total its
+  places.
+- A claim's names have just one reading, which covers all their places and counts each gram once. Its
+  comparison means what it says, even at the threshold.
+- The report is for the files, claims and tolerance that you gave, and with exit code 0 or 1 it's
+  complete. Before it's laid out, each place, total and claim has its own answer, lines and recipes.
+  Rounding never narrows a range, and a cited interval is the one that was used.
 
-Text:
-- Invisible characters, and no others, are dropped from the label and each claim before they're read.
+**These are checked on every run,** since the solver isn't proved. The checks are proved, and if one fails,
+the command stops with exit code 101 and no report.
+- Each end of a range has a recipe that fits, with one weight for each heading, and none goes beyond it.
+- Each verdict is right, and a clash is reported just when no recipe fits.
+- The cited lines are enough by themselves to force the answer, and each cited recipe is printed.
 
-Figures:
-- Without a tolerance, a figure stands for just the amounts that "What to enter" gives. So does a
-  heading's weight, except that a plain 100 g is exact. An ingredient's percentage stops at 100%.
-- With a tolerance, each end of a nutrition figure is as far out as the tolerance or the rounding
-  reaches, whichever is further, rounded outward to six places. So no amount that rounds to the figure
-  is lost. Figures with `<` or `..`, ingredients' percentages, weights and the table aren't widened.
-- A tolerance is accepted just if it's a whole number from 1 to 100 and then `%`.
-- No heading's weight can be zero, and a nutrition figure whose unit is just `%` is per exactly 100 g.
+**These are only tested:**
+- Good input is accepted, and a refusal has the right words and line. An empty compound, a name that's
+  twice in one list, an unusual line break and a second `--tolerance` are refused.
+- A plain ingredient's percentage is found, and all the table's rows and headings are read.
+- The right names match. Spacing makes no difference, and nor do invisible characters to the table or to
+  the report as a whole.
+- One amount of a nutrient suits all its figures at once, and not just two at a time.
+- The report's wording, layout and list of line numbers are right, as are the digits of an interval, a
+  weight, a tolerance and a recipe's percentages.
+- No cited line could be left out of a certain or impossible verdict, or a clash.
+- The solver finishes and passes its checks.
 
-The label:
-- Each line's ingredient or nutrition figure is used, under that line's number, and nothing is made up.
-  So is every percentage that's found. Finding a plain ingredient's is only tested, but one that's
-  missed becomes part of the name, which needs a row in the table.
-- If a compound's opening line has `%` or `％`, the compound is held to a percentage from that line,
-  and its name has neither sign.
-- No compound's name has `,` or `;`, or round brackets that don't pair up.
-- What an ingredient holds comes from the one row and the one column of the table with the right names.
-  In a column of grams it's at most 100, or 250 for `salt (g)`.
-- Figures share a serving's weight just if they're under the same heading.
-- An ingredient is inside just the compounds that are open at its line. It weighs no more than the one
-  before it in its own list, unless that list closes `in varying proportions`.
-- The solver is given exactly what the label's order, percentages, weights and figures say.
-- A recipe fits only if any two figures for one nutrient overlap, once they're scaled to the same
-  weight. Figures in different units, such as g and mg, aren't compared.
-- A real recipe fits any label whose intervals hold its real percentages, serving weights and amounts,
-  if the order and the table are true of it.
-
-Claims and recipes:
-- A claim covers every place of the names that it gives, and counts each gram once. A claim whose names
-  could be read in two ways is refused.
-- "At least", "at most", "more than" and "less than" mean what they say, even for a share that's
-  exactly at the threshold.
-- Every recipe totals exactly one whole, and has no negative share. A compound weighs exactly what its
-  parts add up to, and a total what its places add up to.
-
-The report, apart from its layout:
-- It's for the files, claims and tolerance that were given, and starts with the tolerance if there's
-  one. With exit code 0 or 1, the output wasn't cut short.
-- Each place and each total has a row with its own range, which rounding never narrows.
-- Each claim has its own verdict and lines, and each recipe number leads to the right exact fractions.
-- A cited figure, weight or percentage is the very interval that the answers were worked out from.
-
-**Checked on every run.** The solver itself isn't proved. Each of its answers has to pass an exact
-check, or else the command stops with exit code 101 and no report. It's proved that passing means:
-- Each end of a range has a recipe that fits the label, with one weight for each heading, and no
-  fitting recipe goes beyond it.
-- No fitting recipe satisfies an impossible claim, and every one satisfies a certain claim. A possible
-  claim has one fitting recipe that satisfies it, and one that doesn't.
-- The lines that are given for an end, a verdict or a clash are enough by themselves to force it.
-- A clash is reported, with exit code 1, just when no recipe fits.
-
-It stops in the same way if the report would refer to a recipe that it doesn't print.
-
-**Only tested:**
-- That well-formed input is accepted, and what a refusal says.
-- That these are refused: a second `--tolerance`, an empty compound, and a name's second appearance in
-  one list.
-- Which names count as the same, and that extra or unusual spaces make no difference.
-- That invisible characters make no difference to the table, or to the report as a whole.
-- That an unusual line break can't hide a line of the label.
-- That one amount of a nutrient suits all its figures at once. The proofs compare them two at a time.
-- That reading the CSV file keeps all its rows and headings.
-- The report's wording, including how it says back a line, a claim, a full name or `(total)`.
-- That an interval, a weight or a tolerance is written out with the right digits, and so are the
-  rounded percentages in a recipe.
-- The report's layout: that it loses nothing, lines up its columns and writes line numbers as `6-8, 13`.
-- That no line can be left out of those that are shown for a certain or impossible claim, or a clash.
-- That the solver finishes and passes its check. With 30 ingredients and 8 nutrients it takes about a
-  tenth of a second, and with 100 and 15, from 4 to 25 seconds. Giving every nutrient both per 100 g
-  and per serving doubles that, and each further rounded heading costs more: 10 ingredients with the
-  same 8 nutrients take 2 seconds under 10 headings, and half a minute under 20. Compounds cost more
-  too. With about one for every two plain ingredients, 30 of those and 8 nutrients take a second, 60
-  and 15 take 11 seconds, and 100 and 15 take 3 minutes.
-
-[test/real_size.py](test/real_size.py) runs the built command on labels that are drawn from known
-recipes, some with wrong figures, and aims claims at the ends of their ranges. It reads each report
-back, and checks it with a second solver that shares no code with the command.
-[test/compounds.py](test/compounds.py) does the same for labels with compounds, and
-[test/tolerances.py](test/tolerances.py) with a tolerance.
+`stet prove --thorough` proves the claims, and `stet test --thorough --scripts` runs the tests. Those of the
+whole command are in [src/end_to_end](src/end_to_end), by subject. The scripts in [test](test) draw labels
+from known recipes, and check the reports with a second solver that shares no code with the command.
+[NOTES.md](NOTES.md) has the finer rules.

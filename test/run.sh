@@ -34,6 +34,10 @@ if [ -c /dev/full ]; then
 fi
 
 examples=$(dirname "$0")/../examples
+expect_exit 0 "$PROGRAM" "$examples/spread.txt" "$examples/nutrients.csv" --claim 'hazelnuts at least 15%'
+expect_text out 'IMPOSSIBLE: at least 15% hazelnuts'
+expect_text out 'from just over 5.59% to just under 13.45%. See recipes 5 and 6.'
+
 expect_exit 0 "$PROGRAM" "$examples/compounds.txt" "$examples/nutrients.csv" -c 'hazelnuts at least 18%'
 expect_text out 'IMPOSSIBLE: at least 18% hazelnuts (total)'
 expect_text out 'from just over 7.70% to just under 15.99%'
