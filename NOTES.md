@@ -18,55 +18,64 @@
 9. Invisible characters, and the shape of an apostrophe, never change a range or a verdict.
 
 ## Other rules
-- A plain number in the table is exact. Only the label's figures are rounded.
-- An interval includes its ends: `30.9` allows both 30.85 and 30.95, `<0.5` allows 0.5, neighbors in
-  the list may tie, and a listed ingredient may be 0%.
-- A claim's threshold is exact, as in `hazelnuts at least 13%`, and its figure after a colon is rounded.
-- A label that no recipe fits gets no verdict. The lines that clash are shown.
-- Apart from `%`, units and nutrients are only names. So `salt: 1.0 g` and `salt: 70 mg` needn't
-  clash, nor need more saturates than fat, `Cal` matches `cal`, and `% DV` is scaled to its serving.
-- Neither water that's lost in cooking nor a minor ingredient that's out of order is allowed for.
-- Any run of spaces, tabs or no-break spaces counts as one space, in every input.
-- Invisible characters are dropped from refusals too, but not from a file's name or `--tolerance`.
-- Names of ingredients, nutrients and units match whatever their case. Units are never converted, so
-  `salt: 70 mg` needs a column `salt (mg)`.
+
+Text and numbers:
+- Any run of spaces, tabs or no-break spaces counts as one space, and indentation means nothing.
+- The invisible characters are Unicode's default ignorable code points, and they don't separate words.
+  Names are printed as typed but without them, in refusals too. They aren't dropped from a file's name
+  or from `--tolerance`.
 - A label's lines end with LF or CR LF. Any other kind of line break inside a line is refused.
-- A number has a decimal point and no comma, at most 6 decimal places, and is at most 1,000,000,000.
+- On a label, `to the nearest`, `of the food` and `of the compound` are in lower case. Headings and
+  `in varying proportions` may be in any case.
+- A number has no sign or comma, has at most 6 decimal places, and is at most 1,000,000,000.
 - A figure that's given `to the nearest` step has to be a multiple of that step.
-- The weight in `Nutrition per 15 g:` has to be in grams. `100 g to the nearest 1` isn't a plain 100 g,
-  so it's rounded. `100..100 g` is exactly 100 g, so a figure in `%` may stand under it.
-- Every plain ingredient needs exactly one row in the table, under its bare name.
-  Cells that the label doesn't need may be blank or hold notes, and their columns may share a heading.
-  Every row needs as many cells as there are headings.
-- Only a column that's headed just `salt (g)`, in any case, may go up to 250. `sea salt (g)` stops at 100,
-  and `fat (%)` and `fat (grams)` have no limit of their own.
-- Ranges in the table are independent: an ingredient may be at its most for fat and its least for
-  energy at once. But a food has only one amount of each nutrient, so two figures for the same column,
-  such as per 100 g and per serving, clash unless their intervals overlap once they're scaled.
-- An ingredient's place in the order is reported as its own line, compared with the one before it in
-  its own list. A compound's order and percentage are cited by its opening line.
-- One name may be a compound in one list and plain in another. Its total has both.
-- Each place of a name may be anywhere in the table's range, whatever its other places are.
-- `of the food` and `of the compound` are in lower case, like `to the nearest`.
-- Only the marks that README.md names are looked for in a compound's name. So `chocolate 30٪ (` and
-  `milk powder，chocolate (`, with a full-width comma, are each accepted as one name.
-- A colon directly before an opening `(` isn't part of the name, so `oils: (` is `oils (`.
+- An ingredient's percentage stops at 100%. Rounding or a tolerance may take a nutrition figure past
+  100%, or past its serving's weight.
+
+Headings and tolerances:
+- A heading's weight has to be in grams, and is refused if it could be zero, as `<15 g` could.
+  `100 g to the nearest 1` is rounded. `100..100 g` is exactly 100 g, so a figure in `%` may stand under it.
+- With a tolerance, both ends are rounded outward to six places, even one that comes from the rounding.
+  So with 10%, `0.123457 g` is 0.111111 to 0.135803 g, and `0.000000 g` is 0 to 0.000001 g.
+- `--tolerance` is given at most once, with no space before its `%`. The report starts by saying it back,
+  without any leading zeros.
+
+Compounds:
+- `emulsifier (lecithin)` is a plain name. A colon directly before an opening `(` isn't part of the name,
+  so `oils: (` is `oils (`.
+- A compound's name is refused for its marks even if they belong there, as in `70% dark chocolate (` or
+  `oils, vegetable (`. A plain name that has a row may have them, as in `milk 2%` or `lye, solid`.
+- `of the compound` means the one directly around the part. Outside compounds, and in a claim, a
+  percentage with either of a part's endings is refused.
+- A compound that's empty, or is still open at the next heading or the label's end, is refused with the
+  number of its opening line, the innermost if several are open.
+- A closing line with nothing open is refused, and so is any other line in the list that starts with `)`.
+- A part can't be named like any compound around it. Otherwise, one name may be a compound in one list
+  and plain in another, and its total has both.
+
+The table:
+- A plain ingredient's row is under its bare name, and a compound never takes anything from a row of its own.
+- Every row needs as many cells as there are headings. Rows and columns that the label doesn't need may
+  be repeated.
+- The limit on grams covers every number in a needed cell, so `<150` is refused. Only a column that's
+  headed just `salt (g)` gets 250, so `sea salt (g)` stops at 100. `fat (%)` and `fat (grams)` have no limit
+  of their own.
+
+Claims:
+- A claim's rounded figure needs its colon, as on the label, since a name may end with a number.
+- A name may have a plus sign in it. A claim is refused if it gives a name twice, or if its names can be
+  read in two ways, as `a + b` can if the label lists `a`, `b` and `a + b`.
+- A claim can't name one place, so `hazelnuts in paste`, or `hazelnuts (total)`, is refused as not listed.
+
+The report:
+- A claim is said back by what it means, so `at most 100%` comes back as `at least 0%`. Its names are
+  bare, or like `hazelnuts (total)` for one with several places.
+- Rows, recipes and cited order lines use full names, such as `sugar in praline in filling`. The rows are
+  in the label's order. The totals follow, ordered and spelled as their names first appear.
+- A recipe lists only plain ingredients, with a line for each place.
+- An ingredient's place in the order is cited by its own line, against the one before it in its own list.
+  A compound's order and percentage are cited by its opening line. What's inside what is never cited.
+- A cited figure comes with its weight, as in `3.45 to 3.55 g of fat per 13.5 to 14.5 g`. A part's percentage
+  is cited as `7.5 to 8.5% of the food is hazelnuts in paste`, or `39.5 to 40.5% of paste is hazelnuts`.
 - Where several sets of lines would force an answer, one is shown, and it may not be the shortest.
   A range's end that needs no line, such as 0%, is set by "none".
-- A claim's rounded figure needs its colon, as on the label, since a name may end with a number.
-- A name may have a plus sign in it. A claim whose names can be read in two ways is refused, as
-  `a + b` is if the label lists `a`, `b` and `a + b`.
-- A report says a claim back by what it means, so `at most 100%` comes back as `at least 0%`.
-- A claim is judged against the whole label, so one that repeats the label's percentage of the food,
-  for a name with one place, is certain. To test that percentage, leave it off the label and give it as
-  the claim.
-- A claim's percentage is always of the food, and is refused if it has either of a part's endings.
-- A claim can't name one place, so `hazelnuts in paste`, or `hazelnuts (total)`, is refused as not listed.
-- A name may read like a full name or a total. `tuna in sauce` is accepted even beside a compound
-  `sauce` with `tuna` in it. They're kept apart, but their rows are named alike.
-- A tolerance is measured from the printed number, and isn't added to the rounding. It never narrows
-  a figure, so `0 g` is still 0 to 0.5 g.
-- With a tolerance, an end that comes from the rounding is rounded outward to six places too, so
-  `0.000000 g` is 0 to 0.000001 g.
-- A tolerance may take a nutrition figure past 100% or its serving's weight, as rounding may.
-- A tolerance may have leading zeros, like any number, and `010%` is said back as `10%`.
